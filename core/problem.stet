@@ -1,0 +1,16 @@
+// Why a call was refused.
+
+pub type Problem =
+  | bad_step
+  | bad_measurement(Size)  // Its position among the measurements, from 0.
+  | overflow
+
+pub Problem is Shown {
+  fn text(self) -> Text {
+    match self {
+      :bad_step => "the machine's step must be finite, and can't be 0"
+      :bad_measurement(at) => "measurement number {at + 1} isn't a finite number"
+      :overflow => "the numbers are too large, or too far apart in size, to compute with"
+    }
+  }
+}
