@@ -5,11 +5,13 @@ pub module
 
 must only panic explicitly
 
+import ./core/drift
 import ./core/history { History }
 import ./core/problem
 
 pub type Event = history.Event
 pub type Problem = problem.Problem
+pub type Process = drift.Process
 
 // Returns what each measurement would have been if no correction had been made. `step` is how far
 // one step of the machine moves the measurement.
@@ -18,3 +20,7 @@ pub fn reconstruct(log: [Event], step: F64) -> List<F64> fails Problem {
 
   History.of(log, step).untouched
 }
+
+// Separates lasting drift from passing noise, in measurements of a process that wasn't corrected,
+// such as those that `reconstruct` returns.
+pub fn separate(untouched: [F64]) -> Process fails Problem { Process.fit(untouched) }

@@ -3,6 +3,7 @@
 pub type Problem =
   | bad_step
   | bad_measurement(Size)  // Its position among the measurements, from 0.
+  | too_few_measurements
   | overflow
 
 pub Problem is Shown {
@@ -10,6 +11,7 @@ pub Problem is Shown {
     match self {
       :bad_step => "the machine's step must be finite, and can't be 0"
       :bad_measurement(at) => "measurement number {at + 1} isn't a finite number"
+      :too_few_measurements => "it takes at least 3 measurements to tell drift from noise"
       :overflow => "the numbers are too large, or too far apart in size, to compute with"
     }
   }

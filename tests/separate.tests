@@ -1,0 +1,121 @@
+import deadband { separate }
+import ./helpers { is_within, wandering }
+
+test "the drift and the noise that made a long series are found" {
+  (drift, noise) = each((0.05, 1.0), (0.3, 1.0), (2.0, 3.0), (1.0, 0.5))
+  process = separate(wandering(1, 20_000, drift, noise))
+  expect is_within(process.drift, drift, 0.15) and is_within(process.noise, noise, 0.05)
+  expect process.has_clear_drift
+}
+
+test "pure noise is seldom taken for drift" {
+  count = each(10, 30, 200)
+  var alarms = 0
+  for seed in 0..400 {
+    if separate(wandering(seed, count, 0.0, 1.0)).has_clear_drift { alarms += 1 }
+  }
+
+  expect alarms < 400 / 20
+}
+
+test "a zigzag is all noise, and its level is its mean" {
+  process = separate([9.0, 11.0, 9.0, 11.0])
+  expect process.drift == 0.0 and is_within(process.noise, (4.0 / 3.0).sqrt(), 1e-12)
+  expect process.levels.all(level => is_within(level, 10.0, 1e-12))
+}
+
+test "a ramp is all drift" {
+  process = separate([1.0, 2.0, 3.0, 4.0, 5.0])
+  expect process.drift == 1.0 and process.noise == 0.0
+  expect process.levels == [1.0, 2.0, 3.0, 4.0, 5.0]
+}
+
+test "a constant has neither drift nor noise" {
+  process = separate([7.0, 7.0, 7.0])
+  expect process.drift == 0.0 and process.noise == 0.0 and process.levels == [7.0, 7.0, 7.0]
+}
+
+test "the unit of measurement and its zero don't matter" {
+  unit = each(1e-200, 25.4, 1e200)
+  values = wandering(2, 100, 0.3, 1.0)
+  plain = separate(values)
+  converted = separate(values.map(value => (value + 1e6) * unit))
+  expect is_within(converted.drift, plain.drift * unit, 1e-3)
+  expect is_within(converted.noise, plain.noise * unit, 1e-3)
+}
+
+test "measurements that can't be separated are refused" {
+  expect separate([]) fails :too_few_measurements
+  expect separate([1.0, 2.0]) fails :too_few_measurements
+  expect separate([1.0, 2.0, F64.nan()]) fails :bad_measurement(2)
+  expect separate([1e308, -1e308, 0.0]) fails :overflow
+}
+
+test "any measurements give finite answers, or are refused" (values: List<F64>) {
+  process = separate(values) catch _ { return }
+  expect process.drift.is_finite() and process.noise.is_finite() and 0.0 <= process.gain <= 1.0
+  expect process.levels.all(level => level.is_finite())
+}
+
+// The rest compares the filter with the textbook's formulas, which use whole matrices.
+
+// Solves a positive definite system by elimination. Also returns the log of its determinant.
+fn solve(take matrix: List<List<F64>>, take right: List<F64>) -> (List<F64>, F64) {
+  var log_determinant = 0.0
+  for i in 0..right.size {
+    log_determinant += matrix[i][i].ln()
+    for j in 0..right.size {
+      if j == i { continue }
+      factor = matrix[j][i] / matrix[i][i]
+      for k in 0..right.size { matrix[j][k] -= factor * matrix[i][k] }
+      right[j] -= factor * right[i]
+    }
+  }
+
+  (List.filled_by(right.size, i => right[i] / matrix[i][i]), log_determinant)
+}
+
+fn changes_of(values: [F64]) -> List<F64> {
+  List.filled_by(values.size - 1, i => values[i + 1] - values[i])
+}
+
+// A change is one step of drift and two doses of noise, and shares a dose with each neighbor.
+fn covariance(size: Size, drift: F64, noise: F64) -> List<List<F64>> {
+  List.filled_by(size, i => List.filled_by(size, j => match (i - j).abs() {
+    0 => drift * drift + 2.0 * noise * noise
+    1 => -noise * noise
+    else => 0.0
+  }))
+}
+
+fn log_likelihood(values: [F64], drift: F64, noise: F64) -> F64 {
+  changes = changes_of(values)
+  (weights, log_determinant) = solve(covariance(changes.size, drift, noise), changes)
+  var squares = 0.0
+  for i, change in changes { squares += change * weights[i] }
+  -(log_determinant + squares) / 2.0
+}
+
+test "no other drift and noise explain the measurements better" {
+  values = wandering(each(0..6), each(3, 12), 0.5, 1.0)
+  process = separate(values)
+  found = log_likelihood(values, process.drift, process.noise)
+  for drift in 0..=20 {
+    for noise in 0..=20 {
+      if drift + noise == 0 { continue }
+      expect log_likelihood(values, F64(drift) / 10.0, F64(noise) / 10.0) <= found + 1e-6
+    }
+  }
+}
+
+test "each level is its measurement, less the noise that's expected in it" {
+  values = wandering(each(0..10), 25, 0.5, 1.0)
+  process = separate(values)
+  changes = changes_of(values)
+  (weights, _) = solve(covariance(changes.size, process.drift, process.noise), changes)
+  for i, value in values {
+    noise =
+      process.noise * process.noise * ((weights.get(i - 1) else 0.0) - (weights.get(i) else 0.0))
+    expect process.levels[i].is_near(value - noise, 1e-9)
+  }
+}
