@@ -12,3 +12,9 @@
 4. Only corrections that I confirmed enter the reconstruction.
 5. A correction that I'm advised to make brings the forecast closer to the target, and once I've confirmed it, I'm not told to adjust again until I've measured again.
 6. Corrections that left my process further from its target are never reported as having helped.
+
+## Other rules
+- A confirmed correction of 0 steps isn't a correction, and costs nothing.
+- Corrections between the same two measurements are judged as one move, and each is paid for.
+- Corrections after the last measurement are left out of the overall comparison, since they've had no chance to pay.
+- In a verdict, costs that differ by less than one part in a billion are a tie, and a tie is `not_worth_it`.

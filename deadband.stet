@@ -8,10 +8,18 @@ must only panic explicitly
 import ./core/drift
 import ./core/history { History }
 import ./core/problem
+import ./core/review as reviews
+import ./core/setup
 
 pub type Event = history.Event
+pub type Machine = setup.Machine
+pub type Costs = setup.Costs
 pub type Problem = problem.Problem
 pub type Process = drift.Process
+pub type Review = reviews.Review
+pub type Move = reviews.Move
+pub type Comparison = reviews.Comparison
+pub type Verdict = reviews.Verdict
 
 // Returns what each measurement would have been if no correction had been made. `step` is how far
 // one step of the machine moves the measurement.
@@ -24,3 +32,10 @@ pub fn reconstruct(log: [Event], step: F64) -> List<F64> fails Problem {
 // Separates lasting drift from passing noise, in measurements of a process that wasn't corrected,
 // such as those that `reconstruct` returns.
 pub fn separate(untouched: [F64]) -> Process fails Problem { Process.fit(untouched) }
+
+// Compares the corrections in a log with doing nothing, both as a whole and one at a time.
+pub fn review(log: [Event], machine: Machine, costs: Costs) -> Review fails Problem {
+  machine.check()
+  costs.check()
+  reviews.review(History.of(log, machine.step), machine, costs)
+}

@@ -10,14 +10,20 @@ pub type Event =
   | confirmed(Int)    // A correction that's known to have been made.
   | unconfirmed(Int)  // A correction that was proposed, ordered or declined. It's ignored.
 
+// A confirmed correction, which was made after this many measurements.
+pub data Made { after: Size, steps: Int }
+
 pub data History {
+  measurements: List<F64> = [],
   // What each measurement would have been without any corrections.
   untouched: List<F64> = [],
+  corrections: List<Made> = [],
   // The sum of all the confirmed steps, including those after the last measurement.
   setting: Int = 0,
 }
 
 pub fn History.of(log: [Event], step: F64) -> History fails Problem {
+  claim if succeeds { result.is_in_order() }
   claim if succeeds { result.setting == confirmed_steps(log) }
   claim if succeeds { identical(result.untouched, without_corrections(log, step)) }
 
@@ -25,6 +31,7 @@ pub fn History.of(log: [Event], step: F64) -> History fails Problem {
 
   var history = History {}
   for at, event in log {
+    invariant history.is_in_order()
     invariant history.setting == confirmed_steps(log[..at])
     invariant identical(history.untouched, without_corrections(log[..at], step))
 
@@ -35,14 +42,25 @@ pub fn History.of(log: [Event], step: F64) -> History fails Problem {
         // Steps are added up as integers, so that rounding errors don't build up over a long log.
         untouched = value - F64(history.setting) * step
         if not untouched.is_finite() { fail :overflow }
+        history.measurements.push(value)
         history.untouched.push(untouched)
       }
-      :confirmed(steps) => history.setting = history.setting.checked_add(steps) else fail :overflow
-      :unconfirmed(_) => {}
+      // Many logs have a 0 where the machine was left alone, and that costs nothing.
+      :confirmed(0) | :unconfirmed(_) => {}
+      :confirmed(steps) => {
+        history.setting = history.setting.checked_add(steps) else fail :overflow
+        history.corrections.push(Made { after: history.measurements.size, steps })
+      }
     }
   }
 
   history
+}
+
+pub spec fn History.is_in_order(self) -> Bool {
+  @untouched.size == @measurements.size
+    and (every made in @corrections { made.after <= @measurements.size })
+    and every i in 1..@corrections.size { @corrections[i - 1].after <= @corrections[i].after }
 }
 
 pub spec fn confirmed_steps(log: [Event]) -> Int {

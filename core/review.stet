@@ -1,0 +1,119 @@
+// Compares past corrections with doing nothing. This needs no model of the process, since what
+// would have happened without a correction is just the measurements, less that correction.
+
+import ./history { History }
+import ./problem { Problem }
+import ./setup { Costs, Machine }
+
+// Costs that differ by less than this share are a tie. Otherwise rounding would decide the verdict
+// on a correction that moved the process from 0.1 too high to 0.1 too low.
+const tie = 1e-9
+
+pub type Verdict =
+  | paid_off          // It saved more than it cost.
+  | not_worth_it      // It did no harm, but didn't save more than it cost.
+  | made_worse        // It left the process further from the target, whatever it cost to make.
+  | nothing_to_judge  // No correction has been followed by a measurement.
+
+// A stretch of measurements as they were, beside the same stretch without some corrections.
+pub data Comparison {
+  measurements: Size,
+  corrections: Size,
+  // The root mean square of the distances from the target, or 0 if there are no measurements.
+  error_with: F64,
+  error_without: F64,
+  // The total cost of being off target.
+  off_target_with: F64,
+  off_target_without: F64,
+  // The total cost of making the corrections.
+  spent: F64,
+}
+
+// What the corrections saved, less what they cost. It's negative if they lost money.
+pub fn Comparison.net_saving(self) -> F64 { @off_target_without - (@off_target_with + @spent) }
+
+pub fn Comparison.verdict(self) -> Verdict {
+  claim if result == :paid_off { @off_target_with + @spent < @off_target_without }
+  claim if result == :made_worse { @off_target_with > @off_target_without }
+  claim (result == :nothing_to_judge) == (@measurements == 0 or @corrections == 0)
+
+  if @measurements == 0 or @corrections == 0 { return :nothing_to_judge }
+  if clearly_exceeds(@off_target_with, @off_target_without) { return :made_worse }
+  if clearly_exceeds(@off_target_without, @off_target_with + @spent) { return :paid_off }
+  :not_worth_it
+}
+
+fn clearly_exceeds(a: F64, b: F64) -> Bool { a > b and a - b > tie * a }
+
+// The corrections that were made between one measurement and the next. There's usually just one.
+pub data Move {
+  // How many measurements came before it.
+  after: Size,
+  steps: Int,
+  // The measurements from this move until the next, with it and without it. Earlier moves stay in.
+  comparison: Comparison,
+}
+
+pub data Review {
+  // The whole log, beside the untouched process. It leaves out any corrections that come after the
+  // last measurement, since they've had no chance to pay.
+  overall: Comparison,
+  moves: List<Move>,
+}
+
+pub fn review(history: History, machine: Machine, costs: Costs) -> Review fails Problem {
+  proved require history.is_in_order()
+
+  count = history.measurements.size
+  var moves = List<Move>(), steps = 0, first = 0
+  for at, made in history.corrections {
+    invariant 0 <= first <= at
+
+    steps = steps.checked_add(made.steps) else fail :overflow
+    next = history.corrections.get(at + 1)?.after
+    if next == made.after { continue }
+
+    actual = history.measurements[made.after..(next else count)]
+    without = actual.map(value => value - F64(steps) * machine.step)
+    comparison = compare(actual, without, at + 1 - first, machine.target, costs)
+    moves.push(Move { after: made.after, steps, comparison })
+    steps = 0
+    first = at + 1
+  }
+
+  judged = history.corrections.count(made => made.after < count)
+  overall = compare(history.measurements, history.untouched, judged, machine.target, costs)
+  Review { overall, moves }
+}
+
+fn compare(
+  actual: [F64],
+  without: [F64],
+  corrections: Size,
+  target: F64,
+  costs: Costs,
+) -> Comparison fails Problem {
+  error_with = typical_error(actual, target)
+  error_without = typical_error(without, target)
+  comparison = Comparison {
+    measurements: actual.size,
+    corrections,
+    error_with,
+    error_without,
+    off_target_with: costs.of_error(error_with) * F64(actual.size),
+    off_target_without: costs.of_error(error_without) * F64(without.size),
+    spent: costs.adjustment * F64(corrections),
+  }
+
+  if not comparison.net_saving().is_finite() { fail :overflow }
+  comparison
+}
+
+fn typical_error(values: [F64], target: F64) -> F64 {
+  if values.is_empty() { return 0.0 }
+
+  // Unlike a sum of squares, this doesn't overflow or vanish in very large or very small units.
+  var length = 0.0
+  for value in values { length = length.hypot(value - target) }
+  length / F64(values.size).sqrt()
+}

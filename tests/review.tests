@@ -1,0 +1,128 @@
+import deadband { Comparison, Costs, Event, Machine, review }
+import ./helpers { is_within, wandering }
+
+const machine = Machine { target: 10.0, step: 0.5 }
+const costs = Costs { adjustment: 3.0, off_target: 1.0 }
+
+test "each move is judged on the measurements until the next one" {
+  log: List<Event> = [
+    :measured(12.0),
+    :confirmed(-4),
+    :measured(10.0),
+    :measured(11.0),
+    :confirmed(-1),
+    :measured(10.5),
+    :confirmed(-6),
+    :measured(8.0),
+    :confirmed(4),
+  ]
+
+  found = review(log, machine, costs)
+  expect found.moves.map(move => (move.after, move.steps, move.comparison.verdict()))
+    == [(1, -4, :paid_off), (3, -1, :not_worth_it), (4, -6, :made_worse), (5, 4, :nothing_to_judge)]
+
+  // Untouched, the errors would have been 2, 2, 3, 3 and 3.5.
+  expect is_within(found.overall.off_target_without, 38.25, 1e-12)
+  expect is_within(found.overall.off_target_with, 9.25, 1e-12)
+  expect found.overall.spent == 9.0 and is_within(found.overall.net_saving(), 20.0, 1e-12)
+  expect found.overall.verdict() == :paid_off
+}
+
+// This is the second rule of Deming's funnel experiment.
+test "correcting a steady process after every measurement doubles its variance" {
+  fine = Machine { target: 0.0, step: 0.001 }
+  var log = List<Event>(), setting = 0
+  for untouched in wandering(1, 5_000, 0.0, 1.0) {
+    value = untouched + F64(setting) * fine.step
+    steps = (-value / fine.step).round().to_int() else panic("the value is small")
+    log.append([:measured(value), :confirmed(steps)])
+    setting += steps
+  }
+
+  overall = review(log, fine, Costs { adjustment: 0.0, off_target: 1.0 }).overall
+  expect overall.verdict() == :made_worse
+  expect is_within(overall.off_target_with, 2.0 * overall.off_target_without, 0.05)
+}
+
+test "corrections between the same two measurements are one move, and each is paid for" {
+  found = review([:confirmed(3), :confirmed(-3), :measured(11.0)], machine, costs)
+  expect found.moves.map(move => (move.steps, move.comparison.spent)) == [(0, 6.0)]
+  expect found.overall.verdict() == :not_worth_it
+}
+
+test "a log with no corrections has nothing to judge" {
+  found =
+    review([:measured(11.0), :confirmed(0), :unconfirmed(-2), :measured(12.0)], machine, costs)
+  expect found.moves.is_empty() and found.overall.spent == 0.0
+  expect found.overall.verdict() == :nothing_to_judge
+  expect review([], machine, costs).overall.verdict() == :nothing_to_judge
+}
+
+test "crossing to the same distance on the other side is a tie, however it's rounded" {
+  target = F64(each(1..40)) / 10.0
+  free = Costs { adjustment: 0.0, off_target: 1.0 }
+  found = review([:confirmed(-2), :measured(target - 0.1)], Machine { target, step: 0.1 }, free)
+  expect found.overall.verdict() == :not_worth_it
+}
+
+test "the cost of being off target is given at a distance, and grows with its square" {
+  quoted = Costs { adjustment: 0.0, off_target: 5.0, distance: 0.25 }
+  expect review([:measured(10.5)], machine, quoted).overall.off_target_with == 20.0
+}
+
+test "a target or a cost that makes no sense is refused" {
+  bad = each(F64.nan(), F64.infinity(), -F64.infinity())
+  expect review([], Machine { ..machine, target: bad }, costs) fails :bad_target
+  expect review([], machine, Costs { ..costs, adjustment: bad }) fails :bad_adjustment_cost
+  expect review([], machine, Costs { ..costs, off_target: bad }) fails :bad_off_target_cost
+  expect review([], machine, Costs { ..costs, distance: bad }) fails :bad_off_target_cost
+  expect review([], machine, Costs { ..costs, adjustment: -1.0 }) fails :bad_adjustment_cost
+  expect review([], machine, Costs { ..costs, off_target: 0.0 }) fails :bad_off_target_cost
+  expect review([], machine, Costs { ..costs, distance: 0.0 }) fails :bad_off_target_cost
+  expect review([:measured(1e200)], machine, costs) fails :overflow
+}
+
+// A line of a log in whole numbers, for a machine whose target is 0 and whose step is 1.
+type Line = measured(i8) | confirmed(i8) | unconfirmed(i8)
+
+// Runs the log again without the corrections in `undone`, and adds up the squared errors of the
+// measurements in `counted`. Both are given as counts of earlier measurements, up to but not
+// including the second.
+fn replay(lines: [Line], undone: (Int, Int), counted: (Int, Int)) -> Int {
+  var seen = 0, removed = 0, total = 0
+  for line in lines {
+    if line is :confirmed(steps) and undone.0 <= seen < undone.1 { removed += steps }
+    if line is :measured(value) {
+      if counted.0 <= seen < counted.1 { total += (Int(value) - removed).pow(2) }
+      seen += 1
+    }
+  }
+
+  total
+}
+
+fn expect_totals(comparison: Comparison, actual: Int, without: Int) {
+  expect is_within(comparison.off_target_with, F64(actual), 1e-12)
+  expect is_within(comparison.off_target_without, F64(without), 1e-12)
+  expect (comparison.verdict() == :made_worse) == (actual > without)
+  expect (comparison.verdict() == :paid_off) == (actual + 3 * comparison.corrections < without)
+}
+
+test "a review agrees with running the log again in whole numbers" (lines: List<Line>) {
+  log = lines.map(line => match line {
+    :measured(value) => Event.measured(F64(value))
+    :confirmed(steps) => Event.confirmed(steps)
+    :unconfirmed(steps) => Event.unconfirmed(steps)
+  })
+
+  found = review(log, Machine { target: 0.0, step: 1.0 }, costs)
+  all = (0, lines.size)
+  expect_totals(found.overall, replay(lines, (0, 0), all), replay(lines, all, all))
+  expect found.moves.sum(move => move.comparison.corrections)
+    == lines.count(line => line is :confirmed(steps) and steps != 0)
+
+  for at, move in found.moves {
+    span = (move.after, found.moves.get(at + 1)?.after else lines.size)
+    expect_totals(move.comparison, replay(lines, (0, 0), span), replay(lines, span, span))
+  }
+}
