@@ -5,7 +5,8 @@ pub module
 
 must only panic explicitly
 
-import ./core/drift
+import ./core/band as bands
+import ./core/drift as drifts
 import ./core/history { History }
 import ./core/problem
 import ./core/review as reviews
@@ -15,7 +16,7 @@ pub type Event = history.Event
 pub type Machine = setup.Machine
 pub type Costs = setup.Costs
 pub type Problem = problem.Problem
-pub type Process = drift.Process
+pub type Process = drifts.Process
 pub type Review = reviews.Review
 pub type Move = reviews.Move
 pub type Comparison = reviews.Comparison
@@ -38,4 +39,14 @@ pub fn review(log: [Event], machine: Machine, costs: Costs) -> Review fails Prob
   machine.check()
   costs.check()
   reviews.review(History.of(log, machine.step), machine, costs)
+}
+
+// Returns how far the forecast may be from the target, on either side, before a correction is worth
+// its cost. `drift` is as in a Process, and a correction has `horizon` measurements to pay back.
+pub fn band(drift: F64, machine: Machine, costs: Costs, horizon: Int) -> F64 fails Problem {
+  machine.check()
+  costs.check()
+  if not drift.is_finite() or drift < 0.0 { fail :bad_drift }
+  if horizon < 1 { fail :bad_horizon }
+  bands.half_width(drift, machine.step, costs, horizon)
 }

@@ -5,6 +5,8 @@ pub type Problem =
   | bad_step
   | bad_adjustment_cost
   | bad_off_target_cost
+  | bad_horizon
+  | bad_drift
   | bad_measurement(Size)  // Its position among the measurements, from 0.
   | too_few_measurements
   | overflow
@@ -17,6 +19,8 @@ pub Problem is Shown {
       :bad_adjustment_cost => "the cost of adjusting must be finite, and can't be negative"
       :bad_off_target_cost =>
         "the cost of being off target and its distance must be finite and above 0"
+      :bad_horizon => "a correction needs at least 1 measurement in which to pay for itself"
+      :bad_drift => "the drift must be finite, and can't be negative"
       :bad_measurement(at) => "measurement number {at + 1} isn't a finite number"
       :too_few_measurements => "it takes at least 3 measurements to tell drift from noise"
       :overflow => "the numbers are too large, or too far apart in size, to compute with"
