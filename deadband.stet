@@ -5,6 +5,7 @@ pub module
 
 must only panic explicitly
 
+import ./core/advice { Forecast }
 import ./core/band as bands
 import ./core/drift as drifts
 import ./core/history { History }
@@ -16,11 +17,57 @@ pub type Event = history.Event
 pub type Machine = setup.Machine
 pub type Costs = setup.Costs
 pub type Problem = problem.Problem
+pub type Advice = advice.Advice
+pub type Action = advice.Action
+pub type Correction = advice.Correction
 pub type Process = drifts.Process
 pub type Review = reviews.Review
 pub type Move = reviews.Move
 pub type Comparison = reviews.Comparison
 pub type Verdict = reviews.Verdict
+
+// Says whether to correct the machine now, and by how much, given its log so far.
+//
+// A correction has `horizon` measurements in which to pay for itself. If the run ends soon, pass
+// the number that are left. By default it's as many as the log has, since a short log is no
+// evidence about a long future.
+pub fn advise(log: [Event], machine: Machine, costs: Costs, horizon: Int? = none) -> Advice
+    fails Problem {
+  claim if succeeds and result.forecast_error.abs() <= result.band { result.action is :hold }
+  claim if succeeds and result.action is :adjust(correction) {
+    correction.steps != 0
+      and identical(correction.amount, F64(correction.steps) * machine.step)
+      and correction.error_after.abs() < result.forecast_error.abs()
+  }
+
+  claim if succeeds {
+    identical(result.untouched, history.without_corrections(log, machine.step))
+  }
+
+  machine.check()
+  costs.check()
+  past = History.of(log, machine.step)
+  process = Process.fit(past.untouched)
+  half_width = band(process.drift, machine, costs, horizon else past.untouched.size)
+  forecast = Forecast(process, machine, past.setting)
+  action = forecast.action(half_width, costs)
+  forecast_error = forecast.error_at(past.setting)
+  error_if_followed = match action {
+    :hold => forecast_error
+    :adjust(correction) => correction.error_after
+  }
+
+  Advice {
+    action,
+    forecast_error,
+    band: half_width,
+    cost_if_left: forecast.expected_cost(forecast_error, costs),
+    cost_if_followed: forecast.expected_cost(error_if_followed, costs),
+    untouched: past.untouched,
+    process,
+    review: reviews.review(past, machine, costs),
+  }
+}
 
 // Returns what each measurement would have been if no correction had been made. `step` is how far
 // one step of the machine moves the measurement.

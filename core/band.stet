@@ -56,6 +56,7 @@ fn Stakes.lifetime(self, error: F64) -> F64 {
 //
 // The price is only ever compared, and never computed with. So two prices take the same turns until
 // the higher goes up and the lower goes down, and rounding can't put their answers out of order.
+// allow(deep-input): Each call has one round fewer, and the first has `search_rounds`.
 fn break_even(stakes: Stakes, price: F64, low: F64, high: F64, rounds: Size) -> F64 {
   claim terminates
   claim if low <= high { low <= result <= high }

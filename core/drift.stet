@@ -26,6 +26,8 @@ pub data Process {
   has_clear_drift: Bool,
   // The estimated level at each measurement, without its noise. The last is also the forecast.
   levels: List<F64>,
+  // The standard deviation of the next measurement around the forecast.
+  uncertainty: F64,
 }
 
 pub fn Process.fit(measurements: [F64]) -> Process fails Problem {
@@ -50,6 +52,7 @@ pub fn Process.fit(measurements: [F64]) -> Process fails Problem {
       gain: 0.0,
       has_clear_drift: false,
       levels: measurements,
+      uncertainty: 0.0,
     }
   }
 
@@ -57,8 +60,9 @@ pub fn Process.fit(measurements: [F64]) -> Process fails Problem {
   values = measurements.map(value => (value - origin) / scale)
   best = best_fit(values)
   surprise = best.variance.sqrt() * scale
+  uncertainty = best.next_variance.sqrt() * scale
   levels = smoothed_levels(values, best.gain).map(level => origin + level * scale)
-  if not surprise.is_finite() or levels.any(level => not level.is_finite()) { fail :overflow }
+  if not uncertainty.is_finite() or levels.any(level => not level.is_finite()) { fail :overflow }
 
   Process {
     drift: best.gain * surprise,
@@ -66,6 +70,7 @@ pub fn Process.fit(measurements: [F64]) -> Process fails Problem {
     gain: best.gain,
     has_clear_drift: Fit.of(values, 0.0).deviance - best.deviance > clear_evidence,
     levels,
+    uncertainty,
   }
 }
 
@@ -94,8 +99,9 @@ fn Filter.observe(edit self, value: F64) -> (F64, F64) {
 }
 
 // How well one gain explains the values. The deviance is -2 times the log of the likelihood, less a
-// constant, so lower is better.
-type Fit { gain: F64, variance: F64, deviance: F64 }
+// constant, so lower is better. `variance` is the surprises' variance in the long run, and
+// `next_variance` is that of the next one, which is larger while the level is still being learned.
+type Fit { gain: F64, variance: F64, next_variance: F64, deviance: F64 }
 
 fn Fit.of(values: [F64], gain: F64) -> Fit {
   require values.size >= 1
@@ -110,7 +116,8 @@ fn Fit.of(values: [F64], gain: F64) -> Fit {
 
   count = F64(values.size - 1)
   variance = squares / count
-  Fit { gain, variance, deviance: count * variance.ln() + product.ln() }
+  next_variance = variance * (filter.level_variance + filter.drift_variance + filter.noise_variance)
+  Fit { gain, variance, next_variance, deviance: count * variance.ln() + product.ln() }
 }
 
 fn Fit.or_better(self, other: Fit) -> Fit {

@@ -22,11 +22,12 @@ test "a zigzag is all noise, and its level is its mean" {
   process = separate([9.0, 11.0, 9.0, 11.0])
   expect process.drift == 0.0 and is_within(process.noise, (4.0 / 3.0).sqrt(), 1e-12)
   expect process.levels.all(level => is_within(level, 10.0, 1e-12))
+  expect is_within(process.uncertainty, process.noise * (1.0 + 1.0 / 4.0).sqrt(), 1e-12)
 }
 
 test "a ramp is all drift" {
   process = separate([1.0, 2.0, 3.0, 4.0, 5.0])
-  expect process.drift == 1.0 and process.noise == 0.0
+  expect process.drift == 1.0 and process.noise == 0.0 and process.uncertainty == 1.0
   expect process.levels == [1.0, 2.0, 3.0, 4.0, 5.0]
 }
 

@@ -1,0 +1,79 @@
+// Turns a forecast and a band into advice.
+
+import ./drift { Process }
+import ./problem { Problem }
+import ./review { Review }
+import ./setup { Costs, Machine }
+
+pub type Action = hold | adjust(Correction)
+
+pub data Correction {
+  // How many steps to move the machine, up or down. Log it as `:confirmed(steps)` once it's done.
+  steps: Int,
+  // How far those steps move the measurement.
+  amount: F64,
+  // The forecast error that's left afterward.
+  error_after: F64,
+  // How many measurements it's expected to take to earn back the cost of adjusting.
+  payback: F64,
+}
+
+pub data Advice {
+  action: Action,
+  // How far above the target the next measurement is forecast to be, if nothing more is done.
+  forecast_error: F64,
+  // The machine is left alone while the forecast error is from -band to +band.
+  band: F64,
+  // What being off target is expected to cost at the next measurement, if nothing is done and if
+  // the advice is followed. Neither includes the cost of adjusting.
+  cost_if_left: F64,
+  cost_if_followed: F64,
+  // What each measurement would have been without any corrections.
+  untouched: List<F64>,
+  // The drift and noise in those.
+  process: Process,
+  // How past corrections compare with doing nothing.
+  review: Review,
+}
+
+// A setting is a count of steps from where the machine was when its log began.
+pub type Forecast { untouched_error: F64, uncertainty: F64, step: F64, setting: Int }
+
+pub fn Forecast.new(process: Process, machine: Machine, setting: Int) -> Forecast {
+  proved require process.levels.size >= 1
+
+  Forecast {
+    untouched_error: process.levels[process.levels.size - 1] - machine.target,
+    uncertainty: process.uncertainty,
+    step: machine.step,
+    setting,
+  }
+}
+
+pub fn Forecast.error_at(self, setting: Int) -> F64 { @untouched_error + F64(setting) * @step }
+
+pub fn Forecast.action(self, band: F64, costs: Costs) -> Action fails Problem {
+  error = @error_at(@setting)
+  if error.abs() <= band { return :hold }
+
+  // The best setting doesn't depend on the present one. If the error itself were rounded, a tie
+  // could send the machine back and forth between two settings.
+  best = (-@untouched_error / @step).round().to_int() else fail :overflow
+  error_after = @error_at(best)
+  if not (error_after.abs() < error.abs()) { return :hold }
+
+  steps = best.checked_sub(@setting) else fail :overflow
+  amount = F64(steps) * @step
+  if not amount.is_finite() { fail :overflow }
+
+  saving = costs.of_error(error) - costs.of_error(error_after)
+  payback = if costs.adjustment == 0.0 { 0.0 } else { costs.adjustment / saving }
+  :adjust(Correction { steps, amount, error_after, payback })
+}
+
+// What being off target is expected to cost at the next measurement, given its forecast error.
+pub fn Forecast.expected_cost(self, error: F64, costs: Costs) -> F64 fails Problem {
+  cost = costs.of_error(error) + costs.of_error(@uncertainty)
+  if not cost.is_finite() { fail :overflow }
+  cost
+}

@@ -1,0 +1,122 @@
+import deadband { Action, Correction, Costs, Event, Machine, advise }
+import ./helpers { is_within, wandering }
+
+const machine = Machine { target: 10.0, step: 0.5 }
+const costs = Costs { adjustment: 2.0, off_target: 1.0 }
+
+fn log_of(values: [F64]) -> List<Event> { values.map(value => Event.measured(value)) }
+
+fn steps_of(action: Action) -> Int {
+  if action is :adjust(correction) { correction.steps } else { 0 }
+}
+
+test "a process that has drifted away is brought back, and the advice says what that saves" {
+  advice = advise(log_of([10.0, 11.0, 12.0]), machine, costs)
+  expect advice.forecast_error == 2.0
+  expect advice.action
+    == :adjust(Correction { steps: -4, amount: -2.0, error_after: 0.0, payback: 0.5 })
+  expect advice.cost_if_left == 5.0 and advice.cost_if_followed == 1.0
+}
+
+test "one high measurement among noisy ones is no reason to adjust" {
+  advice = advise(log_of([9.0, 11.0, 9.5, 10.5, 8.5, 10.0, 9.0, 12.0]), machine, costs)
+  expect advice.action == :hold and advice.cost_if_followed == advice.cost_if_left
+}
+
+test "the amount is rounded to the nearest step, whichever way a step moves the measurement" {
+  (level, steps) = each((12.2, -4), (12.3, -5), (7.8, 4), (7.7, 5))
+  log = log_of([level, level, level])
+  expect steps_of(advise(log, machine, costs).action) == steps
+  expect steps_of(advise(log, Machine { ..machine, step: -0.5 }, costs).action) == -steps
+}
+
+test "an error on the edge of the band is left alone" {
+  free = Costs { ..costs, adjustment: 0.0 }
+  expect advise(log_of([10.25, 10.25, 10.25]), machine, free).action == :hold
+  expect steps_of(advise(log_of([10.26, 10.26, 10.26]), machine, free).action) == -1
+}
+
+test "advice stands until it's confirmed, and then it isn't repeated" {
+  log = log_of([10.0, 11.0, 12.0])
+  expect steps_of(advise(log + [:unconfirmed(-4)], machine, costs).action) == -4
+  expect advise(log + [:confirmed(-4)], machine, costs).action == :hold
+}
+
+test "a correction that was made the wrong way is undone" {
+  log = log_of([10.0, 11.0, 12.0]) + [:confirmed(4)]
+  expect steps_of(advise(log, machine, costs).action) == -8
+}
+
+test "a steady offset is corrected once the log or the horizon is long enough for that to pay" {
+  dear = Costs { ..costs, adjustment: 20.5 }
+  expect advise(log_of(List.filled(20, 11.0)), machine, dear).action == :hold
+  expect steps_of(advise(log_of(List.filled(21, 11.0)), machine, dear).action) == -2
+  expect steps_of(advise(log_of(List.filled(3, 11.0)), machine, dear, horizon: 21).action) == -2
+  expect advise(log_of(List.filled(99, 11.0)), machine, dear, horizon: 20).action == :hold
+}
+
+test "advice that can't be given is refused" {
+  log = log_of([10.0, 11.0, 12.0])
+  expect advise(log[..each(0..3)], machine, costs) fails :too_few_measurements
+  expect advise(log, machine, costs, horizon: 0) fails :bad_horizon
+  expect advise(log, Machine { ..machine, target: F64.nan() }, costs) fails :bad_target
+  expect advise(log, machine, Costs { ..costs, adjustment: -1.0 }) fails :bad_adjustment_cost
+  expect advise(log, Machine { ..machine, step: 1e-30 }, costs) fails :overflow
+}
+
+type Line = measured(i8) | confirmed(i8) | unconfirmed(i8)
+
+fn Line.event(self) -> Event {
+  match self {
+    :measured(tenths) => :measured(10.0 + F64(tenths) / 10.0)
+    :confirmed(steps) => :confirmed(steps)
+    :unconfirmed(steps) => :unconfirmed(steps)
+  }
+}
+
+test "an ordinary log always gets sound advice" (
+  lines: List<Line>,
+  price: u8,
+  tenths: u8,
+  horizon: u8,
+) {
+  log = log_of([10.0, 10.1, 9.9]) + lines.map(line => line.event())
+  step = (F64(tenths) + 1.0) / 10.0
+  geared = Machine { ..machine, step }
+  priced = Costs { ..costs, adjustment: F64(price) / 8.0 }
+  advice = advise(log, geared, priced, Int(horizon) + 1)
+  expect advice
+    == advise(log.filter(event => event is not :unconfirmed(_)), geared, priced, Int(horizon) + 1)
+
+  match advice.action {
+    :hold => expect advice.forecast_error.abs() <= advice.band + 1e-9
+    :adjust(correction) => {
+      expect correction.error_after.is_near(advice.forecast_error + correction.amount, 1e-9)
+      expect correction.error_after.abs() <= step / 2.0 + 1e-9
+      expect correction.payback <= F64(Int(horizon) + 1) + 1e-6
+    }
+  }
+}
+
+test "any input at all gets finite advice, or is refused" (
+  log: List<Event>,
+  wild: Machine,
+  any_costs: Costs,
+) {
+  advice = advise(log, each(machine, wild), each(costs, any_costs)) catch _ { return }
+  expect [advice.forecast_error, advice.band, advice.cost_if_left, advice.cost_if_followed].all(
+    number => number.is_finite()
+  )
+  expect advice.cost_if_followed <= advice.cost_if_left
+}
+
+test "the expected cost of the next measurement is what it costs on average" {
+  var expected = 0.0, actual = 0.0
+  for seed in 0..1000 {
+    values = wandering(seed, 61, 0.3, 1.0)
+    expected += advise(log_of(values[..60]), Machine { target: 0.0, step: 0.1 }, costs).cost_if_left
+    actual += values[60] * values[60]
+  }
+
+  expect is_within(actual, expected, 0.05)
+}
