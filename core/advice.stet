@@ -2,6 +2,7 @@
 
 import ./drift { Process }
 import ./problem { Problem }
+import ./report
 import ./review { Review }
 import ./setup { Costs, Machine }
 
@@ -34,6 +35,10 @@ pub data Advice {
   process: Process,
   // How past corrections compare with doing nothing.
   review: Review,
+}
+
+pub Advice is Shown {
+  fn text(self) -> Text { report.describe_advice(self) }
 }
 
 // A setting is a count of steps from where the machine was when its log began.

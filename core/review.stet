@@ -3,6 +3,7 @@
 
 import ./history { History }
 import ./problem { Problem }
+import ./report
 import ./setup { Costs, Machine }
 
 // Costs that differ by less than this share are a tie. Otherwise rounding would decide the verdict
@@ -59,6 +60,10 @@ pub data Review {
   // last measurement, since they've had no chance to pay.
   overall: Comparison,
   moves: List<Move>,
+}
+
+pub Review is Shown {
+  fn text(self) -> Text { report.describe_review(self) }
 }
 
 pub fn review(history: History, machine: Machine, costs: Costs) -> Review fails Problem {

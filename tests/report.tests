@@ -1,0 +1,53 @@
+import deadband { Costs, Event, Machine, advise, review }
+
+const machine = Machine { target: 10.0, step: 0.1 }
+const costs = Costs { adjustment: 1.0, off_target: 100.0 }
+
+test "advice to adjust gives the direction, the amount and the comparison" {
+  advice = advise([:measured(10.1), :measured(10.2), :measured(10.3)], machine, costs)
+  expect "{advice}".lines() == [
+    "Adjust 3 steps down, which moves the measurement by -0.3.",
+    "The next measurement is then expected to cost 1, against 10 if nothing is done.",
+    "Measurements until it has paid for itself: 0.111.",
+    "The forecast is +0.3 from the target, and the band is ±0.0957.",
+    "Drift is 0.1 a measurement, and noise is 0. There's no clear evidence of drift.",
+    "There are no past corrections to judge yet.",
+  ]
+}
+
+test "on a machine that's geared the other way, the direction is that of its steps" {
+  reversed = Machine { ..machine, step: -0.3 }
+  advice = advise([:measured(10.1), :measured(10.2), :measured(10.3)], reversed, costs)
+  expect "{advice}".starts_with("Adjust 1 step up, which moves the measurement by -0.3.\n")
+}
+
+test "advice to hold gives no amount" {
+  advice = advise([:measured(10.0), :measured(10.0), :measured(10.0)], machine, costs)
+  expect "{advice}".starts_with(
+    "Hold. The next measurement is expected to cost 0.\nThe forecast is 0 "
+  )
+}
+
+test "a review names the move that did the most harm" {
+  log: List<Event> = [
+    :measured(10.1),
+    :confirmed(-1),
+    :measured(9.8),
+    :confirmed(2),
+    :measured(10.3),
+    :confirmed(-3),
+    :measured(10.0),
+  ]
+
+  expect "{review(log, machine, costs)}".lines() == [
+    "Past corrections made things worse. The typical error was 0.187, against 0.158 untouched.",
+    "Being off target cost 14 and adjusting cost 3, against 10 for doing nothing.",
+    "Of 3 moves, 2 did harm. The worst was 2 steps up, after 2 measurements.",
+  ]
+}
+
+test "a review tells corrections that paid from those that only helped" {
+  (adjustment, words) = each((1.0, "paid off."), (5.0, "weren't worth their cost."))
+  found = review([:confirmed(-2), :measured(10.0)], machine, Costs { ..costs, adjustment })
+  expect "{found}".starts_with("Past corrections {words}")
+}
