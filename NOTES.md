@@ -4,6 +4,7 @@
 - **What is "the forecast error"?** We take it to be how far from the target the next measurement is forecast to be, if the machine is left as it is. It isn't the gap between a past forecast and its measurement.
 - **What does being off target cost?** We take the cost to grow with the square of the distance, and to be the same on both sides. Tolerance limits aren't modeled.
 - **How long may a correction take to pay for itself?** Given forever, any correction of a steady process is worth any price. So unless the caller says otherwise, it gets as many measurements as the log has so far.
+- **Must an error outside the band always be corrected?** The spec only forbids adjusting inside it. We hold for one more measurement if the last one is a lone jump, since a mistyped number would otherwise move the machine by its whole size.
 
 ## Rules that must always hold
 1. I'm never told to adjust while the forecast error is inside the band.

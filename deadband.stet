@@ -50,7 +50,9 @@ pub fn advise(log: [Event], machine: Machine, costs: Costs, horizon: Int? = none
   process = Process.fit(past.untouched)
   half_width = band(process.drift, machine, costs, horizon else past.untouched.size)
   forecast = Forecast(process, machine, past.setting)
-  action = forecast.action(half_width, costs)
+  proposed = forecast.action(half_width, costs)
+  is_awaiting_repeat = proposed is :adjust(_) and drifts.ends_with_jump(past.untouched)
+  action = if is_awaiting_repeat { Action.hold } else { proposed }
   forecast_error = forecast.error_at(past.setting)
   error_if_followed = match action {
     :hold => forecast_error
@@ -59,6 +61,7 @@ pub fn advise(log: [Event], machine: Machine, costs: Costs, horizon: Int? = none
 
   Advice {
     action,
+    is_awaiting_repeat,
     forecast_error,
     band: half_width,
     cost_if_left: forecast.expected_cost(forecast_error, costs),

@@ -21,6 +21,9 @@ pub data Correction {
 
 pub data Advice {
   action: Action,
+  // Whether the action is to hold only because the last measurement is a lone jump, which may be a
+  // misreading. If it is one, take it out of the log.
+  is_awaiting_repeat: Bool,
   // How far above the target the next measurement is forecast to be, if nothing more is done.
   forecast_error: F64,
   // The machine is left alone while the forecast error is from -band to +band.

@@ -74,6 +74,19 @@ pub fn Process.fit(measurements: [F64]) -> Process fails Problem {
   }
 }
 
+// Whether the last change is more than twice as large as any before it. The fit would take a wild
+// last measurement for lasting drift, when only the next one can tell a real jump from a
+// misreading. A jump raises the bar for the next change, so this is seldom true twice in a row.
+pub fn ends_with_jump(measurements: [F64]) -> Bool {
+  var largest_earlier = 0.0, latest = 0.0
+  for at in 1..measurements.size {
+    largest_earlier = max(largest_earlier, latest)
+    latest = (measurements[at] - measurements[at - 1]).abs()
+  }
+
+  latest > 2.0 * largest_earlier
+}
+
 // What's known of the level so far. Its variances are in units of the surprises' variance.
 type Filter { drift_variance: F64, noise_variance: F64, level: F64, level_variance: F64 }
 

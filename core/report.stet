@@ -14,6 +14,8 @@ pub fn describe_advice(advice: Advice) -> Text {
 fn describe_action(advice: Advice) -> Text {
   if_left = brief(advice.cost_if_left)
   match advice.action {
+    :hold if advice.is_awaiting_repeat =>
+      "Hold, and measure again. The last measurement jumped, so check that it was read correctly."
     :hold => "Hold. The next measurement is expected to cost {if_left}."
     :adjust(correction) => {
       // An amount is exact, so it only loses the rounding error of a float.

@@ -89,6 +89,11 @@ test "an ordinary log always gets sound advice" (
     == advise(log.filter(event => event is not :unconfirmed(_)), geared, priced, Int(horizon) + 1)
 
   match advice.action {
+    :hold if advice.is_awaiting_repeat => {
+      expect advice.forecast_error.abs() > advice.band
+      repeated = advise(log_of(advice.untouched + advice.untouched.last_items(1)), geared, priced)
+      expect not repeated.is_awaiting_repeat
+    }
     :hold => expect advice.forecast_error.abs() <= advice.band + 1e-9
     :adjust(correction) => {
       expect correction.error_after.is_near(advice.forecast_error + correction.amount, 1e-9)
@@ -119,4 +124,25 @@ test "the expected cost of the next measurement is what it costs on average" {
   }
 
   expect is_within(actual, expected, 0.05)
+}
+
+fn steady_then(latest: [F64]) -> List<Event> {
+  log_of(wandering(1, 100, 0.0, 0.2).map(noise => machine.target + noise) + latest)
+}
+
+test "the machine isn't moved on the word of one wild measurement, such as a misplaced point" {
+  advice = advise(steady_then([each(100.5, 1.005)]), machine, costs)
+  expect advice.action == :hold
+  expect advice.is_awaiting_repeat
+}
+
+test "a jump is corrected once a second measurement shows it too" {
+  advice = advise(steady_then([30.0, 30.0]), machine, costs)
+  expect not advice.is_awaiting_repeat
+  expect -40 <= steps_of(advice.action) <= -36
+}
+
+test "a jump that a confirmed correction explains isn't wild" {
+  advice = advise(steady_then([]) + [:confirmed(40), :measured(30.0)], machine, costs)
+  expect steps_of(advice.action) == -40
 }

@@ -51,3 +51,8 @@ test "a review tells corrections that paid from those that only helped" {
   found = review([:confirmed(-2), :measured(10.0)], machine, Costs { ..costs, adjustment })
   expect "{found}".starts_with("Past corrections {words}")
 }
+
+test "advice to hold for a second measurement says so" {
+  advice = advise([:measured(10.0), :measured(10.1), :measured(101.0)], machine, costs)
+  expect "{advice}".starts_with("Hold, and measure again. The last measurement jumped")
+}
