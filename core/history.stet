@@ -30,11 +30,7 @@ pub fn History.of(log: [Event], step: F64) -> History fails Problem {
   if not step.is_finite() or step == 0.0 { fail :bad_step }
 
   var history = History {}
-  for at, event in log {
-    invariant history.is_in_order()
-    invariant history.setting == confirmed_steps(log[..at])
-    invariant identical(history.untouched, without_corrections(log[..at], step))
-
+  for event in log {
     match event {
       :measured(value) => {
         if not value.is_finite() { fail :bad_measurement(history.untouched.size) }

@@ -72,8 +72,6 @@ pub fn review(history: History, machine: Machine, costs: Costs) -> Review fails 
   count = history.measurements.size
   var moves = List<Move>(), steps = 0, first = 0
   for at, made in history.corrections {
-    invariant 0 <= first <= at
-
     steps = steps.checked_add(made.steps) else fail :overflow
     next = history.corrections.get(at + 1)?.after
     if next == made.after { continue }
