@@ -28,3 +28,48 @@ test "one mistyped reading doesn't make a harmful correction look as if it paid 
   expect advice.action is :adjust(correction) and correction.steps == 5
   expect advice.review == found
 }
+
+// A reading that's this many steps from the one before, and the corrections that came between them.
+type Change = Int where -5 <= it <= 5
+data Reading { corrections: List<i8>, change: Change }
+
+fn ordinary_log(readings: [Reading]) -> List<Event> {
+  var log = log_of(good[..4]), steps = 0
+  for reading in readings {
+    for correction in reading.corrections {
+      log.push(:confirmed(correction))
+      steps += correction
+    }
+
+    steps += reading.change
+    log.push(:measured(lathe.target + F64(steps) * lathe.step))
+  }
+
+  log
+}
+
+test "a wild reading of any size, anywhere but last, changes no advice and no verdict" (
+  readings: List<Reading>,
+  place: u16,
+  power: u8,
+  is_low: Bool,
+) {
+  log = ordinary_log(readings)
+  at = Int(place) % log.size
+
+  // Every event moves the readings by less than 2, so this is far from them all.
+  distance = 2.0 * F64(log.size) * 10.0.powi(power)
+  typo = if is_low { lathe.target - distance } else { lathe.target + distance }
+  mistyped = log[..at] + [:measured(typo)] + log[at..]
+
+  expected = advise(log, lathe, costs)
+  advice = advise(mistyped, lathe, costs)
+  expect advice.action == expected.action
+  expect advice.is_awaiting_repeat == expected.is_awaiting_repeat
+  expect advice.forecast_error == expected.forecast_error and advice.band == expected.band
+  expect advice.cost_if_left == expected.cost_if_left
+  expect advice.process.drift == expected.process.drift
+  expect advice.process.noise == expected.process.noise
+  expect advice.review.overall == expected.review.overall
+  expect review(mistyped, lathe, costs) == advice.review
+}
