@@ -48,18 +48,23 @@ demo/main.stet runs a simulated filler for two shifts, one corrected after every
 
 | Call | What it returns |
 |-|-|
-| `advise(log, machine, costs)` | `:hold` or `:adjust`, with the steps, the forecast error, the band, and the next measurement's expected cost with and without acting. It includes the next three results too. |
+| `advise(log, machine, costs)` | `:hold` or `:adjust`, with the steps, the forecast error, the band, and the next measurement's expected cost with and without acting. It includes the next three results too, and the `strays` that it left out. |
 | `reconstruct(log, step)` | What each measurement would have been without any corrections. |
-| `separate(untouched)` | The size of the drift and of the noise, and the level under each measurement. |
+| `separate(untouched)` | The size of the drift and of the noise, and the level under each measurement. It leaves nothing out. |
 | `review(log, machine, costs)` | Past corrections against doing nothing, `overall` and for each of the `moves`. Each comparison's `verdict()` is `:paid_off`, `:not_worth_it`, `:made_worse` or `:nothing_to_judge`. |
 | `band(drift, machine, costs, horizon)` | The band alone, to see what another cost or a finer step would change. |
 
 Bad input fails with a `Problem` that says what's wrong, such as a number that isn't finite, or fewer than 3 measurements to advise on. A million measurements take about a second.
 
 ## What to know
-- **A correction has to pay for itself within a horizon.** By default that's as many measurements as the log has. If the run ends after 20 more, pass `horizon: 20` to `advise`.
+- **A correction has to pay for itself within a horizon.** By default that's as many measurements as the log has, less its strays. If the run ends after 20 more, pass `horizon: 20` to `advise`.
 - **Measurements should be evenly spaced,** and a correction should take its full effect before the next one. Estimates from fewer than about 30 are rough.
-- **A lone jump gets a second look.** If the last change is more than twice any before it, leaving corrections aside, the advice is to hold and `is_awaiting_repeat` is set. If it was a misreading, take it out of the log, since every measurement there is believed.
+- **A lone jump gets a second look.** If the last change is more than twice any before it, leaving corrections and strays aside, the advice is to hold and `is_awaiting_repeat` is set. Measure again: a jump that lasts is corrected, and a wild one that doesn't becomes a stray.
+- **Strays, such as mistyped readings, are left out.** They're found once, over the whole reconstruction.
+  - The usual change is the median size of the changes between successive measurements (the smaller, of two middle ones), or one step if that's larger. A stray is more than ten usual changes above both its neighbors, or more than ten below both. The first measurement is compared with the next two, and the last is never a stray.
+  - The action, forecast, band, drift and noise are as if the strays had been deleted, and every comparison of past corrections leaves them out on both sides. Corrections beside them still count.
+  - Advice and reviews list their positions in `strays`, from 0. Their words say how many there were and which was the latest, from 1. The reconstruction keeps every measurement, and positions and levels line up with it.
+- **Not every misreading is a stray, nor every stray a misreading.** Small misreadings are believed, and so are two alike in a row, and everything in a log of fewer than five measurements. A review believes the last measurement too. Correct those in the log yourself. One truly wild part is left out just as a typo is, and so is a good reading between two wild ones on the same side.
 - **Drift is modeled as a random walk under noise** (Box and Jenkins's bounded adjustment). Steady wear is followed with some lag, and isn't anticipated. Nor are cycles.
 - **One move's verdict may be luck,** since it rests on the measurements until the next move, and there may be just one. The overall verdict says more.
 

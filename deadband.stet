@@ -12,6 +12,7 @@ import ./core/history { History }
 import ./core/problem
 import ./core/review as reviews
 import ./core/setup
+import ./core/strays { Strays }
 
 pub type Event = history.Event
 pub type Machine = setup.Machine
@@ -26,11 +27,12 @@ pub type Move = reviews.Move
 pub type Comparison = reviews.Comparison
 pub type Verdict = reviews.Verdict
 
-// Says whether to correct the machine now, and by how much, given its log so far.
+// Says whether to correct the machine now, and by how much, given its log so far. Strays, such
+// as mistyped measurements, are left out, and the advice lists them.
 //
 // A correction has `horizon` measurements in which to pay for itself. If the run ends soon, pass
-// the number that are left. By default it's as many as the log has, since a short log is no
-// evidence about a long future.
+// the number that are left. By default it's as many as the log has without its strays, since a
+// short log is no evidence about a long future.
 pub fn advise(log: [Event], machine: Machine, costs: Costs, horizon: Int? = none) -> Advice
     fails Problem {
   claim if succeeds and result.forecast_error.abs() <= result.band { result.action is :hold }
@@ -47,11 +49,13 @@ pub fn advise(log: [Event], machine: Machine, costs: Costs, horizon: Int? = none
   machine.check()
   costs.check()
   past = History.of(log, machine.step)
-  process = Process.fit(past.untouched)
-  half_width = band(process.drift, machine, costs, horizon else past.untouched.size)
+  strays = Strays.find(past.untouched, machine.step)
+  believed = strays.leave_out(past.untouched)
+  process = Process.fit(believed)
+  half_width = band(process.drift, machine, costs, horizon else believed.size)
   forecast = Forecast(process, machine, past.setting)
   proposed = forecast.action(half_width, costs)
-  is_awaiting_repeat = proposed is :adjust(_) and drifts.ends_with_jump(past.untouched)
+  is_awaiting_repeat = proposed is :adjust(_) and drifts.ends_with_jump(believed)
   action = if is_awaiting_repeat { Action.hold } else { proposed }
   forecast_error = forecast.error_at(past.setting)
   error_if_followed = match action {
@@ -67,8 +71,9 @@ pub fn advise(log: [Event], machine: Machine, costs: Costs, horizon: Int? = none
     cost_if_left: forecast.expected_cost(forecast_error, costs),
     cost_if_followed: forecast.expected_cost(error_if_followed, costs),
     untouched: past.untouched,
-    process,
-    review: reviews.review(past, machine, costs),
+    strays: strays.positions(),
+    process: Process { ..process, levels: strays.line_up(process.levels) },
+    review: reviews.review(past, strays, machine, costs),
   }
 }
 
@@ -81,14 +86,16 @@ pub fn reconstruct(log: [Event], step: F64) -> List<F64> fails Problem {
 }
 
 // Separates lasting drift from passing noise, in measurements of a process that wasn't corrected,
-// such as those that `reconstruct` returns.
+// such as those that `reconstruct` returns. It believes them all.
 pub fn separate(untouched: [F64]) -> Process fails Problem { Process.fit(untouched) }
 
-// Compares the corrections in a log with doing nothing, both as a whole and one at a time.
+// Compares the corrections in a log with doing nothing, both as a whole and one at a time. Strays
+// are left out, and the review lists them.
 pub fn review(log: [Event], machine: Machine, costs: Costs) -> Review fails Problem {
   machine.check()
   costs.check()
-  reviews.review(History.of(log, machine.step), machine, costs)
+  past = History.of(log, machine.step)
+  reviews.review(past, Strays.find(past.untouched, machine.step), machine, costs)
 }
 
 // Returns how far the forecast may be from the target, on either side, before a correction is worth

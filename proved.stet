@@ -39,7 +39,7 @@ pub fn higher_cost_never_narrows_advice(
     machine.step,
     costs,
     higher,
-    horizon else cheap.untouched.size,
+    horizon else cheap.untouched.size - cheap.strays.size,
   )
   cheap.band <= dear.band and (cheap.action is :adjust(_) or dear.action is :hold)
 }

@@ -22,7 +22,7 @@ pub data Correction {
 pub data Advice {
   action: Action,
   // Whether the action is to hold only because the last measurement is a lone jump, which may be a
-  // misreading. If it is one, take it out of the log.
+  // misreading. The next measurement will tell.
   is_awaiting_repeat: Bool,
   // How far above the target the next measurement is forecast to be, if nothing more is done.
   forecast_error: F64,
@@ -34,7 +34,9 @@ pub data Advice {
   cost_if_followed: F64,
   // What each measurement would have been without any corrections.
   untouched: List<F64>,
-  // The drift and noise in those.
+  // The positions in `untouched`, from 0, of the measurements that were left out as strays.
+  strays: List<Size>,
+  // The drift and noise in the rest. Its levels line up with `untouched`, strays included.
   process: Process,
   // How past corrections compare with doing nothing.
   review: Review,

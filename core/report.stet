@@ -26,7 +26,15 @@ fn describe_action(advice: Advice) -> Text {
   }
 }
 
+// Advice ends with its review, so this is also where advice tells of its strays.
 pub fn describe_review(review: Review) -> Text {
+  corrections = describe_corrections(review)
+  latest = review.strays.last() else return corrections
+  count = review.strays.size.with_noun("stray measurement")
+  "{corrections}\nLeft out {count}. The latest was measurement {(latest + 1).with_commas()}."
+}
+
+fn describe_corrections(review: Review) -> Text {
   overall = review.overall
   verdict = match overall.verdict() {
     :nothing_to_judge => return "There are no past corrections to judge yet."

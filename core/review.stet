@@ -5,6 +5,7 @@ import ./history { History }
 import ./problem { Problem }
 import ./report
 import ./setup { Costs, Machine }
+import ./strays { Strays }
 
 // Costs that differ by less than this share are a tie. Otherwise rounding would decide the verdict
 // on a correction that moved the process from 0.1 too high to 0.1 too low.
@@ -14,9 +15,10 @@ pub type Verdict =
   | paid_off          // It saved more than it cost.
   | not_worth_it      // It did no harm, but didn't save more than it cost.
   | made_worse        // It left the process further from the target, whatever it cost to make.
-  | nothing_to_judge  // No correction has been followed by a measurement.
+  | nothing_to_judge  // No correction has been followed by a measurement, other than a stray.
 
 // A stretch of measurements as they were, beside the same stretch without some corrections.
+// Strays are left out of both.
 pub data Comparison {
   measurements: Size,
   corrections: Size,
@@ -48,7 +50,7 @@ fn clearly_exceeds(a: F64, b: F64) -> Bool { a > b and a - b > tie * a }
 
 // The corrections that were made between one measurement and the next. There's usually just one.
 pub data Move {
-  // How many measurements came before it.
+  // How many measurements came before it, strays included.
   after: Size,
   steps: Int,
   // The measurements from this move until the next, with it and without it. Earlier moves stay in.
@@ -60,14 +62,17 @@ pub data Review {
   // last measurement, since they've had no chance to pay.
   overall: Comparison,
   moves: List<Move>,
+  // The positions, from 0, of the measurements that every comparison leaves out.
+  strays: List<Size>,
 }
 
 pub Review is Shown {
   fn text(self) -> Text { report.describe_review(self) }
 }
 
-pub fn review(history: History, machine: Machine, costs: Costs) -> Review fails Problem {
-  proved require history.is_in_order()
+pub fn review(history: History, strays: Strays, machine: Machine, costs: Costs) -> Review
+    fails Problem {
+  proved require history.is_in_order(), strays.marks.size == history.measurements.size
 
   count = history.measurements.size
   var moves = List<Move>(), steps = 0, first = 0
@@ -76,7 +81,7 @@ pub fn review(history: History, machine: Machine, costs: Costs) -> Review fails 
     next = history.corrections.get(at + 1)?.after
     if next == made.after { continue }
 
-    actual = history.measurements[made.after..(next else count)]
+    actual = strays.leave_out(history.measurements[made.after..(next else count)], made.after)
     without = actual.map(value => value - F64(steps) * machine.step)
     comparison = compare(actual, without, at + 1 - first, machine.target, costs)
     moves.push(Move { after: made.after, steps, comparison })
@@ -85,8 +90,14 @@ pub fn review(history: History, machine: Machine, costs: Costs) -> Review fails 
   }
 
   judged = history.corrections.count(made => made.after < count)
-  overall = compare(history.measurements, history.untouched, judged, machine.target, costs)
-  Review { overall, moves }
+  overall = compare(
+    strays.leave_out(history.measurements),
+    strays.leave_out(history.untouched),
+    judged,
+    machine.target,
+    costs,
+  )
+  Review { overall, moves, strays: strays.positions() }
 }
 
 fn compare(

@@ -15,3 +15,22 @@ pub fn wandering(seed: Int, count: Size, drift: F64, noise: F64) -> List<F64> {
 pub fn is_within(actual: F64, expected: F64, share: F64) -> Bool {
   (actual - expected).abs() <= share * expected.abs()
 }
+
+// The rule for strays, slowly and in whole steps. It returns their positions.
+pub fn strays_in(values: [Int]) -> List<Size> {
+  if values.size < 5 { return [] }
+
+  var changes = List<Int>(), found = List<Size>()
+  for at in 1..values.size { changes.push((values[at] - values[at - 1]).abs()) }
+  changes.sort()
+  usual = max(changes[changes.size.ceil_div(2) - 1], 1)
+
+  for at in 0..values.size - 1 {
+    others = if at == 0 { [values[1], values[2]] } else { [values[at - 1], values[at + 1]] }
+    is_high = others.all(other => values[at] > other + 10 * usual)
+    is_low = others.all(other => values[at] < other - 10 * usual)
+    if is_high or is_low { found.push(at) }
+  }
+
+  found
+}

@@ -56,3 +56,15 @@ test "advice to hold for a second measurement says so" {
   advice = advise([:measured(10.0), :measured(10.1), :measured(101.0)], machine, costs)
   expect "{advice}".starts_with("Hold, and measure again. The last measurement jumped")
 }
+
+test "advice and reviews say once how many strays were left out, and which was the latest" {
+  (first, words) = each(
+    (10.0, "Left out 1 stray measurement. The latest was measurement 7."),
+    (1.0, "Left out 2 stray measurements. The latest was measurement 7."),
+  )
+  var log = [first, 10.0, 10.1, 10.0, 9.9, 10.0, 100.0, 10.0].map(value => Event.measured(value))
+  log.insert(3, :confirmed(each(0, 1)))  // With 0, there are no corrections to judge.
+  for text in ["{advise(log, machine, costs)}", "{review(log, machine, costs)}"] {
+    expect text.ends_with(".\n{words}") and text.count("stray") == 1
+  }
+}

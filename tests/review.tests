@@ -1,5 +1,5 @@
 import deadband { Comparison, Costs, Event, Machine, review }
-import ./helpers { is_within, wandering }
+import ./helpers { is_within, strays_in, wandering }
 
 const machine = Machine { target: 10.0, step: 0.5 }
 const costs = Costs { adjustment: 3.0, off_target: 1.0 }
@@ -85,15 +85,29 @@ test "a target or a cost that makes no sense is refused" {
 // A line of a log in whole numbers, for a machine whose target is 0 and whose step is 1.
 type Line = measured(i8) | confirmed(i8) | unconfirmed(i8)
 
+fn strays_of(lines: [Line]) -> List<Size> {
+  var untouched = List<Int>(), setting = 0
+  for line in lines {
+    if line is :confirmed(steps) { setting += steps }
+    if line is :measured(value) { untouched.push(Int(value) - setting) }
+  }
+
+  strays_in(untouched)
+}
+
 // Runs the log again without the corrections in `undone`, and adds up the squared errors of the
-// measurements in `counted`. Both are given as counts of earlier measurements, up to but not
-// including the second.
+// measurements in `counted`, other than strays. Both are given as counts of earlier measurements,
+// up to but not including the second.
 fn replay(lines: [Line], undone: (Int, Int), counted: (Int, Int)) -> Int {
+  strays = strays_of(lines)
   var seen = 0, removed = 0, total = 0
   for line in lines {
     if line is :confirmed(steps) and undone.0 <= seen < undone.1 { removed += steps }
     if line is :measured(value) {
-      if counted.0 <= seen < counted.1 { total += (Int(value) - removed).pow(2) }
+      if counted.0 <= seen < counted.1 and not strays.has(seen) {
+        total += (Int(value) - removed).pow(2)
+      }
+
       seen += 1
     }
   }
@@ -116,6 +130,8 @@ test "a review agrees with running the log again in whole numbers" (lines: List<
   })
 
   found = review(log, Machine { target: 0.0, step: 1.0 }, costs)
+  expect found.strays == strays_of(lines)
+
   all = (0, lines.size)
   expect_totals(found.overall, replay(lines, (0, 0), all), replay(lines, all, all))
   expect found.moves.sum(move => move.comparison.corrections)

@@ -14,13 +14,14 @@ test "one mistyped reading doesn't move a good machine" {
   expect advice.forecast_error.is_near(0.00143, 0.000005)
   expect advice.band.is_near(0.0212, 0.00005)
   expect advice.untouched == good + [100.1, 10.0]
+  expect advice.strays == [6]
 }
 
 test "one mistyped reading doesn't make a harmful correction look as if it paid off" {
   log = log_of([10.0, 10.01, 9.99]) + [:confirmed(-5)] + log_of([9.95, 99.6, 9.94, 9.95])
   found = review(log, lathe, costs)
   expect found.overall.verdict() == :made_worse
-  expect found.overall.measurements == 6
+  expect found.strays == [4] and found.overall.measurements == 6
   expect found.overall.off_target_with.is_near(14.08, 1e-9)
   expect found.overall.off_target_without.is_near(0.48, 1e-9)
 
@@ -72,4 +73,10 @@ test "a wild reading of any size, anywhere but last, changes no advice and no ve
   expect advice.process.noise == expected.process.noise
   expect advice.review.overall == expected.review.overall
   expect review(mistyped, lathe, costs) == advice.review
+
+  position = log[..at].count(event => event is :measured(_))
+  expect advice.strays == [position] and advice.review.strays == [position]
+  var levels = copy advice.process.levels
+  expect levels.remove(position) == expected.process.levels[max(position - 1, 0)]
+  expect levels == expected.process.levels
 }

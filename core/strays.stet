@@ -1,0 +1,87 @@
+// Finds the measurements that are too far from their neighbors to be believed, such as mistyped
+// ones, and leaves them out.
+
+import sorted
+
+// In a shorter log, one wild measurement can make most of the changes.
+const fewest_measurements = 5
+
+// A stray is more than this many usual changes from both its neighbors.
+const usual_changes_allowed = 10.0
+
+// A distance that's over the limit by less than this share is on it. Otherwise rounding would
+// decide whether 1.1 is more than ten steps of 0.01 from 1.0.
+const tie = 1e-9
+
+// For each measurement of a log, whether it's a stray.
+pub type Strays { pub readonly marks: List<Bool> }
+
+// `untouched` is the reconstruction, so a jump that a confirmed correction explains isn't a stray.
+pub fn Strays.find(untouched: [F64], step: F64) -> Strays {
+  claim result.marks.size == untouched.size
+
+  var marks = List.filled(untouched.size, false)
+  if untouched.size >= fewest_measurements {
+    limit = usual_changes_allowed * usual_change(untouched, step) * (1.0 + tie)
+    marks[0] = stands_out(untouched[0], untouched[1], untouched[2], limit)
+    for at in 1..untouched.size - 1 {
+      marks[at] = stands_out(untouched[at], untouched[at - 1], untouched[at + 1], limit)
+    }
+  }
+
+  Strays { marks }
+}
+
+// The median size of a change (the smaller, of two middle ones), or one step if that's larger.
+fn usual_change(values: [F64], step: F64) -> F64 {
+  require values.size >= 2
+
+  var changes = List.filled_by(values.size - 1, at => (values[at + 1] - values[at]).abs())
+  middle = (changes.size - 1) / 2
+  sorted.select_nth(edit changes, middle, (a, b) => a < b)
+  max(changes[middle], step.abs())
+}
+
+fn stands_out(value: F64, one: F64, other: F64, limit: F64) -> Bool {
+  (value - one > limit and value - other > limit) or (one - value > limit and other - value > limit)
+}
+
+// Where the strays are among the measurements, from 0 and in order.
+pub fn Strays.positions(self) -> List<Size> {
+  var positions = List<Size>()
+  for at, is_stray in @marks {
+    if is_stray { positions.push(at) }
+  }
+
+  positions
+}
+
+// Returns `values` without the strays. They're a stretch of the log that begins at `start`.
+pub fn Strays.leave_out(self, values: [F64], start: Size = 0) -> List<F64> {
+  proved require start + values.size <= @marks.size
+
+  var kept = List<F64>()
+  for at, value in values {
+    if not @marks[start + at] { kept.push(value) }
+  }
+
+  kept
+}
+
+// Takes a level for each measurement that was kept, and returns one for every measurement. A stray
+// gets the level before it, or the first level if there's none before.
+pub fn Strays.line_up(self, levels: [F64]) -> List<F64> {
+  proved require 1 <= levels.size == @marks.count(is_stray => not is_stray)
+
+  var lined_up = List<F64>(), level = levels[0], next = 0
+  for is_stray in @marks {
+    if not is_stray {
+      level = levels[next]
+      next += 1
+    }
+
+    lined_up.push(level)
+  }
+
+  lined_up
+}
