@@ -1,4 +1,5 @@
-import deadband { Costs, Event, Machine, advise, review }
+import deadband { Costs, Event, Machine, advise, review, separate }
+import ./helpers { strays_in }
 
 const lathe = Machine { target: 10.0, step: 0.01 }
 const costs = Costs { adjustment: 5.0, off_target: 4.0, distance: 0.05 }
@@ -28,6 +29,112 @@ test "one mistyped reading doesn't make a harmful correction look as if it paid 
   advice = advise(log, lathe, costs)
   expect advice.action is :adjust(correction) and correction.steps == 5
   expect advice.review == found
+}
+
+test "a jump at the end still gets a second look, though an earlier stray was larger" {
+  advice = advise(log_of(good + [100.1, 10.0, 10.01, 1.002]), lathe, costs)
+  expect advice.strays == [6]
+  expect advice.action == :hold and advice.is_awaiting_repeat
+}
+
+test "a drifting machine is corrected in spite of a stray" {
+  advice = advise(log_of([10.0, 10.01, 10.03, 10.04, 1.005, 10.07, 10.08, 10.10]), lathe, costs)
+  expect advice.strays == [4]
+  expect advice.action is :adjust(correction) and correction.steps == -10
+}
+
+test "the first measurement is compared with the next two" {
+  first = advise(log_of([100.1] + good), lathe, costs)
+  expect first.strays == [0] and first.action == :hold and first.band.is_near(0.023, 0.00005)
+
+  second = advise(log_of([10.01, 100.1, 9.99, 10.02, 10.0, 9.98]), lathe, costs)
+  expect second.strays == [1] and second.action == :hold
+}
+
+test "a jump that lasts isn't a stray" {
+  advice = advise(log_of(good + [10.5, 10.5]), lathe, costs)
+  expect advice.strays.is_empty()
+  expect advice.action is :adjust(correction) and correction.steps == -50
+}
+
+test "a jump that corrections explain isn't a stray" {
+  log = log_of(good) + [:confirmed(50), :measured(10.5), :confirmed(-50), :measured(10.0)]
+  advice = advise(log, lathe, costs)
+  expect advice.strays.is_empty() and advice.action == :hold
+  expect advice.review.overall.verdict() == :made_worse
+}
+
+test "ten usual changes are believed, and eleven aren't" {
+  machine = Machine { target: 0.0, step: 1.0 }
+  plain = Costs { adjustment: 5.0, off_target: 1.0 }
+  ten = advise(log_of([0.0, 0.0, 0.0, 10.0, 0.0, 0.0]), machine, plain)
+  expect ten.strays.is_empty()
+  expect ten.action is :adjust(correction) and correction.steps == -2
+
+  eleven = advise(log_of([0.0, 0.0, 0.0, 11.0, 0.0, 0.0]), machine, plain)
+  expect eleven.strays == [3] and eleven.action == :hold and eleven.forecast_error == 0.0
+}
+
+test "exactly ten steps are believed, however they're rounded" {
+  hundredths = each(100, 250, 1000, 49_999)
+  (steps, count) = each((10, 0), (-10, 0), (11, 1), (-11, 1))
+  values = [0, 0, steps, 0, 0].map(offset => F64(hundredths + offset) / 100.0)
+  expect review(log_of(values), lathe, costs).strays.size == count
+}
+
+test "a log of four measurements has no strays, and one of five can" {
+  expect advise(log_of([100.1] + good[..3]), lathe, costs).strays.is_empty()
+  expect advise(log_of([100.1] + good[..4]), lathe, costs).strays == [0]
+}
+
+test "even the largest number is just a stray" {
+  typo = each(F64.max_value(), -F64.max_value())
+  log = log_of(good) + [:confirmed(1)] + log_of([typo, -typo, 10.0])
+  advice = advise(log, lathe, costs)
+  expect advice.strays == [6, 7] and advice.action == :hold
+}
+
+test "the default horizon doesn't count strays" {
+  // Being a step off costs 0.16 a measurement, so it takes 32 of them to earn back 5.
+  expect advise(log_of([100.1] + List.filled(31, 10.01)), lathe, costs).action == :hold
+  expect advise(log_of([100.1] + List.filled(32, 10.01)), lathe, costs).action is :adjust(_)
+}
+
+test "corrections on either side of a stray are separate moves, and both are paid for" {
+  log = log_of(good) + [:confirmed(2), :measured(100.1), :confirmed(3), :measured(10.05)]
+  found = review(log, lathe, costs)
+  expect found.moves.map(move => (move.after, move.steps, move.comparison.verdict()))
+    == [(6, 2, :nothing_to_judge), (7, 3, :made_worse)]
+  expect found.overall.spent == 10.0
+}
+
+test "separating a bare list believes every number" {
+  expect separate(good + [100.1, 10.0]).noise > 10.0
+}
+
+// Changes are mostly small, so that medians, ties and strays beside strays all come up.
+type Spot = near(Change) | far(i8)
+
+test "strays are those that the rule names, and advice is that of the rest" (spots: List<Spot>) {
+  steps = [0, 0, 0].list() + spots.map(spot => match spot {
+    :near(offset) => offset / 3
+    :far(offset) => Int(offset)
+  })
+
+  // The padding goes at either end, so that the first and last measurements are drawn too.
+  whole = if each(false, true) { steps } else { steps.reversed() }
+  machine = Machine { target: 0.0, step: each(0.25, -0.25) }
+  values = whole.map(count => F64(count) * 0.25)
+  advice = advise(log_of(values), machine, costs)
+  expect advice.strays == strays_in(whole)
+  expect advice.untouched == values and advice.process.levels.size == values.size
+
+  var rest = copy values
+  for at in reverse 0..advice.strays.size { _ = rest.remove(advice.strays[at]) }
+  process = separate(rest)
+  expect advice.process.drift == process.drift and advice.process.noise == process.noise
+  expect advice.forecast_error == process.levels[rest.size - 1]
+  expect advice.review.overall.measurements == rest.size
 }
 
 // A reading that's this many steps from the one before, and the corrections that came between them.
