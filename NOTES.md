@@ -1,7 +1,7 @@
 # Notes
 
 ## Open questions about the spec
-None.
+- **Should the first measurement be compared with a third that's itself a stray?** The rule says so, and we follow it, but there it clashes with rule 7. In a log that begins 100.1, 10.0, 50 and stays near 10, the 100.1 is a stray. With 200 for the 50 it's believed, and the advice can change. Comparing the first with the fourth in that case would be one way to mend it.
 
 ## Rules that must always hold
 1. I'm never told to adjust while the forecast error is inside the band.
@@ -10,7 +10,7 @@ None.
 4. Only corrections that I confirmed enter the reconstruction.
 5. A correction that I'm advised to make brings the forecast closer to the target, and once I've confirmed it, I'm not told to adjust again until I've measured again.
 6. Corrections that left my process further from its target are never reported as having helped.
-7. How far out a stray lies never changes what I'm told to do, or a verdict.
+7. How far out a stray lies never changes what I'm told to do, or a verdict (but see the open question).
 8. A log without strays is taken as it stands: every measurement in it counts.
 9. No measurement is left out without my being told.
 

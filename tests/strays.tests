@@ -51,6 +51,12 @@ test "the first measurement is compared with the next two" {
   expect second.strays == [1] and second.action == :hold
 }
 
+// This is the open question in NOTES.md.
+test "a wild first measurement is believed if the third is wilder, on the same side" {
+  expect advise(log_of([100.1, 10.0, 50.0] + good), lathe, costs).strays == [0, 1, 2]
+  expect advise(log_of([100.1, 10.0, 200.0] + good), lathe, costs).strays == [1, 2]
+}
+
 test "a jump that lasts isn't a stray" {
   advice = advise(log_of(good + [10.5, 10.5]), lathe, costs)
   expect advice.strays.is_empty()
