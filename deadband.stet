@@ -46,6 +46,12 @@ pub fn advise(log: [Event], machine: Machine, costs: Costs, horizon: Int? = none
     identical(result.untouched, history.without_corrections(log, machine.step))
   }
 
+  claim if succeeds { result.process.levels.size == result.untouched.size }
+  claim if succeeds {
+    result.review.overall.measurements + result.strays.size == result.untouched.size
+      and result.review.strays == result.strays
+  }
+
   machine.check()
   costs.check()
   past = History.of(log, machine.step)

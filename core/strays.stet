@@ -48,6 +48,9 @@ fn stands_out(value: F64, one: F64, other: F64, limit: F64) -> Bool {
 
 // Where the strays are among the measurements, from 0 and in order.
 pub fn Strays.positions(self) -> List<Size> {
+  claim every at in 0..@marks.size { result.has(at) == @marks[at] }
+  claim result.size == @marks.count(is_stray => is_stray)
+
   var positions = List<Size>()
   for at, is_stray in @marks {
     if is_stray { positions.push(at) }
@@ -59,6 +62,8 @@ pub fn Strays.positions(self) -> List<Size> {
 // Returns `values` without the strays. They're a stretch of the log that begins at `start`.
 pub fn Strays.leave_out(self, values: [F64], start: Size = 0) -> List<F64> {
   proved require start + values.size <= @marks.size
+
+  claim result.size == @marks[start..start + values.size].count(is_stray => not is_stray)
 
   var kept = List<F64>()
   for at, value in values {
@@ -72,6 +77,8 @@ pub fn Strays.leave_out(self, values: [F64], start: Size = 0) -> List<F64> {
 // gets the level before it, or the first level if there's none before.
 pub fn Strays.line_up(self, levels: [F64]) -> List<F64> {
   proved require 1 <= levels.size == @marks.count(is_stray => not is_stray)
+
+  claim result.size == @marks.size
 
   var lined_up = List<F64>(), level = levels[0], next = 0
   for is_stray in @marks {
