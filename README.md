@@ -76,9 +76,13 @@ For every call that returns an answer:
 - The reconstruction is each measurement less the corrections that were confirmed before it, and nothing else.
 - An advised correction brings the forecast closer to the target. If you confirm it and ask again, the advice is to hold.
 - A verdict is `:paid_off` only if the comparison's costs with the corrections are below its cost without them, and `:made_worse` only if being off target cost more with them. Working out those costs is only tested.
+- The strays that advice or a review lists are as many as the measurements that its overall comparison leaves out. Advice lists the same ones as its review, and has a level for every measurement.
+- If two logs have the same corrections and the same strays, and differ only in how far out those lie, their advice has the same action, forecast error, band and overall comparison. Finding the strays is only tested.
 
 ## What's only tested
 - That ordinary input gets an answer, that an error outside the band is corrected to the nearest step (after a second look at a jump), and that unconfirmed corrections change no other part of the advice.
+- Which measurements are strays, against a slow version of the rule in whole numbers, and that the fit and each move's comparison leave out just those.
+- That adding one wild reading to an ordinary log, of any size and anywhere but last, changes no advice and no overall verdict, and that its size changes no move's verdict.
 - The drift, noise and levels, against the textbook's matrix formulas and simulated processes.
 - That the band costs within 1% of the best policy found by dynamic programming, for 16 mixes of step and cost.
 - That simulated machines run on the advice cost within 10% of ones whose true drift is known, and less than ones corrected every time.

@@ -1,6 +1,8 @@
 // Rules that compare two calls of the package. This file is only here for its proofs.
 
 import ./core/band as bands
+import ./core/history { History }
+import ./core/strays { Strays, marked_values_are_ignored, unmarked }
 import ./deadband { Costs, Event, Machine, advise, band }
 
 pub fn higher_cost_never_narrows_band(
@@ -56,4 +58,71 @@ pub fn confirmed_advice_is_not_repeated(
   :adjust(correction) = advise(log, machine, costs, horizon).action else return true
   next = advise(log + [:confirmed(correction.steps)], machine, costs, horizon)
   next.action is :hold and next.forecast_error == correction.error_after
+}
+
+// Two logs get the same advice and the same overall comparison if they have the same corrections
+// and the same strays, and differ only in how far out those lie.
+pub fn size_of_strays_changes_nothing(
+  log: [Event],
+  other: [Event],
+  machine: Machine,
+  costs: Costs,
+  horizon: Int?,
+) -> ProofOnly<Bool> {
+  claim if succeeds { result }
+
+  a = advise(log, machine, costs, horizon)
+  b = advise(other, machine, costs, horizon)
+  past_a = History.of(log, machine.step)
+  past_b = History.of(other, machine.step)
+  spec are_alike = a.strays == b.strays
+    and past_a.corrections == past_b.corrections
+    and past_a.setting == past_b.setting
+    and agree_except(past_a.measurements, past_b.measurements, a.strays)
+    and agree_except(a.untouched, b.untouched, a.strays)
+
+  spec marks = Strays.find(a.untouched, machine.step).marks
+  prove if are_alike {
+    every at in 0..marks.size {
+      marks[at] == Strays.find(b.untouched, machine.step).marks[at]
+    }
+  }
+
+  prove if are_alike { marks == Strays.find(b.untouched, machine.step).marks }
+  prove if are_alike {
+    identical(unmarked(a.untouched, marks), unmarked(b.untouched, marks))
+  } by {
+    marked_values_are_ignored(a.untouched, b.untouched, marks)
+  }
+
+  prove if are_alike {
+    identical(unmarked(past_a.measurements, marks), unmarked(past_b.measurements, marks))
+  } by {
+    marked_values_are_ignored(past_a.measurements, past_b.measurements, marks)
+  }
+
+  prove if are_alike { identical(a.process.drift, b.process.drift) }
+  prove if are_alike { identical(a.band, b.band) }
+  prove if are_alike { identical(a.forecast_error, b.forecast_error) }
+  prove if are_alike { a.is_awaiting_repeat == b.is_awaiting_repeat }
+  prove if are_alike { identical(a.action, b.action) }
+  prove if are_alike {
+    past_a.corrections.count(made => made.after < past_a.measurements.size)
+      == past_b.corrections.count(made => made.after < past_b.measurements.size)
+  }
+
+  prove if are_alike { identical(a.review.overall, b.review.overall) }
+  proof_only(
+    if are_alike {
+      identical(a.action, b.action)
+        and a.is_awaiting_repeat == b.is_awaiting_repeat
+        and identical(a.forecast_error, b.forecast_error)
+        and identical(a.band, b.band)
+        and identical(a.review.overall, b.review.overall)
+    }
+  )
+}
+
+spec fn agree_except(a: [F64], b: [F64], positions: [Size]) -> Bool {
+  a.size == b.size and every at in 0..a.size { positions.has(at) or identical(a[at], b[at]) }
 }

@@ -74,6 +74,15 @@ pub fn review(history: History, strays: Strays, machine: Machine, costs: Costs) 
     fails Problem {
   proved require history.is_in_order(), strays.marks.size == history.measurements.size
 
+  claim if succeeds {
+    identical(result.overall, compare_overall(history, strays, machine, costs))
+  }
+
+  claim if succeeds { result.strays == strays.positions() }
+  claim if succeeds {
+    result.overall.measurements + result.strays.size == history.measurements.size
+  }
+
   count = history.measurements.size
   var moves = List<Move>(), steps = 0, first = 0
   for at, made in history.corrections {
@@ -89,15 +98,18 @@ pub fn review(history: History, strays: Strays, machine: Machine, costs: Costs) 
     first = at + 1
   }
 
-  judged = history.corrections.count(made => made.after < count)
-  overall = compare(
-    strays.leave_out(history.measurements),
-    strays.leave_out(history.untouched),
-    judged,
-    machine.target,
-    costs,
-  )
+  overall = compare_overall(history, strays, machine, costs)
   Review { overall, moves, strays: strays.positions() }
+}
+
+fn compare_overall(history: History, strays: Strays, machine: Machine, costs: Costs) -> Comparison
+    fails Problem {
+  proved require history.is_in_order(), strays.marks.size == history.measurements.size
+
+  actual = strays.leave_out(history.measurements)
+  without = strays.leave_out(history.untouched)
+  judged = history.corrections.count(made => made.after < history.measurements.size)
+  compare(actual, without, judged, machine.target, costs)
 }
 
 fn compare(

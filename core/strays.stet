@@ -64,6 +64,7 @@ pub fn Strays.leave_out(self, values: [F64], start: Size = 0) -> List<F64> {
   proved require start + values.size <= @marks.size
 
   claim result.size == @marks[start..start + values.size].count(is_stray => not is_stray)
+  claim identical(result, unmarked(values, @marks[start..]))
 
   var kept = List<F64>()
   for at, value in values {
@@ -71,6 +72,23 @@ pub fn Strays.leave_out(self, values: [F64], start: Size = 0) -> List<F64> {
   }
 
   kept
+}
+
+pub spec fn unmarked(values: [F64], marks: [Bool]) -> [F64] {
+  last = values.last() else return []
+  earlier = unmarked(values[..values.size - 1], marks)
+  if marks.get(values.size - 1) == true { earlier } else { earlier + [last] }
+}
+
+pub proof fn marked_values_are_ignored(a: [F64], b: [F64], marks: [Bool]) {
+  require a.size == b.size <= marks.size
+  require every at in 0..a.size { marks[at] or identical(a[at], b[at]) }
+
+  claim identical(unmarked(a, marks), unmarked(b, marks))
+
+  if a.size > 0 {
+    marked_values_are_ignored(a[..a.size - 1], b[..b.size - 1], marks)
+  }
 }
 
 // Takes a level for each measurement that was kept, and returns one for every measurement. A stray

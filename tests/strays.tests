@@ -186,6 +186,7 @@ test "a wild reading of any size, anywhere but last, changes no advice and no ve
   expect advice.process.noise == expected.process.noise
   expect advice.review.overall == expected.review.overall
   expect review(mistyped, lathe, costs) == advice.review
+  expect review(log[..at] + [:measured(1e300)] + log[at..], lathe, costs) == advice.review
 
   position = log[..at].count(event => event is :measured(_))
   expect advice.strays == [position] and advice.review.strays == [position]
