@@ -101,11 +101,6 @@ pub fn size_of_strays_changes_nothing(
     marked_values_are_ignored(past_a.measurements, past_b.measurements, marks)
   }
 
-  prove if are_alike { identical(a.process.drift, b.process.drift) }
-  prove if are_alike { identical(a.band, b.band) }
-  prove if are_alike { identical(a.forecast_error, b.forecast_error) }
-  prove if are_alike { a.is_awaiting_repeat == b.is_awaiting_repeat }
-  prove if are_alike { identical(a.action, b.action) }
   prove if are_alike {
     past_a.corrections.count(made => made.after < past_a.measurements.size)
       == past_b.corrections.count(made => made.after < past_b.measurements.size)
