@@ -1,0 +1,39 @@
+import deadband { Costs, Event, Machine, advise }
+
+// Every log here is far from this target, so only a jump can make its advice a hold.
+const machine = Machine { target: -1000.0, step: 1.0 }
+const costs = Costs { adjustment: 1.0, off_target: 1.0 }
+
+fn log_of(values: [F64]) -> List<Event> { values.map(value => Event.measured(value)) }
+
+fn is_held(log: [Event], step: F64 = machine.step) -> Bool {
+  advice = advise(log, Machine { ..machine, step }, costs)
+  expect advice.is_awaiting_repeat == (advice.action == :hold)
+  advice.is_awaiting_repeat
+}
+
+test "a last change of twice the largest before it is believed, and one just over that isn't" {
+  (last, is_jump) = each((1.999, false), (2.0, false), (2.001, true))
+  direction = each(1.0, -1.0)
+
+  // The largest earlier change is 1, up or down, and comes first, in the middle or just before.
+  earlier = each([1.0, 0.0, 0.5, 0.0], [-0.5, -0.75, 0.25, 0.0], [-0.5, -0.75, -1.0, 0.0])
+  expect is_held(log_of(earlier[..] + [direction * last])) == is_jump
+}
+
+test "the edge of a jump is the same in the shortest log" {
+  expect not is_held(log_of([0.0, 1.0, 3.0]))
+  expect is_held(log_of([0.0, 1.0, 3.001]))
+}
+
+test "the edge of a jump isn't moved by corrections or strays" {
+  (last, is_jump) = each((2.0, false), (2.001, true))
+  log = log_of([0.0, 1.0, 0.0]) + [:confirmed(50)] + log_of([50.0, 50.0, 900.0, 50.0 + last])
+  expect is_held(log) == is_jump
+}
+
+test "a jump inside the band isn't waited for, since there's nothing to hold back" {
+  near = Machine { target: 0.0, step: 100.0 }
+  advice = advise(log_of([0.0, 1.0, 9.0]), near, costs)
+  expect advice.action == :hold and not advice.is_awaiting_repeat
+}
