@@ -61,7 +61,7 @@ pub fn advise(log: [Event], machine: Machine, costs: Costs, horizon: Int? = none
   half_width = band(process.drift, machine, costs, horizon else believed.size)
   forecast = Forecast(process, machine, past.setting)
   proposed = forecast.action(half_width, costs)
-  is_awaiting_repeat = proposed is :adjust(_) and drifts.ends_with_jump(believed)
+  is_awaiting_repeat = proposed is :adjust(_) and drifts.ends_with_jump(believed, machine.step)
   action = if is_awaiting_repeat { Action.hold } else { proposed }
   forecast_error = forecast.error_at(past.setting)
   error_if_followed = match action {

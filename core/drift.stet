@@ -15,6 +15,10 @@ const fewest_measurements = 3
 // By chance, pure noise improves a fit's deviance by this much in fewer than one log in twenty.
 const clear_evidence = 2.71
 
+// A change that's over the limit for a jump by less than this share is on it. Otherwise rounding
+// would decide whether 10.1 to 10.3 is more than twice 10.0 to 10.1.
+const tie = 1e-9
+
 pub data Process {
   // The standard deviation of the lasting change between one measurement and the next.
   drift: F64,
@@ -77,14 +81,16 @@ pub fn Process.fit(measurements: [F64]) -> Process fails Problem {
 // Whether the last change is more than twice as large as any before it. The fit would take a wild
 // last measurement for lasting drift, when only the next one can tell a real jump from a
 // misreading. A jump raises the bar for the next change, so this is seldom true twice in a row.
-pub fn ends_with_jump(measurements: [F64]) -> Bool {
+pub fn ends_with_jump(measurements: [F64], step: F64) -> Bool {
   var largest_earlier = 0.0, latest = 0.0
   for at in 1..measurements.size {
     largest_earlier = max(largest_earlier, latest)
     latest = (measurements[at] - measurements[at - 1]).abs()
   }
 
-  latest > 2.0 * largest_earlier
+  // The limit is 0 if nothing has changed yet, and taking out a correction still rounds.
+  limit = 2.0 * largest_earlier
+  latest > limit + tie * max(limit, step.abs())
 }
 
 // What's known of the level so far. Its variances are in units of the surprises' variance.

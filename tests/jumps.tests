@@ -37,3 +37,27 @@ test "a jump inside the band isn't waited for, since there's nothing to hold bac
   advice = advise(log_of([0.0, 1.0, 9.0]), near, costs)
   expect advice.action == :hold and not advice.is_awaiting_repeat
 }
+
+test "exactly twice is believed, however it's rounded" {
+  tenths = each(0..200)
+  (last, is_jump) = each((3, false), (-1, false), (4, true), (-2, true))
+  values = [0, 1, last].map(offset => F64(tenths + offset) / 10.0)
+  expect is_held(log_of(values), each(0.1, -0.1)) == is_jump
+}
+
+// In floats, 10.2 + 0.1 isn't 10.3, so the reconstruction of such a log isn't quite level.
+test "a steady machine that moves just as it was corrected hasn't jumped" {
+  tenths = each(0..200)
+  steps = each(-1, 3)
+  steady = log_of(List.filled(3, F64(tenths) / 10.0)) + [:confirmed(steps)]
+  expect not is_held(steady + [:measured(F64(tenths + steps) / 10.0)], 0.1)
+}
+
+test "after no change at all, even a small part of a step is a jump" {
+  expect is_held(log_of([5.0, 5.0, 5.0, 5.000_000_01]))
+}
+
+test "what's left to rounding is one part in a billion, even of a change of many steps" {
+  expect not is_held(log_of([0.0, 1000.0, 3000.000_001]))
+  expect is_held(log_of([0.0, 1000.0, 3000.000_004]))
+}
