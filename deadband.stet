@@ -12,7 +12,7 @@ import ./core/history { History }
 import ./core/problem
 import ./core/review as reviews
 import ./core/setup
-import ./core/strays { Strays }
+import ./core/strays { Strays, unlisted }
 
 pub type Event = history.Event
 pub type Machine = setup.Machine
@@ -50,6 +50,20 @@ pub fn advise(log: [Event], machine: Machine, costs: Costs, horizon: Int? = none
   claim if succeeds {
     result.review.overall.measurements + result.strays.size == result.untouched.size
       and result.review.strays == result.strays
+  }
+
+  // The forecast and the band rest on every measurement that isn't listed, and on no other.
+  claim if succeeds {
+    kept = unlisted(result.untouched, result.strays)
+    fitted = separate(kept)
+    identical(Process { ..result.process, levels: fitted.levels }, fitted)
+      and identical(result.band, band(fitted.drift, machine, costs, horizon else kept.size))
+      and identical(
+        result.forecast_error,
+        fitted.levels[kept.size - 1]
+          - machine.target
+          + history.distance_moved(history.confirmed_steps(log), machine.step),
+      )
   }
 
   machine.check()

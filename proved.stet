@@ -2,7 +2,7 @@
 
 import ./core/band as bands
 import ./core/history { History }
-import ./core/strays { Strays, marked_values_are_ignored, unmarked }
+import ./core/strays { listed_values_are_ignored, unlisted }
 import ./deadband { Costs, Event, Machine, advise, band }
 
 pub fn higher_cost_never_narrows_band(
@@ -81,24 +81,16 @@ pub fn size_of_strays_changes_nothing(
     and agree_except(past_a.measurements, past_b.measurements, a.strays)
     and agree_except(a.untouched, b.untouched, a.strays)
 
-  spec marks = Strays.find(a.untouched, machine.step).marks
   prove if are_alike {
-    every at in 0..marks.size {
-      marks[at] == Strays.find(b.untouched, machine.step).marks[at]
-    }
-  }
-
-  prove if are_alike { marks == Strays.find(b.untouched, machine.step).marks }
-  prove if are_alike {
-    identical(unmarked(a.untouched, marks), unmarked(b.untouched, marks))
+    identical(unlisted(a.untouched, a.strays), unlisted(b.untouched, a.strays))
   } by {
-    marked_values_are_ignored(a.untouched, b.untouched, marks)
+    listed_values_are_ignored(0, a.untouched, b.untouched, a.strays)
   }
 
   prove if are_alike {
-    identical(unmarked(past_a.measurements, marks), unmarked(past_b.measurements, marks))
+    identical(unlisted(past_a.measurements, a.strays), unlisted(past_b.measurements, a.strays))
   } by {
-    marked_values_are_ignored(past_a.measurements, past_b.measurements, marks)
+    listed_values_are_ignored(0, past_a.measurements, past_b.measurements, a.strays)
   }
 
   prove if are_alike {

@@ -71,6 +71,6 @@ pub spec fn without_corrections(log: [Event], step: F64) -> [F64] {
   without_corrections(earlier, step) + [value - distance_moved(confirmed_steps(earlier), step)]
 }
 
-spec fn distance_moved(steps: Int, step: F64) -> F64 {
+pub spec fn distance_moved(steps: Int, step: F64) -> F64 {
   if Int.min_value() <= steps <= Int.max_value() { F64(steps) * step } else { F64.nan() }
 }

@@ -64,7 +64,7 @@ pub fn Strays.leave_out(self, values: [F64], start: Size = 0) -> List<F64> {
   proved require start + values.size <= @marks.size
 
   claim result.size == @marks[start..start + values.size].count(is_stray => not is_stray)
-  claim identical(result, unmarked(values, @marks[start..]))
+  claim identical(result, unlisted_from(start, values, @positions()))
 
   var kept = List<F64>()
   for at, value in values {
@@ -74,20 +74,28 @@ pub fn Strays.leave_out(self, values: [F64], start: Size = 0) -> List<F64> {
   kept
 }
 
-pub spec fn unmarked(values: [F64], marks: [Bool]) -> [F64] {
+// Every one of a log's `values` whose position isn't listed, in order.
+pub spec fn unlisted(values: [F64], listed: [Size]) -> [F64] { unlisted_from(0, values, listed) }
+
+// The same for a stretch of the log that begins at `start`.
+pub spec fn unlisted_from(start: Int, values: [F64], listed: [Size]) -> [F64] {
   last = values.last() else return []
-  earlier = unmarked(values[..values.size - 1], marks)
-  if marks.get(values.size - 1) == true { earlier } else { earlier + [last] }
+  earlier = unlisted_from(start, values[..values.size - 1], listed)
+  if is_listed(start + values.size - 1, listed) { earlier } else { earlier + [last] }
 }
 
-pub proof fn marked_values_are_ignored(a: [F64], b: [F64], marks: [Bool]) {
-  require a.size == b.size <= marks.size
-  require every at in 0..a.size { marks[at] or identical(a[at], b[at]) }
+pub spec fn is_listed(at: Int, listed: [Size]) -> Bool {
+  any each in listed { each == at }
+}
 
-  claim identical(unmarked(a, marks), unmarked(b, marks))
+pub proof fn listed_values_are_ignored(start: Int, a: [F64], b: [F64], listed: [Size]) {
+  require a.size == b.size
+  require every at in 0..a.size { is_listed(start + at, listed) or identical(a[at], b[at]) }
+
+  claim identical(unlisted_from(start, a, listed), unlisted_from(start, b, listed))
 
   if a.size > 0 {
-    marked_values_are_ignored(a[..a.size - 1], b[..b.size - 1], marks)
+    listed_values_are_ignored(start, a[..a.size - 1], b[..b.size - 1], listed)
   }
 }
 

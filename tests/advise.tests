@@ -146,3 +146,14 @@ test "a jump that a confirmed correction explains isn't wild" {
   advice = advise(steady_then([]) + [:confirmed(40), :measured(30.0)], machine, costs)
   expect steps_of(advice.action) == -40
 }
+
+test "every measurement has a say in the fit, even the first of thousands" {
+  values = wandering(1, 5_000, 0.05, 1.0)
+  var nudged = copy values
+  nudged[each(0, 1, 2_500, 4_998, 4_999)] += 0.5
+
+  advice = advise(log_of(values), machine, costs)
+  other = advise(log_of(nudged), machine, costs)
+  expect advice.strays.is_empty() and other.strays.is_empty()
+  expect not advice.process.noise.is_near(other.process.noise, 1e-7)
+}
