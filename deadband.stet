@@ -42,6 +42,21 @@ pub fn advise(log: [Event], machine: Machine, costs: Costs, horizon: Int? = none
       and correction.error_after.abs() < result.forecast_error.abs()
   }
 
+  // An error outside the band is corrected to the nearest step, unless it comes of a lone jump.
+  claim if succeeds
+      and result.forecast_error.abs() > result.band
+      and not result.is_awaiting_repeat {
+    level = result.process.levels[result.untouched.size - 1]
+    if advice.is_in_reach(level - machine.target, machine.step) {
+      advice.is_within_half_step(result.action.error_left(result.forecast_error), machine.step)
+    }
+  }
+
+  claim if succeeds and result.is_awaiting_repeat {
+    result.action is :hold
+      and drifts.last_change_exceeds_twice_any_before(unlisted(result.untouched, result.strays))
+  }
+
   claim if succeeds {
     identical(result.untouched, history.without_corrections(log, machine.step))
   }

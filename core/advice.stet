@@ -63,6 +63,10 @@ pub fn Forecast.new(process: Process, machine: Machine, setting: Int) -> Forecas
 pub fn Forecast.error_at(self, setting: Int) -> F64 { @untouched_error + F64(setting) * @step }
 
 pub fn Forecast.action(self, band: F64, costs: Costs) -> Action fails Problem {
+  claim if succeeds and @error_at(@setting).abs() > band and is_in_reach(@untouched_error, @step) {
+    is_within_half_step(result.error_left(@error_at(@setting)), @step)
+  }
+
   error = @error_at(@setting)
   if error.abs() <= band { return :hold }
 
@@ -70,6 +74,7 @@ pub fn Forecast.action(self, band: F64, costs: Costs) -> Action fails Problem {
   // could send the machine back and forth between two settings.
   best = (-@untouched_error / @step).round().to_int() else fail :overflow
   error_after = @error_at(best)
+  prove if is_in_reach(@untouched_error, @step) { is_within_half_step(error_after, @step) }
   if not (error_after.abs() < error.abs()) { return :hold }
 
   steps = best.checked_sub(@setting) else fail :overflow
@@ -86,4 +91,19 @@ pub fn Forecast.expected_cost(self, error: F64, costs: Costs) -> F64 fails Probl
   cost = costs.of_error(error) + costs.of_error(@uncertainty)
   if not cost.is_finite() { fail :overflow }
   cost
+}
+
+// The forecast error once the action has been taken.
+pub spec fn Action.error_left(self, error: F64) -> F64 {
+  if self is :adjust(correction) { correction.error_after } else { error }
+}
+
+// Whether floats are fine enough to find the nearest step: it's one of the first billion.
+pub spec fn is_in_reach(error: F64, step: F64) -> Bool {
+  1e-30 <= step.abs() <= 1e30 and error.abs() <= 1e9 * step.abs()
+}
+
+// No machine can be sure to get nearer than half a step. The rest is room for rounding.
+pub spec fn is_within_half_step(error: F64, step: F64) -> Bool {
+  error.abs() <= 0.500_001 * step.abs()
 }

@@ -82,8 +82,15 @@ pub fn Process.fit(measurements: [F64]) -> Process fails Problem {
 // last measurement for lasting drift, when only the next one can tell a real jump from a
 // misreading. A jump raises the bar for the next change, so this is seldom true twice in a row.
 pub fn ends_with_jump(measurements: [F64], step: F64) -> Bool {
+  claim if result { last_change_exceeds_twice_any_before(measurements) }
+
   var largest_earlier = 0.0, latest = 0.0
   for at in 1..measurements.size {
+    invariant identical(latest, change_at(measurements, at - 1))
+    invariant largest_earlier.is_nan()
+      or (largest_earlier >= 0.0
+        and every i in 1..at - 1 { change_at(measurements, i) <= largest_earlier })
+
     largest_earlier = max(largest_earlier, latest)
     latest = (measurements[at] - measurements[at - 1]).abs()
   }
@@ -91,6 +98,15 @@ pub fn ends_with_jump(measurements: [F64], step: F64) -> Bool {
   // The limit is 0 if nothing has changed yet, and taking out a correction still rounds.
   limit = 2.0 * largest_earlier
   latest > limit + tie * max(limit, step.abs())
+}
+
+pub spec fn last_change_exceeds_twice_any_before(values: [F64]) -> Bool {
+  last = values.size - 1
+  every at in 1..last { change_at(values, last) > 2.0 * change_at(values, at) }
+}
+
+spec fn change_at(values: [F64], at: Int) -> F64 {
+  if 1 <= at < values.size { (values[at] - values[at - 1]).abs() } else { 0.0 }
 }
 
 // What's known of the level so far. Its variances are in units of the surprises' variance.

@@ -105,9 +105,13 @@ pub fn Strays.line_up(self, levels: [F64]) -> List<F64> {
   proved require 1 <= levels.size == @marks.count(is_stray => not is_stray)
 
   claim result.size == @marks.size
+  claim identical(result.last(), levels.last())
 
   var lined_up = List<F64>(), level = levels[0], next = 0
   for is_stray in @marks {
+    invariant next == 0
+      or (identical(level, levels[next - 1]) and identical(lined_up.last(), level))
+
     if not is_stray {
       level = levels[next]
       next += 1
