@@ -57,6 +57,12 @@ pub fn advise(log: [Event], machine: Machine, costs: Costs, horizon: Int? = none
       and drifts.last_change_exceeds_twice_any_before(unlisted(result.untouched, result.strays))
   }
 
+  // The machine is never moved on the word of one wild measurement.
+  claim if succeeds
+      and drifts.ends_with_clear_jump(unlisted(result.untouched, result.strays), machine.step) {
+    result.action is :hold
+  }
+
   claim if succeeds {
     identical(result.untouched, history.without_corrections(log, machine.step))
   }

@@ -44,6 +44,21 @@ test "the band widens with the cost, and even the smallest rise doesn't narrow i
   }
 }
 
+// An error outside the band is proved to be corrected, which is no use if the band is too wide.
+test "an error isn't left inside the band if correcting it would pay at the next measurement" (
+  drift: u8,
+  step: u8,
+  price: u8,
+  horizon: u8,
+) {
+  sizes = [drift, step, price].map(power => 1.25.powi(Int(power) - 128))
+  width = band_for(each(0.0, sizes[0]), each(sizes[1], -sizes[1]), sizes[2], Int(horizon) + 1)
+
+  // A correction leaves at most half a step of the error.
+  half_step = sizes[1] / 2.0
+  expect half_step <= width <= half_step.hypot(sizes[2].sqrt()) * (1.0 + 1e-12)
+}
+
 test "a drift or a horizon that makes no sense is refused" {
   expect band_for(each(-1.0, F64.nan(), F64.infinity()), 1.0, 1.0) fails :bad_drift
   expect band_for(1.0, 1.0, 1.0, horizon: each(0, -1)) fails :bad_horizon
