@@ -121,6 +121,7 @@ pub fn advise(log: [Event], machine: Machine, costs: Costs, horizon: Int? = none
 // Returns what each measurement would have been if no correction had been made. `step` is how far
 // one step of the machine moves the measurement.
 pub fn reconstruct(log: [Event], step: F64) -> List<F64> fails Problem {
+  claim succeeds == history.is_readable(log, step)
   claim if succeeds { identical(result, history.without_corrections(log, step)) }
 
   History.of(log, step).untouched

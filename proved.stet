@@ -1,9 +1,9 @@
 // Rules that compare two calls of the package. This file is only here for its proofs.
 
 import ./core/band as bands
-import ./core/history { History }
+import ./core/history { History, unconfirmed_are_ignored, without_unconfirmed }
 import ./core/strays { listed_values_are_ignored, unlisted }
-import ./deadband { Costs, Event, Machine, advise, band }
+import ./deadband { Costs, Event, Machine, advise, band, review }
 
 pub fn higher_cost_never_narrows_band(
   drift: F64,
@@ -58,6 +58,41 @@ pub fn confirmed_advice_is_not_repeated(
   :adjust(correction) = advise(log, machine, costs, horizon).action else return true
   next = advise(log + [:confirmed(correction.steps)], machine, costs, horizon)
   next.action is :hold and next.forecast_error == correction.error_after
+}
+
+// If two logs differ only in their unconfirmed corrections, and one gets advice, the other gets the
+// same advice in every part.
+pub proof fn unconfirmed_corrections_change_no_advice(
+  log: [Event],
+  other: [Event],
+  machine: Machine,
+  costs: Costs,
+  horizon: Int?,
+) {
+  require identical(without_unconfirmed(log), without_unconfirmed(other))
+
+  claim if advise(log, machine, costs, horizon) returns advice {
+    identical(advise(other, machine, costs, horizon), advice)
+  }
+
+  unconfirmed_are_ignored(log, machine.step)
+  unconfirmed_are_ignored(other, machine.step)
+}
+
+pub proof fn unconfirmed_corrections_change_no_review(
+  log: [Event],
+  other: [Event],
+  machine: Machine,
+  costs: Costs,
+) {
+  require identical(without_unconfirmed(log), without_unconfirmed(other))
+
+  claim if review(log, machine, costs) returns found {
+    identical(review(other, machine, costs), found)
+  }
+
+  unconfirmed_are_ignored(log, machine.step)
+  unconfirmed_are_ignored(other, machine.step)
 }
 
 // Two logs get the same advice and the same overall comparison if they have the same corrections

@@ -26,11 +26,22 @@ pub fn History.of(log: [Event], step: F64) -> History fails Problem {
   claim if succeeds { result.is_in_order() }
   claim if succeeds { result.setting == confirmed_steps(log) }
   claim if succeeds { identical(result.untouched, without_corrections(log, step)) }
+  claim if succeeds { identical(result.measurements, measurements_in(log)) }
+  claim if succeeds { result.corrections == corrections_in(log) }
+  claim succeeds == is_readable(log, step)
 
   if not step.is_finite() or step == 0.0 { fail :bad_step }
 
   var history = History {}
-  for event in log {
+  for at, event in log {
+    invariant history.setting == confirmed_steps(log[..at])
+    invariant identical(history.untouched, without_corrections(log[..at], step))
+    invariant identical(history.measurements, measurements_in(log[..at]))
+    invariant history.corrections == corrections_in(log[..at])
+    invariant is_readable(log[..at], step)
+
+    proof beginning_is_readable(log, step, at + 1)
+
     match event {
       :measured(value) => {
         if not value.is_finite() { fail :bad_measurement(history.untouched.size) }
@@ -63,6 +74,46 @@ pub spec fn confirmed_steps(log: [Event]) -> Int {
   log.sum(event => if event is :confirmed(steps) { steps } else { 0 })
 }
 
+pub spec fn measurements_in(log: [Event]) -> [F64] {
+  claim result.size <= log.size
+
+  last = log.last() else return []
+  earlier = measurements_in(log[..log.size - 1])
+  if last is :measured(value) { earlier + [value] } else { earlier }
+}
+
+// The confirmed corrections, other than those of 0 steps.
+pub spec fn corrections_in(log: [Event]) -> [Made] {
+  last = log.last() else return []
+  earlier = log[..log.size - 1]
+  if last is :confirmed(steps)
+      and steps != 0
+      and Size.of(measurements_in(earlier).size) is some(after) {
+    corrections_in(earlier) + [Made { after, steps }]
+  } else {
+    corrections_in(earlier)
+  }
+}
+
+// Whether the step makes sense, and every number fits, both as it's given and untouched.
+pub spec fn is_readable(log: [Event], step: F64) -> Bool {
+  last = log.last() else return step.is_finite() and step != 0.0
+  steps = confirmed_steps(log)
+  is_readable(log[..log.size - 1], step)
+    and Int.min_value() <= steps <= Int.max_value()
+    and if last is :measured(value) {
+      value.is_finite() and (value - distance_moved(steps, step)).is_finite()
+    }
+}
+
+proof fn beginning_is_readable(log: [Event], step: F64, count: Int) {
+  require 0 <= count <= log.size
+
+  claim if is_readable(log, step) { is_readable(log[..count], step) }
+
+  if count < log.size { beginning_is_readable(log[..log.size - 1], step, count) }
+}
+
 // Each measurement, less the corrections that were confirmed before it.
 pub spec fn without_corrections(log: [Event], step: F64) -> [F64] {
   last = log.last() else return []
@@ -73,4 +124,20 @@ pub spec fn without_corrections(log: [Event], step: F64) -> [F64] {
 
 pub spec fn distance_moved(steps: Int, step: F64) -> F64 {
   if Int.min_value() <= steps <= Int.max_value() { F64(steps) * step } else { F64.nan() }
+}
+
+pub spec fn without_unconfirmed(log: [Event]) -> [Event] {
+  log.filter(event => event is not :unconfirmed(_))
+}
+
+pub proof fn unconfirmed_are_ignored(log: [Event], step: F64) {
+  spec rest = without_unconfirmed(log)
+
+  claim is_readable(log, step) == is_readable(rest, step)
+  claim confirmed_steps(log) == confirmed_steps(rest)
+  claim identical(measurements_in(log), measurements_in(rest))
+  claim identical(without_corrections(log, step), without_corrections(rest, step))
+  claim corrections_in(log) == corrections_in(rest)
+
+  if log.size > 0 { unconfirmed_are_ignored(log[..log.size - 1], step) }
 }
