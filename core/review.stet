@@ -119,20 +119,24 @@ fn compare(
   target: F64,
   costs: Costs,
 ) -> Comparison fails Problem {
-  error_with = typical_error(actual, target)
-  error_without = typical_error(without, target)
   comparison = Comparison {
     measurements: actual.size,
     corrections,
-    error_with,
-    error_without,
-    off_target_with: costs.of_error(error_with) * F64(actual.size),
-    off_target_without: costs.of_error(error_without) * F64(without.size),
+    error_with: typical_error(actual, target),
+    error_without: typical_error(without, target),
+    off_target_with: off_target_cost(actual, target, costs),
+    off_target_without: off_target_cost(without, target, costs),
     spent: costs.adjustment * F64(corrections),
   }
 
   if not comparison.net_saving().is_finite() { fail :overflow }
   comparison
+}
+
+fn off_target_cost(values: [F64], target: F64, costs: Costs) -> F64 {
+  var total = 0.0
+  for value in values { total += costs.of_error(value - target) }
+  total
 }
 
 fn typical_error(values: [F64], target: F64) -> F64 {

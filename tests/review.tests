@@ -70,6 +70,16 @@ test "the cost of being off target is given at a distance, and grows with its sq
   expect review([:measured(10.5)], machine, quoted).overall.off_target_with == 20.0
 }
 
+test "the unit of measurement changes no cost and no verdict" {
+  unit = each(1e-200, 25.4, 1e200)
+  log: List<Event> = [:measured(unit), :confirmed(2), :measured(3.0 * unit)]
+  found =
+    review(log, Machine { target: 0.0, step: unit }, Costs { ..costs, distance: unit }).overall
+  expect is_within(found.off_target_with, 10.0, 1e-12)
+    and is_within(found.off_target_without, 2.0, 1e-12)
+  expect is_within(found.error_without, unit, 1e-12) and found.verdict() == :made_worse
+}
+
 test "a target or a cost that makes no sense is refused" {
   bad = each(F64.nan(), F64.infinity(), -F64.infinity())
   expect review([], Machine { ..machine, target: bad }, costs) fails :bad_target
@@ -116,8 +126,12 @@ fn replay(lines: [Line], undone: (Int, Int), counted: (Int, Int)) -> Int {
 }
 
 fn expect_totals(comparison: Comparison, actual: Int, without: Int) {
-  expect is_within(comparison.off_target_with, F64(actual), 1e-12)
-  expect is_within(comparison.off_target_without, F64(without), 1e-12)
+  expect comparison.off_target_with == F64(actual) and comparison.off_target_without == F64(without)
+  expect comparison.spent == F64(3 * comparison.corrections)
+
+  count = F64(comparison.measurements)
+  expect is_within(comparison.error_with.powi(2) * count, F64(actual), 1e-12)
+  expect is_within(comparison.error_without.powi(2) * count, F64(without), 1e-12)
   expect (comparison.verdict() == :made_worse) == (actual > without)
   expect (comparison.verdict() == :paid_off) == (actual + 3 * comparison.corrections < without)
 }
