@@ -11,6 +11,7 @@ import ./core/drift as drifts
 import ./core/history { History }
 import ./core/problem
 import ./core/review as reviews
+import ./core/review_spec { is_review_of }
 import ./core/setup
 import ./core/strays { Strays, unlisted }
 
@@ -73,6 +74,8 @@ pub fn advise(log: [Event], machine: Machine, costs: Costs, horizon: Int? = none
       and result.review.strays == result.strays
   }
 
+  claim if succeeds { identical(result.review, review(log, machine, costs)) }
+
   // The forecast and the band rest on every measurement that isn't listed, and on no other.
   claim if succeeds {
     kept = unlisted(result.untouched, result.strays)
@@ -134,6 +137,8 @@ pub fn separate(untouched: [F64]) -> Process fails Problem { Process.fit(untouch
 // Compares the corrections in a log with doing nothing, both as a whole and one at a time. Strays
 // are left out, and the review lists them.
 pub fn review(log: [Event], machine: Machine, costs: Costs) -> Review fails Problem {
+  claim if succeeds { is_review_of(result, log, machine, costs) }
+
   machine.check()
   costs.check()
   past = History.of(log, machine.step)

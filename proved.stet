@@ -1,7 +1,10 @@
 // Rules that compare two calls of the package. This file is only here for its proofs.
 
 import ./core/band as bands
-import ./core/history { History, unconfirmed_are_ignored, without_unconfirmed }
+import ./core/history {
+  History, measurements_in, unconfirmed_are_ignored, without_corrections, without_unconfirmed,
+}
+import ./core/review_spec { cost_of, no_closer_is_no_cheaper, none_is_closer }
 import ./core/strays { listed_values_are_ignored, unlisted }
 import ./deadband { Costs, Event, Machine, advise, band, review }
 
@@ -93,6 +96,35 @@ pub proof fn unconfirmed_corrections_change_no_review(
 
   unconfirmed_are_ignored(log, machine.step)
   unconfirmed_are_ignored(other, machine.step)
+}
+
+// Corrections paid off only if the log's measurements cost less than they would have untouched.
+pub proof fn paying_off_means_costing_less(log: [Event], machine: Machine, costs: Costs) {
+  claim if review(log, machine, costs) returns found and found.overall.verdict() == :paid_off {
+    actual = unlisted(measurements_in(log), found.strays)
+    untouched = unlisted(without_corrections(log, machine.step), found.strays)
+    cost_of(actual, machine.target, costs) + found.overall.spent
+      < cost_of(untouched, machine.target, costs)
+  }
+}
+
+// Whatever the costs, and however they round, corrections that brought no measurement closer to the
+// target didn't pay off.
+pub proof fn harm_is_never_called_help(log: [Event], machine: Machine, costs: Costs) {
+  claim if review(log, machine, costs) returns found {
+    actual = unlisted(measurements_in(log), found.strays)
+    untouched = unlisted(without_corrections(log, machine.step), found.strays)
+    if none_is_closer(actual, untouched, machine.target) { found.overall.verdict() != :paid_off }
+  }
+
+  if review(log, machine, costs) returns found {
+    no_closer_is_no_cheaper(
+      unlisted(measurements_in(log), found.strays),
+      unlisted(without_corrections(log, machine.step), found.strays),
+      machine.target,
+      costs,
+    )
+  }
 }
 
 // Two logs get the same advice and the same overall comparison if they have the same corrections

@@ -4,6 +4,7 @@
 import ./history { History }
 import ./problem { Problem }
 import ./report
+import ./review_spec { compares, cost_of }
 import ./setup { Costs, Machine }
 import ./strays { Strays }
 
@@ -38,6 +39,16 @@ pub fn Comparison.net_saving(self) -> F64 { @off_target_without - (@off_target_w
 pub fn Comparison.verdict(self) -> Verdict {
   claim if result == :paid_off { @off_target_with + @spent < @off_target_without }
   claim if result == :made_worse { @off_target_with > @off_target_without }
+
+  // Nor is real harm, or a real saving, passed off as a tie.
+  claim if result == :not_worth_it
+      and is_ordinary(@off_target_with)
+      and is_ordinary(@off_target_without)
+      and is_ordinary(@spent) {
+    @off_target_with <= 1.000_000_002 * @off_target_without + 1e-50
+      and @off_target_without <= 1.000_000_002 * (@off_target_with + @spent) + 1e-50
+  }
+
   claim (result == :nothing_to_judge) == (@measurements == 0 or @corrections == 0)
 
   if @measurements == 0 or @corrections == 0 { return :nothing_to_judge }
@@ -45,6 +56,8 @@ pub fn Comparison.verdict(self) -> Verdict {
   if clearly_exceeds(@off_target_without, @off_target_with + @spent) { return :paid_off }
   :not_worth_it
 }
+
+spec fn is_ordinary(cost: F64) -> Bool { 0.0 <= cost <= 1e50 }
 
 fn clearly_exceeds(a: F64, b: F64) -> Bool { a > b and a - b > tie * a }
 
@@ -119,6 +132,10 @@ fn compare(
   target: F64,
   costs: Costs,
 ) -> Comparison fails Problem {
+  claim if succeeds {
+    compares(result, actual, without, corrections, target, costs)
+  }
+
   comparison = Comparison {
     measurements: actual.size,
     corrections,
@@ -134,6 +151,8 @@ fn compare(
 }
 
 fn off_target_cost(values: [F64], target: F64, costs: Costs) -> F64 {
+  claim identical(result, cost_of(values, target, costs))
+
   var total = 0.0
   for value in values { total += costs.of_error(value - target) }
   total

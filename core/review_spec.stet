@@ -1,0 +1,72 @@
+// What a review's numbers mean, in terms of a log and of the strays that the review lists. It's
+// only for claims, and calls none of the code that makes a review.
+
+import ./history { Event, corrections_in, measurements_in, without_corrections }
+import ./review { Comparison, Review }
+import ./rounding { quotient_rises, square_rises, sum_rises }
+import ./setup { Costs, Machine }
+import ./strays { unlisted }
+
+pub spec fn is_review_of(found: Review, log: [Event], machine: Machine, costs: Costs) -> Bool {
+  measurements = measurements_in(log)
+  compares(
+    found.overall,
+    unlisted(measurements, found.strays),
+    unlisted(without_corrections(log, machine.step), found.strays),
+    corrections_in(log).count(made => made.after < measurements.size),
+    machine.target,
+    costs,
+  )
+}
+
+// Whether these are the numbers for measurements as they were, and without so many corrections.
+pub spec fn compares(
+  comparison: Comparison,
+  actual: [F64],
+  without: [F64],
+  corrections: Int,
+  target: F64,
+  costs: Costs,
+) -> Bool {
+  comparison.measurements == actual.size
+    and comparison.corrections == corrections
+    and identical(comparison.off_target_with, cost_of(actual, target, costs))
+    and identical(comparison.off_target_without, cost_of(without, target, costs))
+    and identical(comparison.spent, costs.adjustment * F64(comparison.corrections))
+}
+
+// Each measurement costs in proportion to the square of its distance from the target.
+pub spec fn cost_of(values: [F64], target: F64, costs: Costs) -> F64 {
+  last = values.last() else return 0.0
+  distances = (last - target) / costs.distance
+  cost_of(values[..values.size - 1], target, costs) + costs.off_target * distances * distances
+}
+
+pub spec fn none_is_closer(actual: [F64], without: [F64], target: F64) -> Bool {
+  actual.size == without.size
+    and every at in 0..actual.size { (actual[at] - target).abs() >= (without[at] - target).abs() }
+}
+
+pub proof fn no_closer_is_no_cheaper(actual: [F64], without: [F64], target: F64, costs: Costs) {
+  require 0.0 < costs.off_target < F64.infinity(), 0.0 < costs.distance < F64.infinity()
+
+  claim if none_is_closer(actual, without, target) {
+    cost_of(actual, target, costs) >= cost_of(without, target, costs) >= 0.0
+  }
+
+  last = actual.size - 1
+  if last >= 0 and none_is_closer(actual, without, target) {
+    prove none_is_closer(actual[..last], without[..last], target)
+    no_closer_is_no_cheaper(actual[..last], without[..last], target, costs)
+    far = (actual[last] - target) / costs.distance
+    near = (without[last] - target) / costs.distance
+    quotient_rises(actual[last] - target, without[last] - target, costs.distance)
+    square_rises(costs.off_target, far, near)
+    sum_rises(
+      cost_of(actual[..last], target, costs),
+      cost_of(without[..last], target, costs),
+      costs.off_target * far * far,
+      costs.off_target * near * near,
+    )
+  }
+}
