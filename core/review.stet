@@ -4,7 +4,9 @@
 import ./history { History }
 import ./problem { Problem }
 import ./report
-import ./review_spec { compares, cost_of }
+import ./review_spec {
+  compares, cost_of, has_one_move_for_each_place, is_judged, next_place, steps_at,
+}
 import ./setup { Costs, Machine }
 import ./strays { Strays }
 
@@ -96,9 +98,37 @@ pub fn review(history: History, strays: Strays, machine: Machine, costs: Costs) 
     result.overall.measurements + result.strays.size == history.measurements.size
   }
 
+  claim if succeeds {
+    has_one_move_for_each_place(result.moves, history.corrections)
+  }
+
+  claim if succeeds {
+    every move in result.moves {
+      is_judged(move, history.measurements, history.corrections, result.strays, machine, costs)
+    }
+  }
+
+  spec all = history.corrections
+  spec listed = strays.positions()
+  prove every i in 0..all.size {
+    every j in i..all.size { all[i].after <= all[j].after }
+  }
+
   count = history.measurements.size
   var moves = List<Move>(), steps = 0, first = 0
   for at, made in history.corrections {
+    invariant 0 <= first <= at and (first == at or at < all.size)
+    invariant at < all.size or first == at
+    invariant every i in first..at { all[i].after == all[at].after }
+    invariant at == all.size or every i in 0..first { all[i].after < all[at].after }
+    invariant at == all.size or steps == steps_at(all[at].after, all[..at])
+    invariant at == all.size or at - first == all[..at].count(each => each.after == all[at].after)
+    invariant at == all.size or every move in moves { move.after < all[at].after }
+    invariant has_one_move_for_each_place(moves, all[..first])
+    invariant every move in moves {
+      is_judged(move, history.measurements, all, listed, machine, costs)
+    }
+
     steps = steps.checked_add(made.steps) else fail :overflow
     next = history.corrections.get(at + 1)?.after
     if next == made.after { continue }
@@ -106,6 +136,19 @@ pub fn review(history: History, strays: Strays, machine: Machine, costs: Costs) 
     actual = strays.leave_out(history.measurements[made.after..(next else count)], made.after)
     without = actual.map(value => value - F64(steps) * machine.step)
     comparison = compare(actual, without, at + 1 - first, machine.target, costs)
+    prove every i in at + 1..all.size { all[i].after > made.after }
+    prove every i in 0..=at { all[i].after <= made.after }
+    prove next_place(made.after, all) == next
+    prove steps == steps_at(made.after, all)
+    prove at + 1 - first == all.count(each => each.after == made.after)
+    prove is_judged(
+      Move { after: made.after, steps, comparison },
+      history.measurements,
+      all,
+      listed,
+      machine,
+      costs,
+    )
     moves.push(Move { after: made.after, steps, comparison })
     steps = 0
     first = at + 1

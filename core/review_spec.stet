@@ -1,22 +1,71 @@
 // What a review's numbers mean, in terms of a log and of the strays that the review lists. It's
 // only for claims, and calls none of the code that makes a review.
 
-import ./history { Event, corrections_in, measurements_in, without_corrections }
-import ./review { Comparison, Review }
+import ./history { Event, Made, corrections_in, measurements_in, without_corrections }
+import ./review { Comparison, Move, Review }
 import ./rounding { quotient_rises, square_rises, sum_rises }
 import ./setup { Costs, Machine }
-import ./strays { unlisted }
+import ./strays { unlisted, unlisted_from }
 
 pub spec fn is_review_of(found: Review, log: [Event], machine: Machine, costs: Costs) -> Bool {
   measurements = measurements_in(log)
+  corrections = corrections_in(log)
   compares(
     found.overall,
     unlisted(measurements, found.strays),
     unlisted(without_corrections(log, machine.step), found.strays),
-    corrections_in(log).count(made => made.after < measurements.size),
+    corrections.count(made => made.after < measurements.size),
     machine.target,
     costs,
   )
+    and has_one_move_for_each_place(found.moves, corrections)
+    and every move in found.moves {
+      is_judged(move, measurements, corrections, found.strays, machine, costs)
+    }
+}
+
+// Wherever corrections were made there's just one move, and the moves are in order.
+pub spec fn has_one_move_for_each_place(moves: [Move], corrections: [Made]) -> Bool {
+  (every made in corrections {
+    any move in moves { move.after == made.after }
+  })
+    and (every move in moves {
+      any made in corrections { made.after == move.after }
+    })
+    and every i in 1..moves.size { moves[i - 1].after < moves[i].after }
+}
+
+// Whether a move is all the corrections in its place, and is compared on every measurement from
+// there to the next correction, other than those that are listed.
+pub spec fn is_judged(
+  move: Move,
+  measurements: [F64],
+  corrections: [Made],
+  listed: [Size],
+  machine: Machine,
+  costs: Costs,
+) -> Bool {
+  end = next_place(move.after, corrections) else measurements.size
+  if not (move.after <= end <= measurements.size) { return false }
+
+  actual = unlisted_from(move.after, measurements[move.after..end], listed)
+  move.steps == steps_at(move.after, corrections)
+    and compares(
+      move.comparison,
+      actual,
+      actual.map(value => value - F64(move.steps) * machine.step),
+      corrections.count(made => made.after == move.after),
+      machine.target,
+      costs,
+    )
+}
+
+pub spec fn steps_at(place: Int, corrections: [Made]) -> Int {
+  corrections.sum(made => if made.after == place { made.steps } else { 0 })
+}
+
+pub spec fn next_place(place: Int, corrections: [Made]) -> Int? {
+  corrections[try corrections.find_where(made => made.after > place)].after
 }
 
 // Whether these are the numbers for measurements as they were, and without so many corrections.
