@@ -2,11 +2,15 @@
 
 import ./core/band as bands
 import ./core/history {
-  History, measurements_in, unconfirmed_are_ignored, without_corrections, without_unconfirmed,
+  Made, confirmed_steps, corrections_explain_reconstruction, corrections_in, measurements_in,
+  unconfirmed_are_ignored, without_corrections, without_unconfirmed,
 }
-import ./core/review_spec { cost_of, no_closer_is_no_cheaper, none_is_closer }
-import ./core/strays { listed_values_are_ignored, unlisted }
-import ./deadband { Costs, Event, Machine, advise, band, review }
+import ./core/review_spec {
+  cost_of, has_one_move_for_each_place, is_judged, next_place, no_closer_is_no_cheaper,
+  none_is_closer,
+}
+import ./core/strays { Strays, is_listed, listed_values_are_ignored, unlisted }
+import ./deadband { Advice, Costs, Event, Machine, Move, advise, band, review }
 
 pub fn higher_cost_never_narrows_band(
   drift: F64,
@@ -127,56 +131,118 @@ pub proof fn harm_is_never_called_help(log: [Event], machine: Machine, costs: Co
   }
 }
 
-// Two logs get the same advice and the same overall comparison if they have the same corrections
-// and the same strays, and differ only in how far out those lie.
-pub fn size_of_strays_changes_nothing(
+// Two logs get the same review, down to each move's verdict, if they have the same corrections and
+// the same strays, and differ only in how far out those lie.
+pub proof fn size_of_strays_changes_no_review(
+  log: [Event],
+  other: [Event],
+  machine: Machine,
+  costs: Costs,
+) {
+  claim if review(log, machine, costs) returns a and review(other, machine, costs) returns b {
+    if a.strays == b.strays and differ_only_at(a.strays, log, other) { identical(a, b) }
+  }
+
+  if review(log, machine, costs) returns a
+      and review(other, machine, costs) returns b
+      and a.strays == b.strays
+      and differ_only_at(a.strays, log, other) {
+    same_values_are_kept(log, other, machine.step, a.strays)
+    prove identical(a.overall, b.overall)
+    same_places(a.moves, b.moves, corrections_in(log))
+    prove every at in 0..a.moves.size { identical(a.moves[at], b.moves[at]) } by {
+      same_judgment(a.moves[at], b.moves[at], log, other, a.strays, machine, costs)
+    }
+
+    prove identical(a.moves, b.moves)
+  }
+}
+
+// They also get the same advice, in everything but the reconstruction, which keeps the strays.
+pub proof fn size_of_strays_changes_no_advice(
   log: [Event],
   other: [Event],
   machine: Machine,
   costs: Costs,
   horizon: Int?,
-) -> ProofOnly<Bool> {
-  claim if succeeds { result }
-
-  a = advise(log, machine, costs, horizon)
-  b = advise(other, machine, costs, horizon)
-  past_a = History.of(log, machine.step)
-  past_b = History.of(other, machine.step)
-  spec are_alike = a.strays == b.strays
-    and past_a.corrections == past_b.corrections
-    and past_a.setting == past_b.setting
-    and agree_except(past_a.measurements, past_b.measurements, a.strays)
-    and agree_except(a.untouched, b.untouched, a.strays)
-
-  prove if are_alike {
-    identical(unlisted(a.untouched, a.strays), unlisted(b.untouched, a.strays))
-  } by {
-    listed_values_are_ignored(0, a.untouched, b.untouched, a.strays)
-  }
-
-  prove if are_alike {
-    identical(unlisted(past_a.measurements, a.strays), unlisted(past_b.measurements, a.strays))
-  } by {
-    listed_values_are_ignored(0, past_a.measurements, past_b.measurements, a.strays)
-  }
-
-  prove if are_alike {
-    past_a.corrections.count(made => made.after < past_a.measurements.size)
-      == past_b.corrections.count(made => made.after < past_b.measurements.size)
-  }
-
-  prove if are_alike { identical(a.review.overall, b.review.overall) }
-  proof_only(
-    if are_alike {
-      identical(a.action, b.action)
-        and a.is_awaiting_repeat == b.is_awaiting_repeat
-        and identical(a.forecast_error, b.forecast_error)
-        and identical(a.band, b.band)
-        and identical(a.review.overall, b.review.overall)
+) {
+  claim if advise(log, machine, costs, horizon) returns a
+      and advise(other, machine, costs, horizon) returns b {
+    if a.strays == b.strays and differ_only_at(a.strays, log, other) {
+      identical(Advice { ..a, untouched: b.untouched }, b)
     }
-  )
+  }
+
+  if advise(log, machine, costs, horizon) returns a
+      and advise(other, machine, costs, horizon) returns b
+      and a.strays == b.strays
+      and differ_only_at(a.strays, log, other) {
+    same_values_are_kept(log, other, machine.step, a.strays)
+    size_of_strays_changes_no_review(log, other, machine, costs)
+    marks = Strays.find(a.untouched, machine.step).marks
+    prove every at in 0..marks.size {
+      marks[at] == Strays.find(b.untouched, machine.step).marks[at]
+    }
+
+    prove marks == Strays.find(b.untouched, machine.step).marks
+    prove identical(a.process, b.process)
+    prove identical(a.review, b.review)
+  }
 }
 
-spec fn agree_except(a: [F64], b: [F64], positions: [Size]) -> Bool {
-  a.size == b.size and every at in 0..a.size { positions.has(at) or identical(a[at], b[at]) }
+// Whether two logs have the same corrections, and the same measurements except where listed.
+spec fn differ_only_at(listed: [Size], log: [Event], other: [Event]) -> Bool {
+  a = measurements_in(log)
+  b = measurements_in(other)
+  corrections_in(log) == corrections_in(other)
+    and a.size == b.size
+    and every at in 0..a.size { is_listed(at, listed) or identical(a[at], b[at]) }
+}
+
+proof fn same_values_are_kept(log: [Event], other: [Event], step: F64, listed: [Size]) {
+  require differ_only_at(listed, log, other), log.size <= 1 << 48, other.size <= 1 << 48
+
+  spec a = without_corrections(log, step)
+  spec b = without_corrections(other, step)
+
+  claim confirmed_steps(log) == confirmed_steps(other)
+  claim identical(unlisted(measurements_in(log), listed), unlisted(measurements_in(other), listed))
+  claim identical(unlisted(a, listed), unlisted(b, listed))
+
+  corrections_explain_reconstruction(log, step)
+  corrections_explain_reconstruction(other, step)
+  listed_values_are_ignored(0, measurements_in(log), measurements_in(other), listed)
+  listed_values_are_ignored(0, a, b, listed)
+}
+
+proof fn same_places(a: [Move], b: [Move], corrections: [Made]) {
+  require has_one_move_for_each_place(a, corrections), has_one_move_for_each_place(b, corrections)
+
+  claim a.size == b.size and every at in 0..a.size { a[at].after == b[at].after }
+
+  same_members_sorted(a.map(move => move.after), b.map(move => move.after), (x, y) => x < y)
+}
+
+proof fn same_judgment(
+  a: Move,
+  b: Move,
+  log: [Event],
+  other: [Event],
+  listed: [Size],
+  machine: Machine,
+  costs: Costs,
+) {
+  require a.after == b.after, differ_only_at(listed, log, other)
+  require is_judged(a, measurements_in(log), corrections_in(log), listed, machine, costs)
+  require is_judged(b, measurements_in(other), corrections_in(other), listed, machine, costs)
+
+  claim identical(a, b)
+
+  end = next_place(a.after, corrections_in(log)) else measurements_in(log).size
+  listed_values_are_ignored(
+    a.after,
+    measurements_in(log)[a.after..end],
+    measurements_in(other)[a.after..end],
+    listed,
+  )
 }

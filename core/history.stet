@@ -141,3 +141,29 @@ pub proof fn unconfirmed_are_ignored(log: [Event], step: F64) {
 
   if log.size > 0 { unconfirmed_are_ignored(log[..log.size - 1], step) }
 }
+
+// A log's measurements and corrections are all that its reconstruction depends on.
+pub proof fn corrections_explain_reconstruction(log: [Event], step: F64) {
+  require log.size <= 1 << 48
+
+  spec measurements = measurements_in(log)
+  spec corrections = corrections_in(log)
+
+  claim confirmed_steps(log) == corrections.sum(made => made.steps)
+  claim every made in corrections { made.after <= measurements.size }
+  claim without_corrections(log, step).size == measurements.size
+  claim every at in 0..measurements.size {
+    identical(
+      without_corrections(log, step)[at],
+      measurements[at] - distance_moved(steps_before(at, corrections), step),
+    )
+  }
+
+  if log.size > 0 {
+    corrections_explain_reconstruction(log[..log.size - 1], step)
+  }
+}
+
+pub spec fn steps_before(measurement: Int, corrections: [Made]) -> Int {
+  corrections.sum(made => if made.after <= measurement { made.steps } else { 0 })
+}

@@ -5,7 +5,8 @@ import ./history { History }
 import ./problem { Problem }
 import ./report
 import ./review_spec {
-  compares, cost_of, has_one_move_for_each_place, is_judged, next_place, steps_at,
+  compares, cost_of, has_one_move_for_each_place, is_judged, next_place, root_mean_square,
+  root_sum_square, steps_at,
 }
 import ./setup { Costs, Machine }
 import ./strays { Strays }
@@ -202,10 +203,17 @@ fn off_target_cost(values: [F64], target: F64, costs: Costs) -> F64 {
 }
 
 fn typical_error(values: [F64], target: F64) -> F64 {
+  claim identical(result, root_mean_square(values, target))
+
   if values.is_empty() { return 0.0 }
 
   // Unlike a sum of squares, this doesn't overflow or vanish in very large or very small units.
   var length = 0.0
-  for value in values { length = length.hypot(value - target) }
+  for at, value in values {
+    invariant identical(length, root_sum_square(values[..at], target))
+
+    length = length.hypot(value - target)
+  }
+
   length / F64(values.size).sqrt()
 }

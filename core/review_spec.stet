@@ -79,6 +79,8 @@ pub spec fn compares(
 ) -> Bool {
   comparison.measurements == actual.size
     and comparison.corrections == corrections
+    and identical(comparison.error_with, root_mean_square(actual, target))
+    and identical(comparison.error_without, root_mean_square(without, target))
     and identical(comparison.off_target_with, cost_of(actual, target, costs))
     and identical(comparison.off_target_without, cost_of(without, target, costs))
     and identical(comparison.spent, costs.adjustment * F64(comparison.corrections))
@@ -89,6 +91,16 @@ pub spec fn cost_of(values: [F64], target: F64, costs: Costs) -> F64 {
   last = values.last() else return 0.0
   distances = (last - target) / costs.distance
   cost_of(values[..values.size - 1], target, costs) + costs.off_target * distances * distances
+}
+
+pub spec fn root_mean_square(values: [F64], target: F64) -> F64 {
+  count = Size.of(values.size) else return F64.nan()
+  if count == 0 { 0.0 } else { root_sum_square(values, target) / F64(count).sqrt() }
+}
+
+pub spec fn root_sum_square(values: [F64], target: F64) -> F64 {
+  last = values.last() else return 0.0
+  root_sum_square(values[..values.size - 1], target).hypot(last - target)
 }
 
 pub spec fn none_is_closer(actual: [F64], without: [F64], target: F64) -> Bool {
