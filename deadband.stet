@@ -13,7 +13,7 @@ import ./core/problem
 import ./core/review as reviews
 import ./core/review_spec { is_review_of }
 import ./core/setup
-import ./core/strays { Strays, unlisted }
+import ./core/strays { Strays, could_be_stray, unlisted }
 
 pub type Event = history.Event
 pub type Machine = setup.Machine
@@ -138,6 +138,10 @@ pub fn separate(untouched: [F64]) -> Process fails Problem { Process.fit(untouch
 // are left out, and the review lists them.
 pub fn review(log: [Event], machine: Machine, costs: Costs) -> Review fails Problem {
   claim if succeeds { is_review_of(result, log, machine, costs) }
+  claim if succeeds {
+    untouched = history.without_corrections(log, machine.step)
+    every at in result.strays { could_be_stray(at, untouched, machine.step) }
+  }
 
   machine.check()
   costs.check()

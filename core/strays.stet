@@ -19,10 +19,14 @@ pub type Strays { pub readonly marks: List<Bool> }
 // `untouched` is the reconstruction, so a jump that a confirmed correction explains isn't a stray.
 pub fn Strays.find(untouched: [F64], step: F64) -> Strays {
   claim result.marks.size == untouched.size
+  claim every at in 0..untouched.size {
+    if result.marks[at] { could_be_stray(at, untouched, step) }
+  }
 
   var marks = List.filled(untouched.size, false)
   if untouched.size >= fewest_measurements {
     limit = usual_changes_allowed * usual_change(untouched, step) * (1.0 + tie)
+    prove if step.is_finite() { not (limit < 10.0 * step.abs()) }
     marks[0] = stands_out(untouched[0], untouched[1], untouched[2], limit)
     for at in 1..untouched.size - 1 {
       marks[at] = stands_out(untouched[at], untouched[at - 1], untouched[at + 1], limit)
@@ -36,6 +40,8 @@ pub fn Strays.find(untouched: [F64], step: F64) -> Strays {
 fn usual_change(values: [F64], step: F64) -> F64 {
   require values.size >= 2
 
+  claim not (result < step.abs())
+
   var changes = List.filled_by(values.size - 1, at => (values[at + 1] - values[at]).abs())
   middle = (changes.size - 1) / 2
   sorted.select_nth(edit changes, middle, (a, b) => a < b)
@@ -46,10 +52,25 @@ fn stands_out(value: F64, one: F64, other: F64, limit: F64) -> Bool {
   (value - one > limit and value - other > limit) or (one - value > limit and other - value > limit)
 }
 
+// The least that it takes to be a stray, whatever the usual change is: a measurement that isn't the
+// last, in a log of five or more, and is over ten steps to one side of both its neighbors.
+pub spec fn could_be_stray(at: Int, values: [F64], step: F64) -> Bool {
+  if values.size < 5 or not (0 <= at < values.size - 1) { return false }
+
+  value = values[at]
+  one = values[at + 1]
+  other = if at == 0 { values[2] } else { values[at - 1] }
+  ten_steps = 10.0 * step.abs()
+  (value - one > ten_steps and value - other > ten_steps)
+    or (one - value > ten_steps and other - value > ten_steps)
+}
+
 // Where the strays are among the measurements, from 0 and in order.
 pub fn Strays.positions(self) -> List<Size> {
   claim every at in 0..@marks.size { result.has(at) == @marks[at] }
   claim result.size == @marks.count(is_stray => is_stray)
+  claim every at in result { at < @marks.size }
+  claim every i in 1..result.size { result[i - 1] < result[i] }
 
   var positions = List<Size>()
   for at, is_stray in @marks {
