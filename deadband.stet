@@ -40,6 +40,7 @@ pub fn advise(log: [Event], machine: Machine, costs: Costs, horizon: Int? = none
   claim if succeeds and result.action is :adjust(correction) {
     correction.steps != 0
       and identical(correction.amount, F64(correction.steps) * machine.step)
+      and correction.amount.is_finite()
       and correction.error_after.abs() < result.forecast_error.abs()
   }
 
@@ -62,6 +63,15 @@ pub fn advise(log: [Event], machine: Machine, costs: Costs, horizon: Int? = none
   claim if succeeds
       and drifts.ends_with_clear_jump(unlisted(result.untouched, result.strays), machine.step) {
     result.action is :hold
+  }
+
+  // The comparison with doing nothing is of the action that's really advised.
+  claim if succeeds {
+    scatter = costs.of_error(result.process.uncertainty)
+    error_left = result.action.error_left(result.forecast_error)
+    identical(result.cost_if_left, costs.of_error(result.forecast_error) + scatter)
+      and identical(result.cost_if_followed, costs.of_error(error_left) + scatter)
+      and result.cost_if_left.is_finite()
   }
 
   claim if succeeds {

@@ -62,8 +62,14 @@ pub fn confirmed_advice_is_not_repeated(
 ) -> Bool {
   claim if succeeds { result }
 
-  :adjust(correction) = advise(log, machine, costs, horizon).action else return true
+  first = advise(log, machine, costs, horizon)
+  :adjust(correction) = first.action else return true
   next = advise(log + [:confirmed(correction.steps)], machine, costs, horizon)
+
+  // Without this step the search is long, and a harmless edit elsewhere can lose the proof.
+  prove identical(next.untouched, first.untouched)
+    and confirmed_steps(log + [:confirmed(correction.steps)])
+      == confirmed_steps(log) + correction.steps
   next.action is :hold and next.forecast_error == correction.error_after
 }
 

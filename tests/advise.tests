@@ -18,6 +18,20 @@ test "a process that has drifted away is brought back, and the advice says what 
   expect advice.cost_if_left == 5.0 and advice.cost_if_followed == 1.0
 }
 
+test "what's saved allows for the error that a whole number of steps leaves" {
+  // Two steps down take the error from 2.5 to -0.5, and so its cost from 75 to 3.
+  coarse = Machine { target: 10.0, step: 1.5 }
+  quoted = Costs { adjustment: 18.0, off_target: 3.0, distance: 0.5 }
+  log = log_of([12.5, 12.5, 12.5])
+  advice = advise(log, coarse, quoted)
+  expect advice.action
+    == :adjust(Correction { steps: -2, amount: -3.0, error_after: -0.5, payback: 0.25 })
+  expect advice.cost_if_left == 75.0 and advice.cost_if_followed == 3.0
+
+  free = advise(log, coarse, Costs { ..quoted, adjustment: 0.0 })
+  expect free.action is :adjust(correction) and correction.payback == 0.0
+}
+
 test "one high measurement among noisy ones is no reason to adjust" {
   advice = advise(log_of([9.0, 11.0, 9.5, 10.5, 8.5, 10.0, 9.0, 12.0]), machine, costs)
   expect advice.action == :hold and advice.cost_if_followed == advice.cost_if_left
@@ -62,6 +76,15 @@ test "advice that can't be given is refused" {
   expect advise(log, Machine { ..machine, target: F64.nan() }, costs) fails :bad_target
   expect advise(log, machine, Costs { ..costs, adjustment: -1.0 }) fails :bad_adjustment_cost
   expect advise(log, Machine { ..machine, step: 1e-30 }, costs) fails :overflow
+}
+
+test "an expected cost that's too large for a float is refused" {
+  // The measurements cost nothing, and only the next one is out of range.
+  expect advise(
+    log_of([10.0, 10.0, 10.0]) + [:confirmed(1)],
+    Machine { ..machine, step: 1e200 },
+    costs,
+  ) fails :overflow
 }
 
 type Line = measured(i8) | confirmed(i8) | unconfirmed(i8)
@@ -133,7 +156,7 @@ fn steady_then(latest: [F64]) -> List<Event> {
 test "the machine isn't moved on the word of one wild measurement, such as a misplaced point" {
   advice = advise(steady_then([each(100.5, 1.005)]), machine, costs)
   expect advice.action == :hold
-  expect advice.is_awaiting_repeat
+  expect advice.is_awaiting_repeat and advice.cost_if_followed == advice.cost_if_left
 }
 
 test "a jump is corrected once a second measurement shows it too" {
