@@ -1,4 +1,4 @@
-import deadband { Costs, Event, Machine, advise, review }
+import deadband { Costs, Event, Machine, Problem, advise, review }
 
 const machine = Machine { target: 10.0, step: 0.1 }
 const costs = Costs { adjustment: 1.0, off_target: 100.0 }
@@ -67,4 +67,51 @@ test "advice and reviews say once how many strays were left out, and which was t
   for text in ["{advise(log, machine, costs)}", "{review(log, machine, costs)}"] {
     expect text.ends_with(".\n{words}") and text.count("stray") == 1
   }
+}
+
+test "an amount is given in full, though the estimates around it are rounded" {
+  fine = Machine { target: 10.0, step: 0.000_125 }
+  advice = advise(List.filled(3, Event.measured(11.234_5)), fine, costs)
+  expect "{advice}".starts_with(
+    "Adjust 9,876 steps down, which moves the measurement by -1.2345.\n"
+  )
+}
+
+test "one step down is singular too" {
+  advice = advise(List.filled(3, Event.measured(10.1)), machine, costs)
+  expect "{advice}".starts_with("Adjust 1 step down, which moves the measurement by -0.1.\n")
+}
+
+test "advice to hold below the target gives its cost and its sign" {
+  advice = advise(List.filled(3, Event.measured(9.96)), machine, costs)
+  expect "{advice}".starts_with(
+    "Hold. The next measurement is expected to cost 0.16.\nThe forecast is -0.04 from the target"
+  )
+}
+
+test "clear drift comes with no caution" {
+  ramp = List.filled_by(20, at => Event.measured(10.0 + F64(at) / 10.0))
+  expect "{advise(ramp, machine, costs)}".contains(
+    "\nDrift is 0.1 a measurement, and noise is 0.\n"
+  )
+}
+
+test "the worst move is the one that added the most cost, and a harmless one isn't counted" {
+  log: List<Event> = [
+    :confirmed(1),
+    :measured(10.6),  // It costs 36 against 25, which is the highest cost.
+    :confirmed(-4),
+    :measured(9.6),  // It costs 16 against 0, which is the most harm.
+    :confirmed(1),
+    :measured(10.0),  // It costs 0 against 1, which only just covers the adjustment.
+    :confirmed(5),
+  ]
+
+  expect "{review(log, machine, costs)}".ends_with(
+    "Of 4 moves, 2 did harm. The worst was 4 steps down, after 1 measurement."
+  )
+}
+
+test "a refusal counts measurements from 1" {
+  expect "{Problem.bad_measurement(0)}" == "measurement number 1 isn't a finite number"
 }
