@@ -49,8 +49,12 @@ test "exactly twice is believed, however it's rounded" {
 test "a steady machine that moves just as it was corrected hasn't jumped" {
   tenths = each(0..200)
   steps = each(-1, 3)
+  gearing = each(1, -1)
   steady = log_of(List.filled(3, F64(tenths) / 10.0)) + [:confirmed(steps)]
-  expect not is_held(steady + [:measured(F64(tenths + steps) / 10.0)], 0.1)
+  expect not is_held(
+    steady + [:measured(F64(tenths + gearing * steps) / 10.0)],
+    F64(gearing) / 10.0,
+  )
 }
 
 test "after no change at all, even a small part of a step is a jump" {

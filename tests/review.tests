@@ -1,4 +1,4 @@
-import deadband { Comparison, Costs, Event, Machine, review }
+import deadband { Comparison, Costs, Event, Machine, Verdict, review }
 import ./helpers { is_within, strays_in, wandering }
 
 const machine = Machine { target: 10.0, step: 0.5 }
@@ -63,6 +63,17 @@ test "crossing to the same distance on the other side is a tie, however it's rou
   free = Costs { adjustment: 0.0, off_target: 1.0 }
   found = review([:confirmed(-2), :measured(target - 0.1)], Machine { target, step: 0.1 }, free)
   expect found.overall.verdict() == :not_worth_it
+}
+
+test "costs are a tie within one part in a billion, and not beyond" {
+  (share, harm, help) =
+    each((0.5e-9, Verdict.not_worth_it, Verdict.not_worth_it), (2e-9, :made_worse, :paid_off))
+  free = Costs { adjustment: 0.0, off_target: 1.0 }
+  wide = Machine { target: 0.0, step: 2.0 }
+
+  // The two errors are near 1 and -1, and their squares differ by this share.
+  expect review([:confirmed(1), :measured(1.0 + share / 4.0)], wide, free).overall.verdict() == harm
+  expect review([:confirmed(1), :measured(1.0 - share / 4.0)], wide, free).overall.verdict() == help
 }
 
 test "the cost of being off target is given at a distance, and grows with its square" {

@@ -34,6 +34,7 @@ test "a ramp is all drift" {
 test "a constant has neither drift nor noise" {
   process = separate([7.0, 7.0, 7.0])
   expect process.drift == 0.0 and process.noise == 0.0 and process.levels == [7.0, 7.0, 7.0]
+  expect process.gain == 0.0 and not process.has_clear_drift
 }
 
 test "the unit of measurement and its zero don't matter" {
@@ -107,6 +108,34 @@ test "no other drift and noise explain the measurements better" {
       expect log_likelihood(values, F64(drift) / 10.0, F64(noise) / 10.0) <= found + 1e-6
     }
   }
+}
+
+test "nor does any drift or noise that's close to the fit" {
+  values = wandering(each(0..60), each(6, 20), each(0.1, 0.5), 1.0)
+  process = separate(values)
+  found = log_likelihood(values, process.drift, process.noise)
+  for factor in [0.999, 1.001] {
+    expect log_likelihood(values, process.drift * factor, process.noise) <= found + 1e-9
+    expect log_likelihood(values, process.drift, process.noise * factor) <= found + 1e-9
+  }
+
+  // A fit with no drift has no neighbors by that measure, so this adds a little.
+  expect log_likelihood(values, process.drift + 0.01 * process.noise, process.noise) <= found + 1e-6
+}
+
+test "drift is clear when it passes the likelihood ratio test against pure noise" {
+  values = wandering(each(0..200), 12, 0.7, 1.0)
+  process = separate(values)
+  mean = values.sum() / 12.0
+  spread = (values.sum(value => (value - mean).powi(2)) / 11.0).sqrt()
+  ratio = log_likelihood(values, process.drift, process.noise) - log_likelihood(values, 0.0, spread)
+  expect process.has_clear_drift == (2.0 * ratio > 2.71)
+}
+
+test "the gain is the share of a surprise that lasts, given the drift and the noise" {
+  process = separate(wandering(each(0..5), 200, 0.5, 1.0))
+  ratio = process.drift / process.noise
+  expect is_within(process.gain, ratio * ((ratio * ratio + 4.0).sqrt() - ratio) / 2.0, 1e-9)
 }
 
 test "each level is its measurement, less the noise that's expected in it" {

@@ -88,6 +88,18 @@ test "exactly ten steps are believed, however they're rounded" {
   expect review(log_of(values), lathe, costs).strays.size == count
 }
 
+test "what's left to rounding is one part in a billion of the limit" {
+  (offset, count) = each((10.000_000_005, 0), (10.000_000_02, 1))
+  log = log_of([0.0, 0.0, offset, 0.0, 0.0])
+  expect review(log, Machine { target: 0.0, step: 1.0 }, costs).strays.size == count
+}
+
+test "however wild a short log is, enough of it is kept to advise on" {
+  readings = [10.0, 10.01, -50.0, 50.0, 5_000.0]
+  values = List.filled_by(5, _ => each(readings))
+  expect advise(log_of(values), lathe, costs).strays.size <= 2
+}
+
 test "a log of four measurements has no strays, and one of five can" {
   expect advise(log_of([100.1] + good[..3]), lathe, costs).strays.is_empty()
   expect advise(log_of([100.1] + good[..4]), lathe, costs).strays == [0]
