@@ -154,13 +154,10 @@ pub proof fn size_of_strays_changes_no_review(
       and a.strays == b.strays
       and differ_only_at(a.strays, log, other) {
     same_values_are_kept(log, other, machine.step, a.strays)
-    prove identical(a.overall, b.overall)
     same_places(a.moves, b.moves, corrections_in(log))
     prove every at in 0..a.moves.size { identical(a.moves[at], b.moves[at]) } by {
       same_judgment(a.moves[at], b.moves[at], log, other, a.strays, machine, costs)
     }
-
-    prove identical(a.moves, b.moves)
   }
 }
 
@@ -191,8 +188,6 @@ pub proof fn size_of_strays_changes_no_advice(
     }
 
     prove marks == Strays.find(b.untouched, machine.step).marks
-    prove identical(a.process, b.process)
-    prove identical(a.review, b.review)
   }
 }
 

@@ -34,10 +34,6 @@ pub fn History.of(log: [Event], step: F64) -> History fails Problem {
 
   var history = History {}
   for at, event in log {
-    invariant history.setting == confirmed_steps(log[..at])
-    invariant identical(history.untouched, without_corrections(log[..at], step))
-    invariant identical(history.measurements, measurements_in(log[..at]))
-    invariant history.corrections == corrections_in(log[..at])
     invariant is_readable(log[..at], step)
 
     proof beginning_is_readable(log, step, at + 1)

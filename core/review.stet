@@ -118,17 +118,13 @@ pub fn review(history: History, strays: Strays, machine: Machine, costs: Costs) 
   count = history.measurements.size
   var moves = List<Move>(), steps = 0, first = 0
   for at, made in history.corrections {
+    // The corrections from `first` on are in the same place as this one, and add up to `steps`.
     invariant 0 <= first <= at and (first == at or at < all.size)
-    invariant at < all.size or first == at
     invariant every i in first..at { all[i].after == all[at].after }
     invariant at == all.size or every i in 0..first { all[i].after < all[at].after }
     invariant at == all.size or steps == steps_at(all[at].after, all[..at])
     invariant at == all.size or at - first == all[..at].count(each => each.after == all[at].after)
-    invariant at == all.size or every move in moves { move.after < all[at].after }
     invariant has_one_move_for_each_place(moves, all[..first])
-    invariant every move in moves {
-      is_judged(move, history.measurements, all, listed, machine, costs)
-    }
 
     steps = steps.checked_add(made.steps) else fail :overflow
     next = history.corrections.get(at + 1)?.after
@@ -137,11 +133,6 @@ pub fn review(history: History, strays: Strays, machine: Machine, costs: Costs) 
     actual = strays.leave_out(history.measurements[made.after..(next else count)], made.after)
     without = actual.map(value => value - F64(steps) * machine.step)
     comparison = compare(actual, without, at + 1 - first, machine.target, costs)
-    prove every i in at + 1..all.size { all[i].after > made.after }
-    prove every i in 0..=at { all[i].after <= made.after }
-    prove next_place(made.after, all) == next
-    prove steps == steps_at(made.after, all)
-    prove at + 1 - first == all.count(each => each.after == made.after)
     prove is_judged(
       Move { after: made.after, steps, comparison },
       history.measurements,

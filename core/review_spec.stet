@@ -117,7 +117,6 @@ pub proof fn no_closer_is_no_cheaper(actual: [F64], without: [F64], target: F64,
 
   last = actual.size - 1
   if last >= 0 and none_is_closer(actual, without, target) {
-    prove none_is_closer(actual[..last], without[..last], target)
     no_closer_is_no_cheaper(actual[..last], without[..last], target, costs)
     far = (actual[last] - target) / costs.distance
     near = (without[last] - target) / costs.distance

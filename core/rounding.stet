@@ -6,7 +6,6 @@ pub proof fn quotient_rises(far: F64, near: F64, divisor: F64) {
 
   claim (far / divisor).abs() >= (near / divisor).abs()
 
-  prove (far / divisor).abs() == far.abs() / divisor
   prove (near / divisor).abs() == near.abs() / divisor
 }
 
@@ -34,14 +33,10 @@ proof fn square_ignores_sign(factor: F64, x: F64) {
 
   if x < 0.0 {
     prove factor * x == -(factor * -x)
-    prove identical(x.abs(), -x)
-    prove identical(factor * x, -(factor * -x))
     prove identical(factor * x * x, factor * -x * -x)
   }
 
-  prove factor * x.abs() >= 0.0
   prove if not x.is_finite() { factor * x.abs() == F64.infinity() }
-  prove factor * x.abs() * x.abs() >= 0.0
 }
 
 pub proof fn sum_rises(a: F64, b: F64, c: F64, d: F64) {
@@ -50,5 +45,4 @@ pub proof fn sum_rises(a: F64, b: F64, c: F64, d: F64) {
   claim a + c >= b + d >= 0.0
 
   prove a + c >= b + c
-  prove b + c >= b + d
 }
