@@ -7,12 +7,13 @@
 1. I'm never told to adjust while the forecast error is inside the band.
 2. Every amount is a whole number of my machine's steps.
 3. A higher adjustment cost never narrows the band.
-4. Only corrections that I confirmed enter the reconstruction.
+4. Only corrections that I confirmed enter the reconstruction. The others change nothing that I'm told.
 5. A correction that I'm advised to make brings the forecast closer to the target, and once I've confirmed it, I'm not told to adjust again until I've measured again.
 6. Corrections that left my process further from its target are never reported as having helped.
 7. How far out a stray lies never changes what I'm told to do, or a verdict (but see the open question).
 8. A log without strays is taken as it stands: every measurement in it counts.
 9. No measurement is left out without my being told.
+10. If the forecast error is outside the band, I'm told to correct it to the nearest step, or else to measure again after a lone jump.
 
 ## Other rules
 - The forecast error is how far from the target the next measurement is forecast to be, if the machine is left as it is.

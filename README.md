@@ -69,23 +69,41 @@ Bad input fails with a `Problem` that says what's wrong, such as a number that i
 - **One move's verdict may be luck,** since it rests on the measurements until the next move, and there may be just one. The overall verdict says more.
 
 ## What's proved
-For every call that returns an answer:
+These hold for every call that returns an answer. The sums and products in them are those of floats.
+
+**The action**
 - No adjustment is advised while the forecast error is inside the band, or on its edge.
-- An amount is a whole number of steps, other than 0, times the machine's step (as a product of floats).
+- An error outside the band is corrected: following the advice leaves at most half a step of it, and a millionth of a step for rounding. The one exception is the second look at a jump. This is proved for steps from 1e-30 to 1e30 in size, while the untouched level is within a billion steps of the target. How wide the band is, is only tested.
+- A second look is asked for only if the last change is more than twice any before it, corrections and strays aside. If it's more than 2.001 times, and more than a thousandth of a step, the advice is always to hold (for the same steps, and changes up to 1e50).
+- An amount is a whole number of steps, other than 0, times the machine's step.
+- An advised correction brings the forecast closer to the target. If you confirm it and ask again, the forecast error is the one that was promised, and the advice is to hold.
+- The two expected costs are those of the forecast error as it is and as the advice leaves it, each with the cost of the forecast's uncertainty added.
 - With all else the same, a higher adjustment cost never narrows the band, even by a rounding error, and never turns a hold into an adjustment.
-- The reconstruction is each measurement less the corrections that were confirmed before it, and nothing else.
-- An advised correction brings the forecast closer to the target. If you confirm it and ask again, the advice is to hold.
-- A verdict is `:paid_off` only if the comparison's costs with the corrections are below its cost without them, and `:made_worse` only if being off target cost more with them. Working out those costs is only tested.
-- The strays that advice or a review lists are as many as the measurements that its overall comparison leaves out. Advice lists the same ones as its review, and has a level for every measurement.
-- If two logs have the same corrections and the same strays, and differ only in how far out those lie, their advice has the same action, forecast error, band and overall comparison. Finding the strays is only tested.
+
+**Corrections**
+- The reconstruction is each measurement less the corrections that were confirmed before it, and nothing else. `reconstruct` refuses a log only for a step of 0, a number that isn't finite, or an overflow.
+- Unconfirmed corrections change no part of the advice or of a review, and never decide whether there is one.
+
+**Reviews**
+- Advice includes the same review that `review` gives, and lists the same strays.
+- The overall comparison's costs are those of every measurement in the log that isn't listed as a stray, as it was and untouched, and of every confirmed correction before the last measurement.
+- Each confirmed correction, other than of 0 steps, is in just one move. A move's costs are those of its corrections, and of every unlisted measurement from there to the next move, with the move and without it.
+- A verdict is `:paid_off` only if those costs are lower with the corrections than without, and `:made_worse` only if being off target cost more with them. It's `:not_worth_it` only if any harm, and any net saving, is within two parts in a billion (give or take 1e-50, for costs up to 1e50).
+- If the corrections brought no unlisted measurement closer to the target, the overall verdict is never `:paid_off`, whatever the costs.
+
+**Strays**
+- The forecast, drift and noise are what `separate` gives for all the unlisted measurements of the reconstruction, and the band is what `band` gives for that drift. What those two compute is only tested. Advice has a level for every measurement.
+- A listed stray is more than ten steps above both its neighbors or below both (the next two, for the first). It's never the last measurement, nor in a log of fewer than five. The rest of the rule for finding strays is only tested.
+- If two logs have the same corrections and the same strays, and differ only in how far out those lie, they get the same review, down to each move's verdict, and the same advice in all but its reconstruction. That a stray's size doesn't change which measurements are strays is only tested, and is false in one corner (see NOTES.md).
 
 ## What's only tested
-- That ordinary input gets an answer, that an error outside the band is corrected to the nearest step (after a second look at a jump), and that unconfirmed corrections change no other part of the advice.
-- Which measurements are strays, against a slow version of the rule in whole numbers, and that the fit and each move's comparison leave out just those.
-- That adding one wild reading to an ordinary log, of any size and anywhere but last, changes no advice and no overall verdict, and that its size changes no move's verdict.
-- The drift, noise and levels, against the textbook's matrix formulas and simulated processes.
-- That the band costs within 1% of the best policy found by dynamic programming, for 16 mixes of step and cost.
+- That ordinary input gets advice and a review, and which `Problem` bad input gets.
+- A correction's payback, and a last change from 2 to 2.001 times the largest before it.
+- Which measurements are strays, against a slow version of the rule in whole numbers, and the level that a stray is given.
+- That adding one wild reading to an ordinary log, of any size and anywhere but last, changes no advice and no overall verdict.
+- The drift, noise, levels and uncertainty, and whether drift is clear, against the textbook's matrix formulas and simulated processes.
+- That the band costs within 1% of the best policy found by dynamic programming, for 16 mixes of step and cost, and never holds an error that's sure to repay its correction at the next measurement.
 - That simulated machines run on the advice cost within 10% of ones whose true drift is known, and less than ones corrected every time.
-- Reviews, against running the log again in whole numbers, and the wording of reports.
+- The wording of reports, including that they mention the strays.
 
 Two assumptions about a float's digits, in formatting a report, are checked at run time.
