@@ -123,12 +123,26 @@ test "nor does any drift or noise that's close to the fit" {
   expect log_likelihood(values, process.drift + 0.01 * process.noise, process.noise) <= found + 1e-6
 }
 
+// A scan of gains that's coarser, or that stops sooner, takes each of these for pure noise.
+test "a narrow peak of the likelihood is found, and so is a very slight drift" {
+  (seed, gain) = each((15, 0.73), (1571, 0.46), (1027, 0.06))
+  values = wandering(seed, 12, 0.5, 1.0)
+  process = separate(values)
+  expect process.gain.is_near(gain, 0.01)
+  expect log_likelihood(values, process.drift, process.noise) > likelihood_as_noise(values)
+}
+
+// The log of the likelihood, with no drift and the noise that fits best.
+fn likelihood_as_noise(values: [F64]) -> F64 {
+  mean = values.sum() / F64(values.size)
+  squares = values.sum(value => (value - mean).powi(2))
+  log_likelihood(values, 0.0, (squares / F64(values.size - 1)).sqrt())
+}
+
 test "drift is clear when it passes the likelihood ratio test against pure noise" {
   values = wandering(each(0..200), 12, 0.7, 1.0)
   process = separate(values)
-  mean = values.sum() / 12.0
-  spread = (values.sum(value => (value - mean).powi(2)) / 11.0).sqrt()
-  ratio = log_likelihood(values, process.drift, process.noise) - log_likelihood(values, 0.0, spread)
+  ratio = log_likelihood(values, process.drift, process.noise) - likelihood_as_noise(values)
   expect process.has_clear_drift == (2.0 * ratio > 2.71)
 }
 
