@@ -50,6 +50,14 @@ test "an error on the edge of the band is left alone" {
   expect steps_of(advise(log_of([10.26, 10.26, 10.26]), machine, free).action) == -1
 }
 
+// In floats, 10.05 is a little more than 0.05 above 10.
+test "an error on the edge of the band is left alone in decimals too" {
+  (step, adjustment) = each((0.1, 0.0), (0.01, 12.0))
+  quoted = Costs { adjustment, off_target: 4.0, distance: 0.05 }
+  advice = advise(log_of([10.05, 10.05, 10.05]), Machine { ..machine, step }, quoted)
+  expect advice.band.is_near(0.05, 1e-15) and advice.action == :hold
+}
+
 test "advice stands until it's confirmed, and then it isn't repeated" {
   log = log_of([10.0, 11.0, 12.0])
   expect steps_of(advise(log + [:unconfirmed(-4)], machine, costs).action) == -4
