@@ -58,6 +58,28 @@ test "an error on the edge of the band is left alone in decimals too" {
   expect advice.band.is_near(0.05, 1e-15) and advice.action == :hold
 }
 
+// A gauge reads in thousandths, and the right answer is worked out in whole numbers of them.
+test "a steady offset is corrected just when that saves more than it costs, however it's rounded" (
+  target: i16,
+  offset: i8,
+  gearing: u8,
+  horizon: u8,
+) {
+  error = Int(offset).abs()
+  step = each(Int(gearing) + 1, max(2 * error, 1))
+  left = min(error % step, step - error % step)
+  saving = (error * error - left * left) * (Int(horizon) + 1)
+  price = each(0, max(saving - 1, 0), saving, saving + 1)
+
+  advice = advise(
+    log_of(List.filled(3, F64(Int(target) + Int(offset)) / 1000.0)),
+    Machine { target: F64(target) / 1000.0, step: F64(step) / 1000.0 },
+    Costs { adjustment: F64(price), off_target: 1.0, distance: 0.001 },
+    Int(horizon) + 1,
+  )
+  expect (advice.action is :adjust(_)) == (saving > price)
+}
+
 test "advice stands until it's confirmed, and then it isn't repeated" {
   log = log_of([10.0, 11.0, 12.0])
   expect steps_of(advise(log + [:unconfirmed(-4)], machine, costs).action) == -4
