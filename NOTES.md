@@ -18,6 +18,7 @@
 ## Other rules
 - The forecast error is how far from the target the next measurement is forecast to be, if the machine is left as it is.
 - The cost of being off target grows with the square of the distance, and is the same on both sides. Tolerance limits aren't modeled.
+- A forecast error that's over the band by less than one part in a billion is on its edge, and is left alone.
 - A measurement that's over the limit for a stray by less than one part in a billion is on the limit, and isn't a stray.
 - A last change that's over the limit for a lone jump by less than a billionth of that limit, or of a step, is on the limit, and isn't a jump.
 - A stray's level is that of the last measurement kept before it, or else of the first one kept.

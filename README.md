@@ -73,7 +73,7 @@ These hold for every call that returns an answer. The sums and products in them 
 
 **The action**
 - No adjustment is advised while the forecast error is inside the band, or on its edge.
-- An error outside the band is corrected: following the advice leaves at most half a step of it, and a millionth of a step for rounding. The one exception is the second look at a jump. This is proved for steps from 1e-30 to 1e30 in size, while the untouched level is within a billion steps of the target. How wide the band is, is only tested.
+- An error outside the band, by more than two parts in a billion, is corrected: following the advice leaves at most half a step of it, and a millionth of a step for rounding. The one exception is the second look at a jump. This is proved for steps from 1e-30 to 1e30 in size, while the untouched level is within a billion steps of the target. How wide the band is, is only tested.
 - A second look is asked for only if the last change is more than twice any before it, corrections and strays aside. If it's more than 2.001 times, and more than a thousandth of a step, the advice is always to hold (for the same steps, and changes up to 1e50).
 - An amount is a whole number of steps, other than 0, times the machine's step.
 - An advised correction brings the forecast closer to the target. If you confirm it and ask again, the forecast error is the one that was promised, and the advice is to hold.

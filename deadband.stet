@@ -46,7 +46,7 @@ pub fn advise(log: [Event], machine: Machine, costs: Costs, horizon: Int? = none
 
   // An error outside the band is corrected to the nearest step, unless it comes of a lone jump.
   claim if succeeds
-      and result.forecast_error.abs() > result.band
+      and advice.is_clearly_outside(result.forecast_error, result.band)
       and not result.is_awaiting_repeat {
     level = result.process.levels[result.untouched.size - 1]
     if advice.is_in_reach(level - machine.target, machine.step) {

@@ -1,5 +1,6 @@
 // Rules that compare two calls of the package. This file is only here for its proofs.
 
+import ./core/advice { edge_rises }
 import ./core/band as bands
 import ./core/history {
   Made, confirmed_steps, corrections_explain_reconstruction, corrections_in, measurements_in,
@@ -50,6 +51,7 @@ pub fn higher_cost_never_narrows_advice(
     higher,
     horizon else cheap.untouched.size - cheap.strays.size,
   )
+  proof edge_rises(cheap.band, dear.band)
   cheap.band <= dear.band and (cheap.action is :adjust(_) or dear.action is :hold)
 }
 

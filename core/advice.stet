@@ -6,6 +6,10 @@ import ./report
 import ./review { Review }
 import ./setup { Costs, Machine }
 
+// An error that's over the band by less than this share is on its edge. Otherwise rounding would
+// decide whether 10.05 is more than 0.05 from 10.
+const tie = 1e-9
+
 pub type Action = hold | adjust(Correction)
 
 pub data Correction {
@@ -62,13 +66,20 @@ pub fn Forecast.new(process: Process, machine: Machine, setting: Int) -> Forecas
 
 pub fn Forecast.error_at(self, setting: Int) -> F64 { @untouched_error + F64(setting) * @step }
 
+fn Forecast.is_outside(self, band: F64) -> Bool {
+  distance = @error_at(@setting).abs()
+  distance > band and distance > (1.0 + tie) * band
+}
+
 pub fn Forecast.action(self, band: F64, costs: Costs) -> Action fails Problem {
-  claim if succeeds and @error_at(@setting).abs() > band and is_in_reach(@untouched_error, @step) {
+  claim if succeeds
+      and is_clearly_outside(@error_at(@setting), band)
+      and is_in_reach(@untouched_error, @step) {
     is_within_half_step(result.error_left(@error_at(@setting)), @step)
   }
 
   error = @error_at(@setting)
-  if error.abs() <= band { return :hold }
+  if not @is_outside(band) { return :hold }
 
   // The best setting doesn't depend on the present one. If the error itself were rounded, a tie
   // could send the machine back and forth between two settings.
@@ -93,10 +104,18 @@ pub fn Forecast.expected_cost(self, error: F64, costs: Costs) -> F64 fails Probl
   cost
 }
 
+// The allowance for rounding never puts the edges of two bands out of order.
+pub proof fn edge_rises(narrow: F64, wide: F64) {
+  claim if narrow <= wide { (1.0 + tie) * narrow <= (1.0 + tie) * wide }
+}
+
 // The forecast error once the action has been taken.
 pub spec fn Action.error_left(self, error: F64) -> F64 {
   if self is :adjust(correction) { correction.error_after } else { error }
 }
+
+// An error that's outside the band beyond any doubt from rounding.
+pub spec fn is_clearly_outside(error: F64, band: F64) -> Bool { error.abs() > 1.000_000_002 * band }
 
 // Whether floats are fine enough to find the nearest step: it's one of the first billion.
 pub spec fn is_in_reach(error: F64, step: F64) -> Bool {
