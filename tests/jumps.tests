@@ -65,3 +65,7 @@ test "what's left to rounding is one part in a billion, even of a change of many
   expect not is_held(log_of([0.0, 1000.0, 3000.000_001]))
   expect is_held(log_of([0.0, 1000.0, 3000.000_004]))
 }
+
+test "a gauge's code for an overload gets a second look like any other jump" {
+  expect is_held(log_of([10.01, 9.99, 10.02, 10.0, 9.98, 10.01, 9.9e37]), 0.01)
+}
