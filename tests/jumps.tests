@@ -69,3 +69,16 @@ test "what's left to rounding is one part in a billion, even of a change of many
 test "a gauge's code for an overload gets a second look like any other jump" {
   expect is_held(log_of([10.01, 9.99, 10.02, 10.0, 9.98, 10.01, 9.9e37]), 0.01)
 }
+
+test "a wild last reading gets a second look at any size whose cost fits in a float" (
+  readings: List<i8>,
+  correction: i8,
+  fineness: u8,
+) {
+  log = log_of([0.0, 1.0] + readings.map(reading => F64(reading))) + [:confirmed(correction)]
+  step = each(1.0, -1.0) / 10.0.powi(Int(fineness) % 10)
+  for power in 4..150 by 5 {
+    expect is_held(log + [:measured(10.0.powi(power))], step)
+    expect is_held(log + [:measured(-(10.0.powi(power)))], step)
+  }
+}
