@@ -108,9 +108,9 @@ pub fn advise(log: [Event], machine: Machine, costs: Costs, horizon: Int? = none
   process = Process.fit(believed)
   half_width = band(process.drift, machine, costs, horizon else believed.size)
   forecast = Forecast(process, machine, past.setting)
-  proposed = forecast.action(half_width, costs)
-  is_awaiting_repeat = proposed is :adjust(_) and drifts.ends_with_jump(believed, machine.step)
-  action = if is_awaiting_repeat { Action.hold } else { proposed }
+  is_awaiting_repeat =
+    forecast.is_outside(half_width) and drifts.ends_with_jump(believed, machine.step)
+  action = if is_awaiting_repeat { Action.hold } else { forecast.action(half_width, costs) }
   forecast_error = forecast.error_at(past.setting)
   error_if_followed = match action {
     :hold => forecast_error

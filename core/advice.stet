@@ -66,7 +66,7 @@ pub fn Forecast.new(process: Process, machine: Machine, setting: Int) -> Forecas
 
 pub fn Forecast.error_at(self, setting: Int) -> F64 { @untouched_error + F64(setting) * @step }
 
-fn Forecast.is_outside(self, band: F64) -> Bool {
+pub fn Forecast.is_outside(self, band: F64) -> Bool {
   distance = @error_at(@setting).abs()
   distance > band and distance > (1.0 + tie) * band
 }
