@@ -210,3 +210,11 @@ test "every measurement has a say in the fit, even the first of thousands" {
   expect advice.strays.is_empty() and other.strays.is_empty()
   expect not advice.process.noise.is_near(other.process.noise, 1e-7)
 }
+
+// In floats, 10.2 + 0.1 isn't 10.3, so the reconstruction of this log isn't quite level.
+test "a steady machine that moves just as it was corrected has no drift" {
+  log = log_of(List.filled(10, 10.3)) + [:confirmed(-1)] + log_of(List.filled(10, 10.2))
+  process = advise(log, Machine { target: 10.2, step: 0.1 }, costs).process
+  expect not process.has_clear_drift
+  expect process.drift == 0.0 and process.noise == 0.0 and process.gain == 0.0
+}
