@@ -218,3 +218,41 @@ test "a steady machine that moves just as it was corrected has no drift" {
   expect not process.has_clear_drift
   expect process.drift == 0.0 and process.noise == 0.0 and process.gain == 0.0
 }
+
+// So many readings in a row, after a correction. Most of the time the process stays where it is.
+type Shift = Int where -4 <= it <= 4
+type Repeats = Int where 1 <= it <= 12
+data Stretch { correction: i8, shift: Shift, readings: Repeats }
+
+// The gauge reads whole steps, and there are `steps_per_unit` of them in its unit.
+fn log_in_unit(start: Int, stretches: [Stretch], steps_per_unit: F64) -> List<Event> {
+  var level = start, log = log_of(List.filled(3, F64(start) / steps_per_unit))
+  for stretch in stretches {
+    level += Int(stretch.correction) + stretch.shift / 4
+    log.push(:confirmed(stretch.correction))
+    log.append(log_of(List.filled(stretch.readings, F64(level) / steps_per_unit)))
+  }
+
+  log
+}
+
+test "a log in decimals has the same drift and noise as in whole steps, which don't round" (
+  start: i16,
+  stretches: List<Stretch>,
+) {
+  steps_per_unit = each(10.0, 1000.0, -100.0)
+  step = 1.0 / steps_per_unit
+  whole =
+    advise(log_in_unit(start, stretches, 1.0), Machine { ..machine, step: 1.0 }, costs).process
+  decimal = advise(
+    log_in_unit(start, stretches, steps_per_unit),
+    Machine { ..machine, step },
+    costs,
+  ).process
+
+  expect decimal.has_clear_drift == whole.has_clear_drift
+  expect is_within(decimal.gain, whole.gain, 1e-3)
+  expect is_within(decimal.drift, whole.drift * step.abs(), 1e-3)
+  expect is_within(decimal.uncertainty, whole.uncertainty * step.abs(), 1e-3)
+  expect is_within(decimal.noise, whole.noise * step.abs(), 1e-3)
+}
