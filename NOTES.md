@@ -21,6 +21,7 @@
 - A forecast error that's over the band by less than one part in a billion is on its edge, and is left alone.
 - A measurement that's over the limit for a stray by less than one part in a billion is on the limit, and isn't a stray.
 - A last change that's over the limit for a lone jump by less than a billionth of that limit, or of a step, is on the limit, and isn't a jump.
+- A reconstruction that stays within a billionth of a step of its first measurement is level, with no drift and no noise.
 - A last measurement that's so wild that its cost doesn't fit in a float, such as 1e300, is refused as an overflow. Once there's another after it, it can be a stray.
 - A stray's level is that of the last measurement kept before it, or else of the first one kept.
 - Corrections on either side of a stray are separate moves. A move that's followed only by strays has nothing to judge, and is still paid for in the overall comparison.

@@ -50,7 +50,7 @@ demo/main.stet runs a simulated filler for two shifts, one corrected after every
 |-|-|
 | `advise(log, machine, costs)` | `:hold` or `:adjust`, with the steps, the forecast error, the band, and the next measurement's expected cost with and without acting. It includes the next three results too, and the `strays` that it left out. |
 | `reconstruct(log, step)` | What each measurement would have been without any corrections. |
-| `separate(untouched)` | The size of the drift and of the noise, and the level under each measurement. It leaves nothing out. |
+| `separate(untouched, step)` | The size of the drift and of the noise, and the level under each measurement. It leaves nothing out. The step is optional, and keeps a reconstruction's rounding from being taken for drift. |
 | `review(log, machine, costs)` | Past corrections against doing nothing, `overall` and for each of the `moves`. Each comparison's `verdict()` is `:paid_off`, `:not_worth_it`, `:made_worse` or `:nothing_to_judge`. |
 | `band(drift, machine, costs, horizon)` | The band alone, to see what another cost or a finer step would change. |
 
@@ -92,7 +92,7 @@ These hold for every call that returns an answer. The sums and products in them 
 - If the corrections brought no unlisted measurement closer to the target, the overall verdict is never `:paid_off`, whatever the costs.
 
 **Strays**
-- The forecast, drift and noise are what `separate` gives for all the unlisted measurements of the reconstruction, and the band is what `band` gives for that drift. What those two compute is only tested. Advice has a level for every measurement.
+- The forecast, drift and noise are what `separate` gives for all the unlisted measurements of the reconstruction and the machine's step, and the band is what `band` gives for that drift. What those two compute is only tested. Advice has a level for every measurement.
 - A listed stray is more than ten steps above both its neighbors or below both (the next two, for the first). It's never the last measurement, nor in a log of fewer than five. The rest of the rule for finding strays is only tested.
 - If two logs have the same corrections and the same strays, and differ only in how far out those lie, they get the same review, down to each move's verdict, and the same advice in all but its reconstruction. That a stray's size doesn't change which measurements are strays is only tested, and is false in one corner (see NOTES.md).
 

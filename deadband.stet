@@ -89,7 +89,7 @@ pub fn advise(log: [Event], machine: Machine, costs: Costs, horizon: Int? = none
   // The forecast and the band rest on every measurement that isn't listed, and on no other.
   claim if succeeds {
     kept = unlisted(result.untouched, result.strays)
-    fitted = separate(kept)
+    fitted = separate(kept, machine.step)
     identical(Process { ..result.process, levels: fitted.levels }, fitted)
       and identical(result.band, band(fitted.drift, machine, costs, horizon else kept.size))
       and identical(
@@ -105,7 +105,7 @@ pub fn advise(log: [Event], machine: Machine, costs: Costs, horizon: Int? = none
   past = History.of(log, machine.step)
   strays = Strays.find(past.untouched, machine.step)
   believed = strays.leave_out(past.untouched)
-  process = Process.fit(believed)
+  process = Process.fit(believed, machine.step)
   half_width = band(process.drift, machine, costs, horizon else believed.size)
   forecast = Forecast(process, machine, past.setting)
   is_awaiting_repeat =
@@ -140,9 +140,13 @@ pub fn reconstruct(log: [Event], step: F64) -> List<F64> fails Problem {
   History.of(log, step).untouched
 }
 
-// Separates lasting drift from passing noise, in measurements of a process that wasn't corrected,
-// such as those that `reconstruct` returns. It believes them all.
-pub fn separate(untouched: [F64]) -> Process fails Problem { Process.fit(untouched) }
+// Separates lasting drift from passing noise, in measurements of a process that wasn't corrected.
+// It believes them all. If they come from `reconstruct`, pass the same `step`, so that its rounding
+// errors aren't taken for drift.
+pub fn separate(untouched: [F64], step: F64? = none) -> Process fails Problem {
+  if step is some(size) and (not size.is_finite() or size == 0.0) { fail :bad_step }
+  Process.fit(untouched, step else 0.0)
+}
 
 // Compares the corrections in a log with doing nothing, both as a whole and one at a time. Strays
 // are left out, and the review lists them.

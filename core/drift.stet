@@ -16,7 +16,8 @@ const fewest_measurements = 3
 const clear_evidence = 2.71
 
 // A change that's over the limit for a jump by less than this share is on it. Otherwise rounding
-// would decide whether 10.1 to 10.3 is more than twice 10.0 to 10.1.
+// would decide whether 10.1 to 10.3 is more than twice 10.0 to 10.1. Nor is this share of a step
+// any change at all, since taking out a correction rounds: 10.2 + 0.1 isn't 10.3.
 const tie = 1e-9
 
 pub data Process {
@@ -34,7 +35,8 @@ pub data Process {
   uncertainty: F64,
 }
 
-pub fn Process.fit(measurements: [F64]) -> Process fails Problem {
+// `step` is that of the corrections that were taken out of the measurements, or 0 if none were.
+pub fn Process.fit(measurements: [F64], step: F64) -> Process fails Problem {
   claim if succeeds {
     result.levels.size == measurements.size >= fewest_measurements
   }
@@ -49,7 +51,7 @@ pub fn Process.fit(measurements: [F64]) -> Process fails Problem {
   var scale = 0.0
   for value in measurements { scale = max(scale, (value - origin).abs()) }
   if not scale.is_finite() { fail :overflow }
-  if scale == 0.0 {
+  if scale <= tie * step.abs() {
     return Process {
       drift: 0.0,
       noise: 0.0,

@@ -1,4 +1,4 @@
-import deadband { separate }
+import deadband { Event, reconstruct, separate }
 import ./helpers { is_within, wandering }
 
 test "the drift and the noise that made a long series are found" {
@@ -37,6 +37,21 @@ test "a constant has neither drift nor noise" {
   expect process.gain == 0.0 and not process.has_clear_drift
 }
 
+test "given the step, a reconstruction's rounding isn't drift" {
+  log = List.filled(10, Event.measured(0.0))
+    + [:confirmed(3)]
+    + List.filled(10, Event.measured(0.3))
+  process = separate(reconstruct(log, 0.1), 0.1)
+  expect process.drift == 0.0 and process.noise == 0.0 and not process.has_clear_drift
+}
+
+test "what's left to rounding is a billionth of a step, and nothing if no step is given" {
+  step = each(100.0, -100.0)
+  expect separate([0.0, 0.25e-7, 0.5e-7], step).drift == 0.0
+  expect separate([0.0, 1e-7, 2e-7], step).drift == 1e-7
+  expect separate([0.0, 1e-20, 2e-20]).drift == 1e-20
+}
+
 test "the unit of measurement and its zero don't matter" {
   unit = each(1e-200, 25.4, 1e200)
   values = wandering(2, 100, 0.3, 1.0)
@@ -51,6 +66,7 @@ test "measurements that can't be separated are refused" {
   expect separate([1.0, 2.0]) fails :too_few_measurements
   expect separate([1.0, 2.0, F64.nan()]) fails :bad_measurement(2)
   expect separate([1e308, -1e308, 0.0]) fails :overflow
+  expect separate([1.0, 2.0, 3.0], each(0.0, F64.nan(), F64.infinity())) fails :bad_step
 }
 
 test "any measurements give finite answers, or are refused" (values: List<F64>) {
