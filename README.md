@@ -59,12 +59,13 @@ Bad input fails with a `Problem` that says what's wrong, such as a number that i
 ## What to know
 - **A correction has to pay for itself within a horizon.** By default that's as many measurements as the log has, less its strays. If the run ends after 20 more, pass `horizon: 20` to `advise`.
 - **Measurements should be evenly spaced,** and a correction should take its full effect before the next one. Estimates from fewer than about 30 are rough.
-- **A lone jump gets a second look.** If the last change is more than twice any before it, leaving corrections and strays aside, the advice is to hold and `is_awaiting_repeat` is set. Measure again: a jump that lasts is corrected, and a wild one that doesn't becomes a stray.
+- **A lone jump gets a second look.** If the last change is more than twice any before it, leaving corrections and strays aside, the advice is to hold and `is_awaiting_repeat` is set. Measure again: a jump that lasts is believed, and a wild one that doesn't becomes a stray, if the log then has five measurements. After a long steady run, a lasting jump may be corrected in several stages. A large change that was believed raises the bar for the rest of the log, so begin a new log after a tool change.
 - **Strays, such as mistyped readings, are left out.** They're found once, over the whole reconstruction.
   - The usual change is the median size of the changes between successive measurements (the smaller, of two middle ones), or one step if that's larger. A stray is more than ten usual changes above both its neighbors, or more than ten below both. The first measurement is compared with the next two, and the last is never a stray.
   - The action, forecast, band, drift and noise are as if the strays had been deleted, and every comparison of past corrections leaves them out on both sides. Corrections beside them still count.
   - Advice and reviews list their positions in `strays`, from 0. Their words say how many there were and which was the latest, from 1. The reconstruction keeps every measurement, and positions and levels line up with it.
-- **Not every misreading is a stray, nor every stray a misreading.** Small misreadings are believed, and so are two alike in a row, and everything in a log of fewer than five measurements. A review believes the last measurement too. Correct those in the log yourself. One truly wild part is left out just as a typo is, and so is a good reading between two wild ones on the same side. A wild first measurement is believed if the third is as wild or wilder, on the same side.
+- **Not every misreading is a stray, nor every stray a misreading.** Small misreadings are believed, and so are two alike in a row, the milder of two in a row on the same side, and everything in a log of fewer than five measurements. A review believes the last measurement too, even while the advice is to check it. Correct those in the log yourself, since one that's believed can bring a large, wrong adjustment or verdict. One truly wild part is left out just as a typo is, and so is a good reading between two wild ones on the same side. A wild first measurement is believed if the third is as wild or wilder, on the same side.
+- **Rounding doesn't decide a tie,** such as an error on the edge of the band, while measurements are within about a million steps of 0. Beyond that, as with 10 MHz trimmed in mHz, give the measurements and the target as offsets from a nominal value.
 - **Drift is modeled as a random walk under noise** (Box and Jenkins's bounded adjustment). Steady wear is followed with some lag, and isn't anticipated. Nor are cycles.
 - **One move's verdict may be luck,** since it rests on the measurements until the next move, and there may be just one. The overall verdict says more.
 
@@ -97,7 +98,8 @@ These hold for every call that returns an answer. The sums and products in them 
 - If two logs have the same corrections and the same strays, and differ only in how far out those lie, they get the same review, down to each move's verdict, and the same advice in all but its reconstruction. That a stray's size doesn't change which measurements are strays is only tested, and is false in one corner (see NOTES.md).
 
 ## What's only tested
-- That ordinary input gets advice and a review, and which `Problem` bad input gets.
+- That ordinary input gets advice and a review, even with a wild last reading, and which `Problem` bad input gets.
+- That rounding doesn't decide a tie, or pass for drift.
 - A correction's payback, and a last change from 2 to 2.001 times the largest before it.
 - Which measurements are strays, against a slow version of the rule in whole numbers, and the level that a stray is given.
 - That adding one wild reading to an ordinary log, of any size and anywhere but last, changes no advice and no overall verdict.
