@@ -1,4 +1,4 @@
-import deadband { Costs, Event, Machine, advise, review, separate }
+import deadband { Action, Costs, Event, Machine, advise, review, separate }
 import ./helpers { strays_in }
 
 const lathe = Machine { target: 10.0, step: 0.01 }
@@ -159,8 +159,8 @@ test "strays are those that the rule names, and advice is that of the rest" (spo
 type Change = Int where -5 <= it <= 5
 data Reading { corrections: List<i8>, change: Change }
 
-fn ordinary_log(readings: [Reading]) -> List<Event> {
-  var log = log_of(good[..4]), steps = 0
+fn ordinary_log(start: [F64], readings: [Reading]) -> List<Event> {
+  var log = log_of(start), steps = 0
   for reading in readings {
     for correction in reading.corrections {
       log.push(:confirmed(correction))
@@ -174,19 +174,22 @@ fn ordinary_log(readings: [Reading]) -> List<Event> {
   log
 }
 
+fn with_typo(log: [Event], at: Int, power: Int, is_low: Bool) -> List<Event> {
+  // Every event moves the readings by less than 2, so this is far from them all.
+  distance = 2.0 * F64(log.size) * 10.0.powi(power)
+  typo = if is_low { lathe.target - distance } else { lathe.target + distance }
+  log[..at] + [:measured(typo)] + log[at..]
+}
+
 test "a wild reading of any size, anywhere but last, changes no advice and no verdict" (
   readings: List<Reading>,
   place: u16,
   power: u8,
   is_low: Bool,
 ) {
-  log = ordinary_log(readings)
+  log = ordinary_log(good[..4], readings)
   at = Int(place) % log.size
-
-  // Every event moves the readings by less than 2, so this is far from them all.
-  distance = 2.0 * F64(log.size) * 10.0.powi(power)
-  typo = if is_low { lathe.target - distance } else { lathe.target + distance }
-  mistyped = log[..at] + [:measured(typo)] + log[at..]
+  mistyped = with_typo(log, at, power, is_low)
 
   expected = advise(log, lathe, costs)
   advice = advise(mistyped, lathe, costs)
@@ -205,4 +208,22 @@ test "a wild reading of any size, anywhere but last, changes no advice and no ve
   var levels = copy advice.process.levels
   expect levels.remove(position) == expected.process.levels[max(position - 1, 0)]
   expect levels == expected.process.levels
+}
+
+// The cost of a reading that's wild by this power of ten still fits in a float.
+type Power = Int where 0 <= it <= 140
+
+test "one wild reading, anywhere in a log of any length, never brings an adjustment of its own" (
+  first: Reading,
+  second: Reading,
+  later: List<Reading>,
+  power: Power,
+  is_low: Bool,
+) {
+  log = ordinary_log([], [first, second] + later.first_items(each(0, 1, 2, 3, 12)))
+  without_typo = advise(log, lathe, costs).action catch :too_few_measurements { Action.hold }
+  for at in 0..=log.size {
+    action = advise(with_typo(log, at, power, is_low), lathe, costs).action
+    expect action == :hold or action == without_typo
+  }
 }
