@@ -48,7 +48,7 @@ demo/main.stet runs a simulated filler for two shifts, one corrected after every
 
 | Call | What it returns |
 |-|-|
-| `advise(log, machine, costs)` | `:hold` or `:adjust`, with the steps, the forecast error, the band, and the next measurement's expected cost with and without acting. It includes the next three results too, and the `strays` that it left out. |
+| `advise(log, machine, costs)` | `:hold` or `:adjust`, with the steps, the forecast error, the band, and the next measurement's expected cost with and without acting. It includes the next three results too, the `strays` that it left out, and any measurement that's `in_doubt`. |
 | `reconstruct(log, step)` | What each measurement would have been without any corrections. |
 | `separate(untouched, step)` | The size of the drift and of the noise, and the level under each measurement. It leaves nothing out. The step is optional, and keeps a reconstruction's rounding from being taken for drift. |
 | `review(log, machine, costs)` | Past corrections against doing nothing, `overall` and for each of the `moves`. Each comparison's `verdict()` is `:paid_off`, `:not_worth_it`, `:made_worse` or `:nothing_to_judge`. |
@@ -59,12 +59,16 @@ Bad input fails with a `Problem` that says what's wrong, such as a number that i
 ## What to know
 - **A correction has to pay for itself within a horizon.** By default that's as many measurements as the log has, less its strays. If the run ends after 20 more, pass `horizon: 20` to `advise`.
 - **Measurements should be evenly spaced,** and a correction should take its full effect before the next one. Estimates from fewer than about 30 are rough.
-- **A lone jump gets a second look.** If the last change is more than twice any before it, leaving corrections and strays aside, the advice is to hold and `is_awaiting_repeat` is set. Measure again: a jump that lasts is believed, and a wild one that doesn't becomes a stray, if the log then has five measurements. After a long steady run, a lasting jump may be corrected in several stages. A large change that was believed raises the bar for the rest of the log, so begin a new log after a tool change.
+- **A measurement in doubt gets a second look.** It still counts in every figure and verdict. `in_doubt` gives its position, counted as a stray's is. There's at most one, and none among fewer than three. In the reconstruction, strays aside, a measurement is in doubt if:
+  - it's the last, and is a lone jump: its change is more than twice any before it; or
+  - there are only three or four, and it's above all the others, or below them all, by more than ten times their spread. The spread is their highest less their lowest, or one step if that's larger.
+- **You're never told to adjust while one is in doubt.** Outside the band, the advice is to hold and `is_awaiting_repeat` is set, and its words say which measurement to check. Inside the band it's a plain hold. Measure again: a jump that lasts is believed, and a wild one that doesn't stays in doubt until the log has five measurements, when it can be a stray. So a real change right after the first reading may wait until the fifth. After a long steady run, a lasting jump may be corrected in several stages.
+- **One real jump raises the bar for a lone jump for the rest of the log.** After a lasting jump of 0.5, a last reading that's mistyped by 0.9 is acted on at once, however much later it comes. So begin a new log after a tool change.
 - **Strays, such as mistyped readings, are left out.** They're found once, over the whole reconstruction.
   - The usual change is the median size of the changes between successive measurements (the smaller, of two middle ones), or one step if that's larger. A stray is more than ten usual changes above both its neighbors, or more than ten below both. The first measurement is compared with the next two, and the last is never a stray.
   - The action, forecast, band, drift and noise are as if the strays had been deleted, and every comparison of past corrections leaves them out on both sides. Corrections beside them still count.
   - Advice and reviews list their positions in `strays`, from 0. Their words say how many there were and which was the latest, from 1. The reconstruction keeps every measurement, and positions and levels line up with it.
-- **Not every misreading is a stray, nor every stray a misreading.** Small misreadings are believed, and so are two alike in a row, the milder of two in a row on the same side, and everything in a log of fewer than five measurements. A review believes the last measurement too, even while the advice is to check it. Correct those in the log yourself, since one that's believed can bring a large, wrong adjustment or verdict. One truly wild part is left out just as a typo is, and so is a good reading between two wild ones on the same side. A wild first measurement is believed if the third is as wild or wilder, on the same side.
+- **Not every misreading is a stray, nor every stray a misreading.** Small misreadings are believed, and so are two alike in a row, and the milder of two in a row on the same side. A log of fewer than five measurements has no strays. A review believes the last measurement too, even while the advice is to check it. Correct those in the log yourself, since one that's believed can bring a large, wrong adjustment or verdict. One truly wild part is left out just as a typo is, and so is a good reading between two wild ones on the same side. A wild first measurement is believed if the third is as wild or wilder, on the same side.
 - **Rounding doesn't decide a tie,** such as an error on the edge of the band, while measurements are within about a million steps of 0. Beyond that, as with 10 MHz trimmed in mHz, give the measurements and the target as offsets from a nominal value.
 - **Drift is modeled as a random walk under noise** (Box and Jenkins's bounded adjustment). Steady wear is followed with some lag, and isn't anticipated. Nor are cycles.
 - **One move's verdict may be luck,** since it rests on the measurements until the next move, and there may be just one. The overall verdict says more.
@@ -74,8 +78,9 @@ These hold for every call that returns an answer. The sums and products in them 
 
 **The action**
 - No adjustment is advised while the forecast error is inside the band, or on its edge.
-- An error outside the band, by more than two parts in a billion, is corrected: following the advice leaves at most half a step of it, and a millionth of a step for rounding. The one exception is the second look at a jump. This is proved for steps from 1e-30 to 1e30 in size, while the untouched level is within a billion steps of the target. How wide the band is, is only tested.
-- A second look is asked for only if the last change is more than twice any before it, corrections and strays aside. If it's more than 2.001 times, and more than a thousandth of a step, the advice is always to hold (for the same steps, and changes up to 1e50).
+- An error outside the band, by more than two parts in a billion, is corrected: following the advice leaves at most half a step of it, and a millionth of a step for rounding. The one exception is a measurement in doubt. This is proved for steps from 1e-30 to 1e30 in size, while the untouched level is within a billion steps of the target. How wide the band is, is only tested.
+- No adjustment is advised while a measurement is given as in doubt, and a second look is asked for only then.
+- A measurement is given as in doubt only if it meets the rule above. If the last change is more than 2.001 times any before it, corrections and strays aside, and more than a thousandth of a step, the advice is always to hold (for the same steps, and changes up to 1e50).
 - An amount is a whole number of steps, other than 0, times the machine's step.
 - An advised correction brings the forecast closer to the target. If you confirm it and ask again, the forecast error is the one that was promised, and the advice is to hold.
 - The two expected costs are those of the forecast error as it is and as the advice leaves it, each with the cost of the forecast's uncertainty added.
@@ -102,7 +107,8 @@ These hold for every call that returns an answer. The sums and products in them 
 - That rounding doesn't decide a tie, or pass for drift.
 - A correction's payback, and a last change from 2 to 2.001 times the largest before it.
 - Which measurements are strays, against a slow version of the rule in whole numbers, and the level that a stray is given.
-- That adding one wild reading to an ordinary log, of any size and anywhere but last, changes no advice and no overall verdict.
+- That adding one wild reading to an ordinary log of four or more, of any size and anywhere but last, changes no advice and no overall verdict. Anywhere in a log of any length, it brings no adjustment of its own.
+- Which measurement is in doubt, against a slow version of the rule in whole numbers, and that only one can meet the rule.
 - The drift, noise, levels and uncertainty, and whether drift is clear, against the textbook's matrix formulas and simulated processes.
 - That the band costs within 1% of the best policy found by dynamic programming, for 16 mixes of step and cost, and never holds an error that's sure to repay its correction at the next measurement.
 - That simulated machines run on the advice cost within 10% of ones whose true drift is known, and less than ones corrected every time.

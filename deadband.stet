@@ -7,6 +7,7 @@ must only panic explicitly
 
 import ./core/advice { Forecast }
 import ./core/band as bands
+import ./core/doubt
 import ./core/drift as drifts
 import ./core/history { History }
 import ./core/problem
@@ -29,7 +30,8 @@ pub type Comparison = reviews.Comparison
 pub type Verdict = reviews.Verdict
 
 // Says whether to correct the machine now, and by how much, given its log so far. Strays, such
-// as mistyped measurements, are left out, and the advice lists them.
+// as mistyped measurements, are left out, and the advice lists them. While a measurement is in
+// doubt, the advice is always to hold.
 //
 // A correction has `horizon` measurements in which to pay for itself. If the run ends soon, pass
 // the number that are left. By default it's as many as the log has without its strays, since a
@@ -44,7 +46,7 @@ pub fn advise(log: [Event], machine: Machine, costs: Costs, horizon: Int? = none
       and correction.error_after.abs() < result.forecast_error.abs()
   }
 
-  // An error outside the band is corrected to the nearest step, unless it comes of a lone jump.
+  // An error outside the band is corrected to the nearest step, unless a measurement is in doubt.
   claim if succeeds
       and advice.is_clearly_outside(result.forecast_error, result.band)
       and not result.is_awaiting_repeat {
@@ -54,9 +56,11 @@ pub fn advise(log: [Event], machine: Machine, costs: Costs, horizon: Int? = none
     }
   }
 
-  claim if succeeds and result.is_awaiting_repeat {
+  // A second look is only for a measurement in doubt, and nothing is adjusted while there is one.
+  claim if succeeds and result.is_awaiting_repeat { result.in_doubt is not none }
+  claim if succeeds and result.in_doubt is some(at) {
     result.action is :hold
-      and drifts.last_change_exceeds_twice_any_before(unlisted(result.untouched, result.strays))
+      and doubt.could_be_in_doubt(at, result.untouched, result.strays, machine.step)
   }
 
   // The machine is never moved on the word of one wild measurement.
@@ -108,8 +112,8 @@ pub fn advise(log: [Event], machine: Machine, costs: Costs, horizon: Int? = none
   process = Process.fit(believed, machine.step)
   half_width = band(process.drift, machine, costs, horizon else believed.size)
   forecast = Forecast(process, machine, past.setting)
-  is_awaiting_repeat =
-    forecast.is_outside(half_width) and drifts.ends_with_jump(believed, machine.step)
+  in_doubt = doubt.find(past.untouched, strays, machine.step)
+  is_awaiting_repeat = forecast.is_outside(half_width) and in_doubt is not none
   action = if is_awaiting_repeat { Action.hold } else { forecast.action(half_width, costs) }
   forecast_error = forecast.error_at(past.setting)
   error_if_followed = match action {
@@ -126,6 +130,7 @@ pub fn advise(log: [Event], machine: Machine, costs: Costs, horizon: Int? = none
     cost_if_followed: forecast.expected_cost(error_if_followed, costs),
     untouched: past.untouched,
     strays: strays.positions(),
+    in_doubt,
     process: Process { ..process, levels: strays.line_up(process.levels) },
     review: reviews.review(past, strays, machine, costs),
   }

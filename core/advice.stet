@@ -25,8 +25,8 @@ pub data Correction {
 
 pub data Advice {
   action: Action,
-  // Whether the action is to hold only because the last measurement is a lone jump, which may be a
-  // misreading. The next measurement will tell.
+  // Whether the action is to hold only because a measurement is in doubt. Measuring again will
+  // tell.
   is_awaiting_repeat: Bool,
   // How far above the target the next measurement is forecast to be, if nothing more is done.
   forecast_error: F64,
@@ -40,7 +40,9 @@ pub data Advice {
   untouched: List<F64>,
   // The positions in `untouched`, from 0, of the measurements that were left out as strays.
   strays: List<Size>,
-  // The drift and noise in the rest. Its levels line up with `untouched`, strays included.
+  // The position in `untouched` of a measurement that may be a misreading, but still counts.
+  in_doubt: Size?,
+  // The drift and noise, without the strays. Its levels line up with `untouched`, strays included.
   process: Process,
   // How past corrections compare with doing nothing.
   review: Review,

@@ -14,8 +14,12 @@ pub fn describe_advice(advice: Advice) -> Text {
 fn describe_action(advice: Advice) -> Text {
   if_left = brief(advice.cost_if_left)
   match advice.action {
-    :hold if advice.is_awaiting_repeat =>
+    :hold if advice.is_awaiting_repeat and advice.in_doubt is some(at) => if at
+        == advice.untouched.size - 1 {
       "Hold, and measure again. The last measurement jumped, so check that it was read correctly."
+    } else {
+      "Hold, and measure again. Check that {name_measurement(at)} was read correctly, since it's far from the others."
+    }
     :hold => "Hold. The next measurement is expected to cost {if_left}."
     :adjust(correction) => {
       // An amount is exact, so it only loses the rounding error of a float.
@@ -31,7 +35,7 @@ pub fn describe_review(review: Review) -> Text {
   corrections = describe_corrections(review)
   latest = review.strays.last() else return corrections
   count = review.strays.size.with_noun("stray measurement")
-  "{corrections}\nLeft out {count}. The latest was measurement {(latest + 1).with_commas()}."
+  "{corrections}\nLeft out {count}. The latest was {name_measurement(latest)}."
 }
 
 fn describe_corrections(review: Review) -> Text {
@@ -62,6 +66,9 @@ fn describe_corrections(review: Review) -> Text {
 fn harm(comparison: Comparison) -> F64 {
   comparison.off_target_with - comparison.off_target_without
 }
+
+// An operator counts from 1.
+fn name_measurement(at: Size) -> Text { "measurement {(at + 1).with_commas()}" }
 
 fn describe_steps(steps: Int) -> Text {
   count = steps.with_commas()

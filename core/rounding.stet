@@ -46,3 +46,10 @@ pub proof fn sum_rises(a: F64, b: F64, c: F64, d: F64) {
 
   prove a + c >= b + c
 }
+
+pub proof fn difference_rises(a: F64, b: F64, c: F64, d: F64) {
+  claim if a >= b and c <= d { not (a - c < b - d) }
+
+  prove if a >= b { not (a - c < b - c) }
+  prove if c <= d { not (b - c < b - d) }
+}

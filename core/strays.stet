@@ -95,6 +95,21 @@ pub fn Strays.leave_out(self, values: [F64], start: Size = 0) -> List<F64> {
   kept
 }
 
+// Where a measurement is in the log, given its index among those that were kept.
+pub fn Strays.position_of(self, index: Size) -> Size {
+  proved require index < @marks.count(is_stray => not is_stray)
+
+  claim result < @marks.size and not @marks[result]
+  claim @marks[..result].count(is_stray => not is_stray) == index
+
+  var kept = List<Size>()
+  for at, is_stray in @marks {
+    if not is_stray { kept.push(at) }
+  }
+
+  kept[index]
+}
+
 // Every one of a log's `values` whose position isn't listed, in order.
 pub spec fn unlisted(values: [F64], listed: [Size]) -> [F64] { unlisted_from(0, values, listed) }
 

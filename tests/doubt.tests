@@ -1,12 +1,90 @@
-import deadband { Costs, Event, Machine, advise }
+import deadband { Advice, Costs, Event, Machine, advise }
+import ./helpers { doubts_in }
 
 const lathe = Machine { target: 10.0, step: 0.01 }
 const costs = Costs { adjustment: 5.0, off_target: 4.0, distance: 0.05 }
 
 fn log_of(values: [F64]) -> List<Event> { values.map(value => Event.measured(value)) }
 
+fn expect_second_look(advice: Advice, at: Size) {
+  expect advice.in_doubt == at and advice.action == :hold and advice.is_awaiting_repeat
+}
+
+fn expect_correction(advice: Advice, steps: Int) {
+  expect advice.in_doubt is none and not advice.is_awaiting_repeat
+  expect advice.action is :adjust(correction) and correction.steps == steps
+}
+
 test "measuring again after a mistyped third reading doesn't move a good machine" {
   advice = advise(log_of([10.0, 10.01, 100.1, 10.0]), lathe, costs)
   expect advice.action == :hold and advice.is_awaiting_repeat
   expect advice.strays.is_empty() and advice.forecast_error.is_near(22.5, 0.05)
+  expect advice.in_doubt == 2
+
+  fifth = advise(log_of([10.0, 10.01, 100.1, 10.0, 10.01]), lathe, costs)
+  expect fifth.strays == [2] and fifth.in_doubt is none
+  expect fifth.action == :hold and not fifth.is_awaiting_repeat
+}
+
+test "a mistyped second reading gets a second look, even if it's a gauge's code for an overload" {
+  expect_second_look(advise(log_of([10.0, each(100.1, 9.9e37), 10.01]), lathe, costs), 1)
+}
+
+test "inside the band it's a plain hold, though a measurement is in doubt" {
+  advice = advise(log_of([100.1, 10.0, 10.01]), lathe, costs)
+  expect advice.in_doubt == 0 and advice.action == :hold and not advice.is_awaiting_repeat
+  expect "{advice}".starts_with("Hold. The next measurement")
+}
+
+test "a short log in which no measurement stands apart is corrected" {
+  expect_correction(advise(log_of([10.0, 10.01, 10.5, 10.5]), lathe, costs), -50)
+  expect_correction(advise(log_of([10.3, 10.31, 10.3]), lathe, costs), -30)
+}
+
+test "a real change right after the first reading waits until the fifth" {
+  expect_second_look(advise(log_of([10.0, 10.5, 10.5, 10.51]), lathe, costs), 0)
+  expect_correction(advise(log_of([10.0, 10.5, 10.5, 10.51, 10.5]), lathe, costs), -50)
+}
+
+const whole = Machine { target: 0.0, step: 1.0 }
+const plain = Costs { adjustment: 5.0, off_target: 1.0 }
+
+test "ten spreads are believed, and more are in doubt" {
+  expect_correction(advise(log_of([0.0, 22.0, 2.0]), whole, plain), -8)
+  expect_correction(advise(log_of([0.0, 0.0, 10.0, 0.0]), whole, plain), -3)
+  expect_second_look(advise(log_of([0.0, 23.0, 2.0]), whole, plain), 1)
+  expect_second_look(advise(log_of([0.0, 0.0, 11.0, 0.0]), whole, plain), 2)
+}
+
+test "exactly ten spreads are believed, however they're rounded" {
+  hundredths = each(100, 250, 1000, 49_999)
+  (spread, far, is_in_doubt) = each((0, 10, false), (0, 11, true), (3, 33, false), (3, 34, true))
+  side = each(1, -1)
+  values = [0, far, spread].map(offset => F64(hundredths + side * offset) / 100.0)
+  expect (advise(log_of(values), lathe, costs).in_doubt == 1) == is_in_doubt
+}
+
+test "what's left to rounding is one part in a billion of ten spreads" {
+  expect advise(log_of([0.0, 10.000_000_005, 0.0]), whole, plain).in_doubt is none
+  expect advise(log_of([0.0, 10.000_000_02, 0.0]), whole, plain).in_doubt == 1
+}
+
+test "strays don't count toward a short log's length, but do count in a position" {
+  advice = advise(log_of([9_000.0, 10.0, 10.01, 10.5, 10.0]), lathe, costs)
+  expect advice.strays == [0]
+  expect_second_look(advice, 3)
+}
+
+test "in every small log, the measurement in doubt is the only one that the rule names" {
+  set_time_limit(120s)
+  readings = [0, 1, 11, 12, -11, 300]
+  count = each(3..=6)
+  machine = Machine { target: 10.0, step: each(0.01, -0.01) }
+  for number in 0..readings.size.pow(count) by if count < 6 { 1 } else { 7 } {
+    steps = List.filled_by(count, at => readings[number / readings.size.pow(at) % readings.size])
+    advice = advise(log_of(steps.map(step => F64(1000 + step) / 100.0)), machine, costs)
+    expected = doubts_in(steps)
+    expect expected.size <= 1 and advice.in_doubt == expected.first()
+    if advice.in_doubt is not none { expect advice.action == :hold }
+  }
 }

@@ -34,3 +34,25 @@ pub fn strays_in(values: [Int]) -> List<Size> {
 
   found
 }
+
+// The rule for a measurement in doubt, slowly and in whole steps. It returns all that meet it.
+pub fn doubts_in(values: [Int]) -> List<Size> {
+  strays = strays_in(values)
+  var kept = List<Size>()
+  for at in 0..values.size {
+    if not strays.has(at) { kept.push(at) }
+  }
+
+  if kept.size < 3 { return [] }
+
+  changes = List.filled_by(kept.size - 1, i => (values[kept[i + 1]] - values[kept[i]]).abs())
+  last_change = changes[changes.size - 1]
+  is_jump = last_change > 0 and changes[..changes.size - 1].all(change => last_change > 2 * change)
+  kept.filter(at => {
+    others = kept.filter(other => other != at).map(other => values[other]).sorted()
+    limit = 10 * max(others[others.size - 1] - others[0], 1)
+    is_high = others.all(other => values[at] > other + limit)
+    is_low = others.all(other => values[at] < other - limit)
+    (at == values.size - 1 and is_jump) or (kept.size <= 4 and (is_high or is_low))
+  })
+}

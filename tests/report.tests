@@ -57,6 +57,12 @@ test "advice to hold for a second measurement says so" {
   expect "{advice}".starts_with("Hold, and measure again. The last measurement jumped")
 }
 
+test "a second look at an earlier measurement names it, counting from 1" {
+  advice = advise([:measured(10.0), :measured(101.0), :measured(10.1)], machine, costs)
+  expect "{advice}".lines()[0]
+    == "Hold, and measure again. Check that measurement 2 was read correctly, since it's far from the others."
+}
+
 test "advice and reviews say once how many strays were left out, and which was the latest" {
   (first, words) = each(
     (10.0, "Left out 1 stray measurement. The latest was measurement 7."),

@@ -1,0 +1,153 @@
+// Finds the measurement, if there is one, that may be a misreading though it can't yet be called a
+// stray. It still counts, but nothing that rests on it should be acted on.
+
+import ./drift { ends_with_clear_jump, ends_with_jump, last_change_exceeds_twice_any_before }
+import ./rounding { difference_rises }
+import ./strays { Strays, is_listed, unlisted }
+
+// Of two measurements that disagree, there's no telling which is wrong.
+const fewest_measurements = 3
+
+// With more than this many, a misreading that isn't the last is left to the rule for strays.
+const most_in_short_log = 4
+
+// In a short log, a measurement is in doubt if it's more than this many spreads from the others.
+const spreads_allowed = 10.0
+
+// A distance that's over the limit by less than this share is on it. Otherwise rounding would
+// decide whether 1.1 is more than ten steps of 0.01 from 1.0.
+const tie = 1e-9
+
+// Returns its position in `untouched`, which is the reconstruction.
+pub fn find(untouched: [F64], strays: Strays, step: F64) -> Size? {
+  proved require strays.marks.size == untouched.size
+
+  claim if result is some(at) { could_be_in_doubt(at, untouched, strays.positions(), step) }
+  claim if must_have_doubt(unlisted(untouched, strays.positions()), step) { result is not none }
+
+  believed = strays.leave_out(untouched)
+  index = try find_among(believed, step)
+  at = strays.position_of(index)
+  prove strays.leave_out(untouched[..at]).size == index
+  at
+}
+
+fn find_among(believed: [F64], step: F64) -> Size? {
+  claim if result is some(at) { at < believed.size and looks_doubtful(at, believed, step) }
+  claim if must_have_doubt(believed, step) { result is not none }
+
+  if believed.size < fewest_measurements { return none }
+  if ends_with_jump(believed, step) { return believed.size - 1 }
+  if believed.size > most_in_short_log { return none }
+
+  for at in 0..believed.size {
+    if stands_apart(at, believed, step) { return at }
+  }
+
+  none
+}
+
+// Whether a value is far above all the others, or far below them all.
+fn stands_apart(at: Size, values: [F64], step: F64) -> Bool {
+  proved require at < values.size
+
+  claim if result { is_far_from_others(at, values, step, 10.0) }
+
+  var lowest = F64.infinity(), highest = -F64.infinity()
+  for other, value in values {
+    invariant lowest.is_nan() or every i in 0..other { i == at or lowest <= values[i] }
+    invariant highest.is_nan() or every i in 0..other { i == at or values[i] <= highest }
+
+    if other == at { continue }
+    lowest = min(lowest, value)
+    highest = max(highest, value)
+  }
+
+  limit = limit_for(highest - lowest, step)
+  proof past_limit_is_far(at, values, step, lowest, highest)
+  values[at] - highest > limit or lowest - values[at] > limit
+}
+
+fn limit_for(spread: F64, step: F64) -> F64 {
+  spreads_allowed * max(spread, step.abs()) * (1.0 + tie)
+}
+
+// What it takes for a measurement to be in doubt, before the allowance for rounding.
+pub spec fn could_be_in_doubt(at: Int, values: [F64], listed: [Size], step: F64) -> Bool {
+  0 <= at < values.size
+    and not is_listed(at, listed)
+    and looks_doubtful(unlisted(values[..at], listed).size, unlisted(values, listed), step)
+}
+
+spec fn looks_doubtful(at: Int, kept: [F64], step: F64) -> Bool {
+  kept.size >= 3
+    and ((at == kept.size - 1 and last_change_exceeds_twice_any_before(kept))
+      or (kept.size <= 4 and is_far_from_others(at, kept, step, 10.0)))
+}
+
+// Whether one of the measurements that count is in doubt, however they're rounded.
+pub spec fn must_have_doubt(kept: [F64], step: F64) -> Bool {
+  kept.size >= 3 and ends_with_clear_jump(kept, step)
+}
+
+// Whether a value is above all the others, or below them all, by more than so many spreads.
+spec fn is_far_from_others(at: Int, values: [F64], step: F64, times: F64) -> Bool {
+  0 <= at < values.size
+    and ((every i in 0..values.size {
+      i == at or exceeds_spread(values[at] - values[i], at, values, step, times)
+    })
+      or every i in 0..values.size {
+        i == at or exceeds_spread(values[i] - values[at], at, values, step, times)
+      })
+}
+
+// Whether a gap is more than so many times a step, and the distance between any two of the others.
+spec fn exceeds_spread(gap: F64, at: Int, values: [F64], step: F64, times: F64) -> Bool {
+  gap > times * step.abs() and every i in 0..values.size {
+    every j in 0..values.size { i == at or j == at or gap > times * (values[i] - values[j]) }
+  }
+}
+
+proof fn past_limit_is_far(at: Int, values: [F64], step: F64, lowest: F64, highest: F64) {
+  require 0 <= at < values.size
+  require lowest.is_nan() or every i in 0..values.size { i == at or lowest <= values[i] }
+  require highest.is_nan() or every i in 0..values.size { i == at or values[i] <= highest }
+
+  spec limit = limit_for(highest - lowest, step)
+
+  claim if values[at] - highest > limit or lowest - values[at] > limit {
+    is_far_from_others(at, values, step, 10.0)
+  }
+
+  if values[at] - highest > limit or lowest - values[at] > limit {
+    limit_covers(highest - lowest, step, 0.0)
+    prove every i in 0..values.size {
+      every j in 0..values.size {
+        i == at or j == at or limit >= 10.0 * (values[i] - values[j])
+      }
+    } by {
+      difference_rises(highest, values[i], lowest, values[j])
+      limit_covers(highest - lowest, step, values[i] - values[j])
+    }
+
+    if values[at] - highest > limit {
+      prove every i in 0..values.size { i == at or values[at] - values[i] > limit } by {
+        difference_rises(values[at], values[at], values[i], highest)
+      }
+    } else {
+      prove every i in 0..values.size { i == at or values[i] - values[at] > limit } by {
+        difference_rises(values[i], lowest, values[at], values[at])
+      }
+    }
+  }
+}
+
+proof fn limit_covers(spread: F64, step: F64, part: F64) {
+  spec limit = limit_for(spread, step)
+
+  claim limit.is_nan()
+    or (limit >= 10.0 * step.abs() and if part <= spread { limit >= 10.0 * part })
+
+  spec wider = max(spread, step.abs())
+  prove wider.is_nan() or limit >= 10.0 * wider
+}
