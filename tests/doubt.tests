@@ -1,4 +1,4 @@
-import deadband { Advice, Costs, Event, Machine, advise }
+import deadband { Advice, Costs, Event, Machine, advise, review }
 import ./helpers { doubts_in }
 
 const lathe = Machine { target: 10.0, step: 0.01 }
@@ -87,4 +87,16 @@ test "in every small log, the measurement in doubt is the only one that the rule
     expect expected.size <= 1 and advice.in_doubt == expected.first()
     if advice.in_doubt is not none { expect advice.action == :hold }
   }
+}
+
+fn expect_one_warning(words: Str, number: Int) {
+  expect words.count("may change") == 1 and words.contains("measurement {number} is in doubt")
+}
+
+test "a harmful correction that a mistyped last reading makes look good comes with a warning" {
+  log = log_of([10.0, 10.01, 9.99]) + [:confirmed(-5)] + log_of([9.95, 9.94, 9.95, 99.6])
+  found = review(log, lathe, costs)
+  expect found.overall.verdict() == :paid_off
+  expect_one_warning("{found}", 7)
+  expect_one_warning("{advise(log, lathe, costs)}", 7)
 }
