@@ -227,3 +227,24 @@ test "one wild reading, anywhere in a log of any length, never brings an adjustm
     expect action == :hold or action == without_typo
   }
 }
+
+test "one wild reading, anywhere in a log of any length, is left out of a verdict or warned of" (
+  first: Reading,
+  second: Reading,
+  later: List<Reading>,
+  power: Power,
+  is_low: Bool,
+) {
+  log = ordinary_log([], [first, second] + later.first_items(each(0, 1, 2, 3, 12)))
+  for at in 0..=log.size {
+    mistyped = with_typo(log, at, power, is_low)
+    found = review(mistyped, lathe, costs)
+    position = log[..at].count(event => event is :measured(_))
+    if found.strays.has(position) or found.overall.verdict() == :nothing_to_judge { continue }
+
+    for words in ["{found}", "{advise(mistyped, lathe, costs)}"] {
+      expect words.count("may change") == 1
+      expect words.contains("measurement {position + 1} is in doubt")
+    }
+  }
+}
