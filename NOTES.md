@@ -3,7 +3,6 @@
 ## Open questions about the spec
 Each is a case where the agreed rule for strays or jumps gives a bad answer. The program follows the rule. The examples use README.md's lathe and costs, and "good" stands for 10.01, 9.99, 10.02, 10.0, 9.98, 10.01.
 - **Should two misreadings in a row, on the same side, both be strays?** In good, 20.01, 100.1, 10.0, only the 100.1 is one, and the advice is 150 steps down. Looking for strays again in what's left would find the 20.01.
-- **Should a verdict wait for a last measurement that jumped?** 10.0, 10.01, 9.99, 5 steps down, 9.95, 9.94, 9.95 "made things worse". With a mistyped 99.6 at the end, the same correction "paid off" until the next measurement, which goes against rule 6. The review could leave that measurement out, and say so.
 - **Should the first measurement be compared with a third that's itself a stray?** The rule says so, and we follow it, but there it clashes with rule 7. In a log that begins 100.1, 10.0, 50 and stays near 10, the 100.1 is a stray. With 200 for the 50 it's believed. If good and a mistyped 100.2 come next, the first log is told to measure again, and the second to go 9,020 steps down. Comparing the first with the fourth in that case would be one way to mend it.
 - **Should one real jump raise the bar for a second look forever?** After a lasting jump of 0.5, its correction and 120 good readings, a mistyped 10.9 gets 90 steps down at once. The bar could be set by recent or usual changes.
 - **Should the rule for strays know how finely the gauge reads?** If it reads in 0.01, a step is 0.0005 and most readings repeat, every lone 10.01 among 10.0s is a stray, and the noise is given as 0. The usual change could be at least one unit of the gauge.
@@ -14,12 +13,13 @@ Each is a case where the agreed rule for strays or jumps gives a bad answer. The
 3. A higher adjustment cost never narrows the band.
 4. Only corrections that I confirmed enter the reconstruction. The others change nothing that I'm told.
 5. A correction that I'm advised to make brings the forecast closer to the target, and once I've confirmed it, I'm not told to adjust again until I've measured again.
-6. Corrections that left my process further from its target are never reported as having helped (but see the open question on verdicts).
+6. Corrections that left my process further from its target, by the measurements that count, are never reported as having helped.
 7. How far out a stray lies never changes what I'm told to do, or a verdict (but see the open question on the first measurement).
 8. A log without strays is taken as it stands: every measurement in it counts.
 9. No measurement is left out without my being told.
 10. If the forecast error is outside the band, I'm told to correct it to the nearest step, or else to measure again because a measurement is in doubt.
 11. I'm never told to adjust while a measurement is in doubt.
+12. No verdict that rests on a measurement in doubt reaches me without a warning.
 
 ## Other rules
 - The forecast error is how far from the target the next measurement is forecast to be, if the machine is left as it is.
@@ -30,6 +30,7 @@ Each is a case where the agreed rule for strays or jumps gives a bad answer. The
 - A measurement in a short log that's over ten spreads from the others by less than one part in a billion is on the limit, and isn't in doubt.
 - A reconstruction that stays within a billionth of a step of its first measurement is level, with no drift and no noise.
 - A measurement in doubt that's so wild that its cost doesn't fit in a float, such as 1e300, is refused as an overflow, since it still counts. Once there's another after it, and five in all, it can be a stray.
+- While a measurement is in doubt, words that give a verdict warn that it may change, even if the doubt is too small to change it. Words with no verdict have no warning.
 - A stray's level is that of the last measurement kept before it, or else of the first one kept.
 - Corrections on either side of a stray are separate moves. A move that's followed only by strays has nothing to judge, and is still paid for in the overall comparison.
 - A confirmed correction of 0 steps isn't a correction, and costs nothing.

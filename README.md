@@ -51,7 +51,7 @@ demo/main.stet runs a simulated filler for two shifts, one corrected after every
 | `advise(log, machine, costs)` | `:hold` or `:adjust`, with the steps, the forecast error, the band, and the next measurement's expected cost with and without acting. It includes the next three results too, the `strays` that it left out, and any measurement that's `in_doubt`. |
 | `reconstruct(log, step)` | What each measurement would have been without any corrections. |
 | `separate(untouched, step)` | The size of the drift and of the noise, and the level under each measurement. It leaves nothing out. The step is optional, and keeps a reconstruction's rounding from being taken for drift. |
-| `review(log, machine, costs)` | Past corrections against doing nothing, `overall` and for each of the `moves`. Each comparison's `verdict()` is `:paid_off`, `:not_worth_it`, `:made_worse` or `:nothing_to_judge`. |
+| `review(log, machine, costs)` | Past corrections against doing nothing, `overall` and for each of the `moves`. Each comparison's `verdict()` is `:paid_off`, `:not_worth_it`, `:made_worse` or `:nothing_to_judge`. It gives `strays` and `in_doubt` too. |
 | `band(drift, machine, costs, horizon)` | The band alone, to see what another cost or a finer step would change. |
 
 Bad input fails with a `Problem` that says what's wrong, such as a number that isn't finite, or fewer than 3 measurements to advise on. A million measurements take about a second.
@@ -63,12 +63,13 @@ Bad input fails with a `Problem` that says what's wrong, such as a number that i
   - it's the last, and is a lone jump: its change is more than twice any before it; or
   - there are only three or four, and it's above all the others, or below them all, by more than ten times their spread. The spread is their highest less their lowest, or one step if that's larger.
 - **You're never told to adjust while one is in doubt.** Outside the band, the advice is to hold and `is_awaiting_repeat` is set, and its words say which measurement to check. Inside the band it's a plain hold. Measure again: a jump that lasts is believed, and a wild one that doesn't stays in doubt until the log has five measurements, when it can be a stray. So a real change right after the first reading may wait until the fifth. After a long steady run, a lasting jump may be corrected in several stages.
+- **A verdict may change while one is in doubt.** The words of a review, and of advice, say so once and name the measurement. If you pass on a `verdict()` in words of your own, look at the review's `in_doubt` too.
 - **One real jump raises the bar for a lone jump for the rest of the log.** After a lasting jump of 0.5, a last reading that's mistyped by 0.9 is acted on at once, however much later it comes. So begin a new log after a tool change.
 - **Strays, such as mistyped readings, are left out.** They're found once, over the whole reconstruction.
   - The usual change is the median size of the changes between successive measurements (the smaller, of two middle ones), or one step if that's larger. A stray is more than ten usual changes above both its neighbors, or more than ten below both. The first measurement is compared with the next two, and the last is never a stray.
   - The action, forecast, band, drift and noise are as if the strays had been deleted, and every comparison of past corrections leaves them out on both sides. Corrections beside them still count.
   - Advice and reviews list their positions in `strays`, from 0. Their words say how many there were and which was the latest, from 1. The reconstruction keeps every measurement, and positions and levels line up with it.
-- **Not every misreading is a stray, nor every stray a misreading.** Small misreadings are believed, and so are two alike in a row, and the milder of two in a row on the same side. A log of fewer than five measurements has no strays. A review believes the last measurement too, even while the advice is to check it. Correct those in the log yourself, since one that's believed can bring a large, wrong adjustment or verdict. One truly wild part is left out just as a typo is, and so is a good reading between two wild ones on the same side. A wild first measurement is believed if the third is as wild or wilder, on the same side.
+- **Not every misreading is a stray, nor every stray a misreading.** Small misreadings are believed, and so are two alike in a row, and the milder of two in a row on the same side. A log of fewer than five measurements has no strays. Correct those in the log yourself, since one that's believed can bring a large, wrong adjustment or verdict. One truly wild part is left out just as a typo is, and so is a good reading between two wild ones on the same side. A wild first measurement is believed if the third is as wild or wilder, on the same side.
 - **Rounding doesn't decide a tie,** such as an error on the edge of the band, while measurements are within about a million steps of 0. Beyond that, as with 10 MHz trimmed in mHz, give the measurements and the target as offsets from a nominal value.
 - **Drift is modeled as a random walk under noise** (Box and Jenkins's bounded adjustment). Steady wear is followed with some lag, and isn't anticipated. Nor are cycles.
 - **One move's verdict may be luck,** since it rests on the measurements until the next move, and there may be just one. The overall verdict says more.
@@ -91,7 +92,7 @@ These hold for every call that returns an answer. The sums and products in them 
 - Unconfirmed corrections change no part of the advice or of a review, and never decide whether there is one.
 
 **Reviews**
-- Advice includes the same review that `review` gives, and lists the same strays.
+- Advice includes the same review that `review` gives, with the same strays and the same measurement in doubt.
 - The overall comparison's costs are those of every measurement in the log that isn't listed as a stray, as it was and untouched, and of every confirmed correction before the last measurement.
 - Each confirmed correction, other than of 0 steps, is in just one move. A move's costs are those of its corrections, and of every unlisted measurement from there to the next move, with the move and without it.
 - A verdict is `:paid_off` only if those costs are lower with the corrections than without, and `:made_worse` only if being off target cost more with them. It's `:not_worth_it` only if any harm, and any net saving, is within two parts in a billion (give or take 1e-50, for costs up to 1e50).
@@ -107,7 +108,7 @@ These hold for every call that returns an answer. The sums and products in them 
 - That rounding doesn't decide a tie, or pass for drift.
 - A correction's payback, and a last change from 2 to 2.001 times the largest before it.
 - Which measurements are strays, against a slow version of the rule in whole numbers, and the level that a stray is given.
-- That adding one wild reading to an ordinary log of four or more, of any size and anywhere but last, changes no advice and no overall verdict. Anywhere in a log of any length, it brings no adjustment of its own.
+- That adding one wild reading to an ordinary log of four or more, of any size and anywhere but last, changes no advice and no overall verdict. Anywhere in a log of any length, it brings no adjustment of its own, and no verdict counts it without a warning.
 - Which measurement is in doubt, against a slow version of the rule in whole numbers, and that only one can meet the rule.
 - The drift, noise, levels and uncertainty, and whether drift is clear, against the textbook's matrix formulas and simulated processes.
 - That the band costs within 1% of the best policy found by dynamic programming, for 16 mixes of step and cost, and never holds an error that's sure to repay its correction at the next measurement.

@@ -86,6 +86,7 @@ pub fn advise(log: [Event], machine: Machine, costs: Costs, horizon: Int? = none
   claim if succeeds {
     result.review.overall.measurements + result.strays.size == result.untouched.size
       and result.review.strays == result.strays
+      and result.review.in_doubt == result.in_doubt
   }
 
   claim if succeeds { identical(result.review, review(log, machine, costs)) }
@@ -112,8 +113,8 @@ pub fn advise(log: [Event], machine: Machine, costs: Costs, horizon: Int? = none
   process = Process.fit(believed, machine.step)
   half_width = band(process.drift, machine, costs, horizon else believed.size)
   forecast = Forecast(process, machine, past.setting)
-  in_doubt = doubt.find(past.untouched, strays, machine.step)
-  is_awaiting_repeat = forecast.is_outside(half_width) and in_doubt is not none
+  past_review = reviews.review(past, strays, machine, costs)
+  is_awaiting_repeat = forecast.is_outside(half_width) and past_review.in_doubt is not none
   action = if is_awaiting_repeat { Action.hold } else { forecast.action(half_width, costs) }
   forecast_error = forecast.error_at(past.setting)
   error_if_followed = match action {
@@ -130,9 +131,9 @@ pub fn advise(log: [Event], machine: Machine, costs: Costs, horizon: Int? = none
     cost_if_followed: forecast.expected_cost(error_if_followed, costs),
     untouched: past.untouched,
     strays: strays.positions(),
-    in_doubt,
+    in_doubt: past_review.in_doubt,
     process: Process { ..process, levels: strays.line_up(process.levels) },
-    review: reviews.review(past, strays, machine, costs),
+    review: past_review,
   }
 }
 
@@ -154,12 +155,17 @@ pub fn separate(untouched: [F64], step: F64? = none) -> Process fails Problem {
 }
 
 // Compares the corrections in a log with doing nothing, both as a whole and one at a time. Strays
-// are left out, and the review lists them.
+// are left out, and the review lists them. A measurement in doubt counts, and the review names it.
 pub fn review(log: [Event], machine: Machine, costs: Costs) -> Review fails Problem {
   claim if succeeds { is_review_of(result, log, machine, costs) }
   claim if succeeds {
     untouched = history.without_corrections(log, machine.step)
     every at in result.strays { could_be_stray(at, untouched, machine.step) }
+  }
+
+  claim if succeeds and result.in_doubt is some(at) {
+    untouched = history.without_corrections(log, machine.step)
+    doubt.could_be_in_doubt(at, untouched, result.strays, machine.step)
   }
 
   machine.check()

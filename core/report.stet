@@ -60,6 +60,10 @@ fn describe_corrections(review: Review) -> Text {
     )
   }
 
+  if review.in_doubt is some(at) {
+    lines.push("The verdict may change, since {name_measurement(at)} is in doubt.")
+  }
+
   lines.join("\n")
 }
 

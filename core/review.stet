@@ -1,6 +1,7 @@
 // Compares past corrections with doing nothing. This needs no model of the process, since what
 // would have happened without a correction is just the measurements, less that correction.
 
+import ./doubt
 import ./history { History }
 import ./problem { Problem }
 import ./report
@@ -80,6 +81,9 @@ pub data Review {
   moves: List<Move>,
   // The positions, from 0, of the measurements that every comparison leaves out.
   strays: List<Size>,
+  // The position of a measurement that may be a misreading. It still counts, so any verdict that
+  // rests on it may change.
+  in_doubt: Size?,
 }
 
 pub Review is Shown {
@@ -95,6 +99,10 @@ pub fn review(history: History, strays: Strays, machine: Machine, costs: Costs) 
   }
 
   claim if succeeds { result.strays == strays.positions() }
+  claim if succeeds {
+    result.in_doubt == doubt.find(history.untouched, strays, machine.step)
+  }
+
   claim if succeeds {
     result.overall.measurements + result.strays.size == history.measurements.size
   }
@@ -147,7 +155,8 @@ pub fn review(history: History, strays: Strays, machine: Machine, costs: Costs) 
   }
 
   overall = compare_overall(history, strays, machine, costs)
-  Review { overall, moves, strays: strays.positions() }
+  in_doubt = doubt.find(history.untouched, strays, machine.step)
+  Review { overall, moves, strays: strays.positions(), in_doubt }
 }
 
 fn compare_overall(history: History, strays: Strays, machine: Machine, costs: Costs) -> Comparison

@@ -96,7 +96,47 @@ fn expect_one_warning(words: Str, number: Int) {
 test "a harmful correction that a mistyped last reading makes look good comes with a warning" {
   log = log_of([10.0, 10.01, 9.99]) + [:confirmed(-5)] + log_of([9.95, 9.94, 9.95, 99.6])
   found = review(log, lathe, costs)
-  expect found.overall.verdict() == :paid_off
+  expect found.overall.verdict() == :paid_off and found.in_doubt == 6
   expect_one_warning("{found}", 7)
   expect_one_warning("{advise(log, lathe, costs)}", 7)
+
+  next = advise(log + [:measured(9.95)], lathe, costs)
+  expect next.in_doubt is none and next.review.overall.verdict() == :made_worse
+  expect not "{next}".contains("may change")
+}
+
+test "a verdict on a short log warns of a measurement in doubt that isn't the last" {
+  log = log_of([10.0, 10.01]) + [:confirmed(-5)] + log_of([99.5, 9.95])
+  advice = advise(log, lathe, costs)
+  expect_second_look(advice, 2)
+  expect_one_warning("{advice}", 3)
+  expect_one_warning("{review(log, lathe, costs)}", 3)
+}
+
+test "a verdict comes with its warning even when the advice is a plain hold" {
+  advice = advise([:confirmed(1)] + log_of([100.1, 10.0, 10.01]), lathe, costs)
+  expect advice.action == :hold and not advice.is_awaiting_repeat
+  expect_one_warning("{advice}", 1)
+}
+
+test "a measurement that corrections explain isn't in doubt" {
+  log = log_of([10.0, 10.01]) + [:confirmed(50), :measured(10.5), :confirmed(-50), :measured(10.0)]
+  advice = advise(log, lathe, costs)
+  expect advice.in_doubt is none and advice.action == :hold and not advice.is_awaiting_repeat
+  expect advice.review.overall.verdict() == :made_worse and not "{advice}".contains("may change")
+}
+
+test "with no verdict there's nothing to warn of" {
+  log = log_of([10.01, 9.99, 10.02, 10.0, 9.98, 10.01, 100.1]) + [:confirmed(each(0, 1))]
+  advice = advise(log, lathe, costs)
+  expect_second_look(advice, 6)
+  expect advice.review.in_doubt == 6
+  expect "{advice.review}" == "There are no past corrections to judge yet."
+  expect "{advice}".lines()[0]
+    == "Hold, and measure again. The last measurement jumped, so check that it was read correctly."
+}
+
+test "of fewer than three measurements, none is in doubt" {
+  log = [:confirmed(-5)] + log_of([9.95, 99.6]).first_items(each(0..=2))
+  expect review(log, lathe, costs).in_doubt is none
 }

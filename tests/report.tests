@@ -75,6 +75,16 @@ test "advice and reviews say once how many strays were left out, and which was t
   }
 }
 
+test "a warning comes after the verdicts that it's about, and counts strays in its position" {
+  var log = [1.0, 10.0, 10.1, 10.0, 9.9, 10.0, 12.0].map(value => Event.measured(value))
+  log.insert(6, :confirmed(1))
+  expect "{review(log, machine, costs)}".lines()[2..] == [
+    "Of 1 move, 1 did harm. The worst was 1 step up, after 6 measurements.",
+    "The verdict may change, since measurement 7 is in doubt.",
+    "Left out 1 stray measurement. The latest was measurement 1.",
+  ]
+}
+
 test "an amount is given in full, though the estimates around it are rounded" {
   fine = Machine { target: 10.0, step: 0.000_125 }
   advice = advise(List.filled(3, Event.measured(11.234_5)), fine, costs)
