@@ -81,7 +81,7 @@ These hold for every call that returns an answer. The sums and products in them 
 - No adjustment is advised while the forecast error is inside the band, or on its edge.
 - An error outside the band, by more than two parts in a billion, is corrected: following the advice leaves at most half a step of it, and a millionth of a step for rounding. The one exception is a measurement in doubt. This is proved for steps from 1e-30 to 1e30 in size, while the untouched level is within a billion steps of the target. How wide the band is, is only tested.
 - No adjustment is advised while a measurement is given as in doubt, and a second look is asked for only then.
-- A measurement is given as in doubt only if it meets the rule above. If the last change is more than 2.001 times any before it, corrections and strays aside, and more than a thousandth of a step, the advice is always to hold (for the same steps, and changes up to 1e50).
+- If the last change is more than 2.001 times any before it, corrections and strays aside, and more than a thousandth of a step, the advice is always to hold (for the same steps, and changes up to 1e50).
 - An amount is a whole number of steps, other than 0, times the machine's step.
 - An advised correction brings the forecast closer to the target. If you confirm it and ask again, the forecast error is the one that was promised, and the advice is to hold.
 - The two expected costs are those of the forecast error as it is and as the advice leaves it, each with the cost of the forecast's uncertainty added.
@@ -98,6 +98,10 @@ These hold for every call that returns an answer. The sums and products in them 
 - A verdict is `:paid_off` only if those costs are lower with the corrections than without, and `:made_worse` only if being off target cost more with them. It's `:not_worth_it` only if any harm, and any net saving, is within two parts in a billion (give or take 1e-50, for costs up to 1e50).
 - If the corrections brought no unlisted measurement closer to the target, the overall verdict is never `:paid_off`, whatever the costs.
 
+**Doubt**
+- A measurement that advice or a review gives as in doubt isn't listed as a stray, and meets the rule above.
+- They always give one if, of three or more that count, the last is such a clear jump, or if one of three or four is more than 10.001 spreads from the others (for the same steps, and measurements up to 1e50). That no second measurement can meet the rule is only tested.
+
 **Strays**
 - The forecast, drift and noise are what `separate` gives for all the unlisted measurements of the reconstruction and the machine's step, and the band is what `band` gives for that drift. What those two compute is only tested. Advice has a level for every measurement.
 - A listed stray is more than ten steps above both its neighbors or below both (the next two, for the first). It's never the last measurement, nor in a log of fewer than five. The rest of the rule for finding strays is only tested.
@@ -106,7 +110,7 @@ These hold for every call that returns an answer. The sums and products in them 
 ## What's only tested
 - That ordinary input gets advice and a review, even with a wild last reading, and which `Problem` bad input gets.
 - That rounding doesn't decide a tie, or pass for drift.
-- A correction's payback, and a last change from 2 to 2.001 times the largest before it.
+- A correction's payback, a last change from 2 to 2.001 times the largest before it, and a measurement from 10 to 10.001 spreads from the others.
 - Which measurements are strays, against a slow version of the rule in whole numbers, and the level that a stray is given.
 - That adding one wild reading to an ordinary log of four or more, of any size and anywhere but last, changes no advice and no overall verdict. Anywhere in a log of any length, it brings no adjustment of its own, and no verdict counts it without a warning.
 - Which measurement is in doubt, against a slow version of the rule in whole numbers, and that only one can meet the rule.

@@ -69,6 +69,11 @@ pub fn advise(log: [Event], machine: Machine, costs: Costs, horizon: Int? = none
     result.action is :hold
   }
 
+  claim if succeeds
+      and doubt.must_have_doubt(unlisted(result.untouched, result.strays), machine.step) {
+    result.in_doubt is not none
+  }
+
   // The comparison with doing nothing is of the action that's really advised.
   claim if succeeds {
     scatter = costs.of_error(result.process.uncertainty)
@@ -163,9 +168,12 @@ pub fn review(log: [Event], machine: Machine, costs: Costs) -> Review fails Prob
     every at in result.strays { could_be_stray(at, untouched, machine.step) }
   }
 
-  claim if succeeds and result.in_doubt is some(at) {
+  claim if succeeds {
     untouched = history.without_corrections(log, machine.step)
-    doubt.could_be_in_doubt(at, untouched, result.strays, machine.step)
+    match result.in_doubt {
+      some(at) => doubt.could_be_in_doubt(at, untouched, result.strays, machine.step)
+      none => not doubt.must_have_doubt(unlisted(untouched, result.strays), machine.step)
+    }
   }
 
   machine.check()

@@ -41,6 +41,8 @@ fn find_among(believed: [F64], step: F64) -> Size? {
   if believed.size > most_in_short_log { return none }
 
   for at in 0..believed.size {
+    invariant every i in 0..at { not is_clearly_apart(i, believed, step) }
+
     if stands_apart(at, believed, step) { return at }
   }
 
@@ -52,11 +54,20 @@ fn stands_apart(at: Size, values: [F64], step: F64) -> Bool {
   proved require at < values.size
 
   claim if result { is_far_from_others(at, values, step, 10.0) }
+  claim if is_clearly_apart(at, values, step) { result }
 
   var lowest = F64.infinity(), highest = -F64.infinity()
   for other, value in values {
     invariant lowest.is_nan() or every i in 0..other { i == at or lowest <= values[i] }
     invariant highest.is_nan() or every i in 0..other { i == at or values[i] <= highest }
+    invariant if other == 0 or (other == 1 and at == 0) {
+      lowest == F64.infinity() and highest == -F64.infinity()
+    } else {
+      if is_clearly_apart(at, values, step) {
+        (any i in 0..other { i != at and lowest == values[i] })
+          and any i in 0..other { i != at and highest == values[i] }
+      }
+    }
 
     if other == at { continue }
     lowest = min(lowest, value)
@@ -65,6 +76,8 @@ fn stands_apart(at: Size, values: [F64], step: F64) -> Bool {
 
   limit = limit_for(highest - lowest, step)
   proof past_limit_is_far(at, values, step, lowest, highest)
+  proof clear_gap_is_past_limit(values[at] - highest, highest - lowest, step)
+  proof clear_gap_is_past_limit(lowest - values[at], highest - lowest, step)
   values[at] - highest > limit or lowest - values[at] > limit
 }
 
@@ -87,7 +100,16 @@ spec fn looks_doubtful(at: Int, kept: [F64], step: F64) -> Bool {
 
 // Whether one of the measurements that count is in doubt, however they're rounded.
 pub spec fn must_have_doubt(kept: [F64], step: F64) -> Bool {
-  kept.size >= 3 and ends_with_clear_jump(kept, step)
+  kept.size >= 3
+    and (ends_with_clear_jump(kept, step)
+      or (kept.size <= 4 and any at in 0..kept.size { is_clearly_apart(at, kept, step) }))
+}
+
+spec fn is_clearly_apart(at: Int, values: [F64], step: F64) -> Bool {
+  values.size >= 2
+    and 1e-30 <= step.abs() <= 1e30
+    and (every value in values { value.abs() <= 1e50 })
+    and is_far_from_others(at, values, step, 10.001)
 }
 
 // Whether a value is above all the others, or below them all, by more than so many spreads.
@@ -150,4 +172,13 @@ proof fn limit_covers(spread: F64, step: F64, part: F64) {
 
   spec wider = max(spread, step.abs())
   prove wider.is_nan() or limit >= 10.0 * wider
+}
+
+proof fn clear_gap_is_past_limit(gap: F64, spread: F64, step: F64) {
+  claim if 1e-30 <= step.abs() <= 1e30
+      and spread.abs() <= 1e51
+      and gap > 10.001 * spread
+      and gap > 10.001 * step.abs() {
+    gap > limit_for(spread, step)
+  }
 }
