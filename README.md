@@ -101,6 +101,7 @@ These hold for every call that returns an answer. The sums and products in them 
 **Doubt**
 - A measurement that advice or a review gives as in doubt isn't listed as a stray, and meets the rule above.
 - They always give one if, of three or more that count, the last is such a clear jump, or if one of three or four is more than 10.001 spreads from the others (for the same steps, and measurements up to 1e50). That no second measurement can meet the rule is only tested.
+- If a review gives one and has an overall verdict, its words include the warning for that measurement, and the words of advice end with those of its review. What the warning says, and that it's there just once, are only tested.
 
 **Strays**
 - The forecast, drift and noise are what `separate` gives for all the unlisted measurements of the reconstruction and the machine's step, and the band is what `band` gives for that drift. What those two compute is only tested. Advice has a level for every measurement.

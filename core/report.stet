@@ -4,6 +4,8 @@ import ./advice { Advice }
 import ./review { Comparison, Review }
 
 pub fn describe_advice(advice: Advice) -> Text {
+  claim result.ends_with(describe_review(advice.review))
+
   sign = if advice.forecast_error > 0.0 { "+" } else { "" }
   position = "The forecast is {sign}{brief(advice.forecast_error)} from the target, and the band is ±{brief(advice.band)}."
   caution = if advice.process.has_clear_drift { "" } else { " There's no clear evidence of drift." }
@@ -32,6 +34,10 @@ fn describe_action(advice: Advice) -> Text {
 
 // Advice ends with its review, so this is also where advice tells of its strays.
 pub fn describe_review(review: Review) -> Text {
+  claim if review.in_doubt is some(at) and review.overall.verdict() != :nothing_to_judge {
+    result.contains(warning(at))
+  }
+
   corrections = describe_corrections(review)
   latest = review.strays.last() else return corrections
   count = review.strays.size.with_noun("stray measurement")
@@ -39,6 +45,10 @@ pub fn describe_review(review: Review) -> Text {
 }
 
 fn describe_corrections(review: Review) -> Text {
+  claim if review.in_doubt is some(at) and review.overall.verdict() != :nothing_to_judge {
+    result.ends_with(warning(at))
+  }
+
   overall = review.overall
   verdict = match overall.verdict() {
     :nothing_to_judge => return "There are no past corrections to judge yet."
@@ -60,11 +70,13 @@ fn describe_corrections(review: Review) -> Text {
     )
   }
 
-  if review.in_doubt is some(at) {
-    lines.push("The verdict may change, since {name_measurement(at)} is in doubt.")
-  }
+  if review.in_doubt is some(at) { lines.push(warning(at)) }
 
   lines.join("\n")
+}
+
+fn warning(in_doubt: Size) -> Text {
+  "The verdict may change, since {name_measurement(in_doubt)} is in doubt."
 }
 
 fn harm(comparison: Comparison) -> F64 {
