@@ -1,11 +1,7 @@
 # Notes
 
 ## Open questions about the spec
-Each is a case where the agreed rule for strays or jumps gives a bad answer. The program follows the rule. The examples use README.md's lathe and costs, and "good" stands for 10.01, 9.99, 10.02, 10.0, 9.98, 10.01.
-- **Should two misreadings in a row, on the same side, both be strays?** In good, 20.01, 100.1, 10.0, only the 100.1 is one, and the advice is 150 steps down. Looking for strays again in what's left would find the 20.01.
-- **Should the first measurement be compared with a third that's itself a stray?** The rule says so, and we follow it, but there it clashes with rule 7. In a log that begins 100.1, 10.0, 50 and stays near 10, the 100.1 is a stray. With 200 for the 50 it's believed. If good and a mistyped 100.2 come next, the first log is told to measure again, and the second to go 9,020 steps down. Comparing the first with the fourth in that case would be one way to mend it.
-- **Should one real jump raise the bar for a second look forever?** After a lasting jump of 0.5, its correction and 120 good readings, a mistyped 10.9 gets 90 steps down at once. The bar could be set by recent or usual changes.
-- **Should the rule for strays know how finely the gauge reads?** If it reads in 0.01, a step is 0.0005 and most readings repeat, every lone 10.01 among 10.0s is a stray, and the noise is given as 0. The usual change could be at least one unit of the gauge.
+There are none.
 
 ## Rules that must always hold
 1. I'm never told to adjust while the forecast error is inside the band.
@@ -14,7 +10,7 @@ Each is a case where the agreed rule for strays or jumps gives a bad answer. The
 4. Only corrections that I confirmed enter the reconstruction. The others change nothing that I'm told.
 5. A correction that I'm advised to make brings the forecast closer to the target, and once I've confirmed it, I'm not told to adjust again until I've measured again.
 6. Corrections that left my process further from its target, by the measurements that count, are never reported as having helped.
-7. How far out a stray lies never changes what I'm told to do, or a verdict (but see the open question on the first measurement).
+7. How far out a stray lies never changes what I'm told to do, or a verdict, so long as the same measurements are strays.
 8. A log without strays is taken as it stands: every measurement in it counts.
 9. No measurement is left out without my being told.
 10. If the forecast error is outside the band, I'm told to correct it to the nearest step, or else to measure again because a measurement is in doubt.

@@ -64,12 +64,18 @@ Bad input fails with a `Problem` that says what's wrong, such as a number that i
   - there are only three or four, and it's above all the others, or below them all, by more than ten times their spread. The spread is their highest less their lowest, or one step if that's larger.
 - **You're never told to adjust while one is in doubt.** Outside the band, the advice is to hold and `is_awaiting_repeat` is set, and its words say which measurement to check. Inside the band it's a plain hold. Measure again: a jump that lasts is believed, and a wild one that doesn't stays in doubt until the log has five measurements, when it can be a stray. So a real change right after the first reading may wait until the fifth. After a long steady run, a lasting jump may be corrected in several stages.
 - **A verdict may change while one is in doubt.** The words of a review, and of advice, say so once and name the measurement. If you pass on a `verdict()` in words of your own, look at the review's `in_doubt` too.
-- **One real jump raises the bar for a lone jump for the rest of the log.** After a lasting jump of 0.5, a last reading that's mistyped by 0.9 is acted on at once, however much later it comes. So begin a new log after a tool change.
+- **One real jump raises the bar for a lone jump for the rest of the log.** After a lasting jump of 0.5, a last reading that's mistyped by 0.9 can be acted on at once, however much later it comes. So begin a new log after a tool change.
 - **Strays, such as mistyped readings, are left out.** They're found once, over the whole reconstruction.
   - The usual change is the median size of the changes between successive measurements (the smaller, of two middle ones), or one step if that's larger. A stray is more than ten usual changes above both its neighbors, or more than ten below both. The first measurement is compared with the next two, and the last is never a stray.
   - The action, forecast, band, drift and noise are as if the strays had been deleted, and every comparison of past corrections leaves them out on both sides. Corrections beside them still count.
   - Advice and reviews list their positions in `strays`, from 0. Their words say how many there were and which was the latest, from 1. The reconstruction keeps every measurement, and positions and levels line up with it.
-- **Not every misreading is a stray, nor every stray a misreading.** Small misreadings are believed, and so are two alike in a row, and the milder of two in a row on the same side. A log of fewer than five measurements has no strays. Correct those in the log yourself, since one that's believed can bring a large, wrong adjustment or verdict. One truly wild part is left out just as a typo is, and so is a good reading between two wild ones on the same side. A wild first measurement is believed if the third is as wild or wilder, on the same side.
+- **Not every misreading is a stray.** One that's believed can bring a large, wrong adjustment or verdict, so correct it in the log yourself.
+  - Small misreadings are believed, and so are two alike in a row.
+  - Of two in a row on the same side, the milder is believed. In 20.01, 100.1 among readings near 10, only the 100.1 is a stray.
+  - A wild first measurement is believed if the third is about as wild or wilder, on the same side. If a log begins 100.1, 10.0, 50 and stays near 10, the 100.1 is a stray, but with 200 for the 50 it isn't.
+  - A log of fewer than five has no strays. In one that's only a little longer, two misreadings can make most of the changes, and then both are believed, as in 9.99, 9.99, 99.7, 10.01, 9.98, 100.1.
+- **Not every stray is a misreading.** One truly wild part is left out just as a typo is, and so is a good reading between two wild ones on the same side.
+- **A coarse gauge's flicker can be left out as strays,** since the rule doesn't know how finely the gauge reads. If it reads in 0.01, a step is 0.0005 and most readings repeat, every lone 10.01 among 10.0s is a stray, and the noise is given as 0. That can happen whenever one unit of the gauge is more than ten steps.
 - **Rounding doesn't decide a tie,** such as an error on the edge of the band, while measurements are within about a million steps of 0. Beyond that, as with 10 MHz trimmed in mHz, give the measurements and the target as offsets from a nominal value.
 - **Drift is modeled as a random walk under noise** (Box and Jenkins's bounded adjustment). Steady wear is followed with some lag, and isn't anticipated. Nor are cycles.
 - **One move's verdict may be luck,** since it rests on the measurements until the next move, and there may be just one. The overall verdict says more.
@@ -106,7 +112,7 @@ These hold for every call that returns an answer. The sums and products in them 
 **Strays**
 - The forecast, drift and noise are what `separate` gives for all the unlisted measurements of the reconstruction and the machine's step, and the band is what `band` gives for that drift. What those two compute is only tested. Advice has a level for every measurement.
 - A listed stray is more than ten steps above both its neighbors or below both (the next two, for the first). It's never the last measurement, nor in a log of fewer than five. The rest of the rule for finding strays is only tested.
-- If two logs have the same corrections and the same strays, and differ only in how far out those lie, they get the same review, down to each move's verdict, and the same advice in all but its reconstruction. That a stray's size doesn't change which measurements are strays is only tested, and is false in one corner (see NOTES.md).
+- If two logs have the same corrections and the same strays, and differ only in how far out those lie, they get the same review, down to each move's verdict, and the same advice in all but its reconstruction. That a stray's size doesn't change which measurements are strays is only tested, and is false in one corner: a wild first and third measurement, as above.
 
 ## What's only tested
 - That ordinary input gets advice and a review, even with a wild last reading, and which `Problem` bad input gets.

@@ -32,6 +32,12 @@ test "the edge of a jump isn't moved by corrections or strays" {
   expect is_held(log) == is_jump
 }
 
+test "one real jump raises the bar for the rest of the log" {
+  steady = List.filled(120, 10.5) + [11.4]
+  expect is_held(log_of([10.5] + steady), 0.01)
+  expect not is_held(log_of([10.0, 10.0, 10.0] + steady), 0.01)
+}
+
 test "a jump inside the band isn't waited for, since there's nothing to hold back" {
   near = Machine { target: 0.0, step: 100.0 }
   advice = advise(log_of([0.0, 1.0, 9.0]), near, costs)

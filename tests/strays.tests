@@ -51,10 +51,24 @@ test "the first measurement is compared with the next two" {
   expect second.strays == [1] and second.action == :hold
 }
 
-// This is the open question in NOTES.md.
 test "a wild first measurement is believed if the third is wilder, on the same side" {
   expect advise(log_of([100.1, 10.0, 50.0] + good), lathe, costs).strays == [0, 1, 2]
   expect advise(log_of([100.1, 10.0, 200.0] + good), lathe, costs).strays == [1, 2]
+}
+
+test "of two misreadings in a row on the same side, the milder is believed" {
+  expect advise(log_of(good + [20.01, 100.1, 10.0]), lathe, costs).strays == [7]
+}
+
+test "two misreadings that make most of a short log's changes are both believed" {
+  advice = advise(log_of([9.99, 9.99, 99.7, 10.01, 9.98, 100.1]), lathe, costs)
+  expect advice.strays.is_empty() and advice.in_doubt is none
+}
+
+test "the flicker of a gauge that's much coarser than a step is left out" {
+  log = log_of([10.0, 10.0, 10.0, 10.01, 10.0, 10.0, 10.0])
+  advice = advise(log, Machine { ..lathe, step: 0.0005 }, costs)
+  expect advice.strays == [3] and advice.process.noise == 0.0
 }
 
 test "a jump that lasts isn't a stray" {
