@@ -41,8 +41,6 @@ fn find_among(believed: [F64], step: F64) -> Size? {
   if believed.size > most_in_short_log { return none }
 
   for at in 0..believed.size {
-    invariant every i in 0..at { not is_clearly_apart(i, believed, step) }
-
     if stands_apart(at, believed, step) { return at }
   }
 

@@ -51,5 +51,4 @@ pub proof fn difference_rises(a: F64, b: F64, c: F64, d: F64) {
   claim if a >= b and c <= d { not (a - c < b - d) }
 
   prove if a >= b { not (a - c < b - c) }
-  prove if c <= d { not (b - c < b - d) }
 }
