@@ -25,8 +25,7 @@ pub data Correction {
 
 pub data Advice {
   action: Action,
-  // Whether the action is to hold only because a measurement is in doubt. Measuring again will
-  // tell.
+  // Whether the action is to hold only because a measurement is in doubt.
   is_awaiting_repeat: Bool,
   // How far above the target the next measurement is forecast to be, if nothing more is done.
   forecast_error: F64,

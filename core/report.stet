@@ -16,12 +16,8 @@ pub fn describe_advice(advice: Advice) -> Text {
 fn describe_action(advice: Advice) -> Text {
   if_left = brief(advice.cost_if_left)
   match advice.action {
-    :hold if advice.is_awaiting_repeat and advice.in_doubt is some(at) => if at
-        == advice.untouched.size - 1 {
-      "Hold, and measure again. The last measurement jumped, so check that it was read correctly."
-    } else {
-      "Hold, and measure again. Check that {name_measurement(at)} was read correctly, since it's far from the others."
-    }
+    :hold if advice.is_awaiting_repeat and advice.in_doubt is some(at) =>
+      "Hold, and measure again. {describe_doubt(at, advice.untouched.size)}"
     :hold => "Hold. The next measurement is expected to cost {if_left}."
     :adjust(correction) => {
       // An amount is exact, so it only loses the rounding error of a float.
@@ -29,6 +25,14 @@ fn describe_action(advice: Advice) -> Text {
       gain = "The next measurement is then expected to cost {brief(advice.cost_if_followed)}, against {if_left} if nothing is done."
       "{order}\n{gain}\nMeasurements until it has paid for itself: {brief(correction.payback)}."
     }
+  }
+}
+
+fn describe_doubt(at: Size, measurements: Size) -> Text {
+  if at == measurements - 1 {
+    "The last measurement jumped, so check that it was read correctly."
+  } else {
+    "Check that {name_measurement(at)} was read correctly, since it's far from the others."
   }
 }
 
