@@ -16,9 +16,14 @@ There are none.
 10. If the forecast error is outside the band, I'm told to correct it to the nearest step, or else to measure again because a measurement is in doubt.
 11. I'm never told to adjust while a measurement is in doubt.
 12. No verdict that rests on a measurement in doubt reaches me without a warning.
+13. I'm never told to correct again for what's on its way: with the same reconstruction, confirmed steps and default horizon, a slow machine is told to hold or to move the same steps as a prompt one.
+14. No move is credited or blamed for a measurement in which none of it had shown.
+15. A machine with no wait gets the same answers and words as one with no response, as fast.
 
 ## Other rules
-- The forecast error is how far from the target the next measurement is forecast to be, if the machine is left as it is.
+- The forecast error is how far from the target the process is forecast to be once every confirmed correction has shown in full, if the machine is left as it is.
+- An amount on its way that's within a billionth of a step of 0 is 0.
+- Even with no wait, a correction that's confirmed after the last measurement is on its way. The words only say so if there's a wait.
 - The cost of being off target grows with the square of the distance, and is the same on both sides. Tolerance limits aren't modeled.
 - A forecast error that's over the band by less than one part in a billion is on its edge, and is left alone.
 - A measurement that's over the limit for a stray by less than one part in a billion is on the limit, and isn't a stray.
@@ -31,5 +36,6 @@ There are none.
 - Corrections on either side of a stray are separate moves. A move that's followed only by strays has nothing to judge, and is still paid for in the overall comparison.
 - A confirmed correction of 0 steps isn't a correction, and costs nothing.
 - Corrections between the same two measurements are judged as one move, and each is paid for.
-- Corrections after the last measurement are left out of the overall comparison, since they've had no chance to pay.
+- A move whose corrections cancel out is judged on the same measurements as any other move made there, and ends the move before it in the same way.
+- A correction that hasn't begun to show is left out of the overall comparison, since it's had no chance to pay. Its move is still listed, with what it cost.
 - In a verdict, costs that differ by less than one part in a billion are a tie, and a tie is `not_worth_it`.
