@@ -84,7 +84,7 @@ pub fn advise(log: [Event], machine: Machine, costs: Costs, horizon: Int? = none
   }
 
   claim if succeeds {
-    identical(result.untouched, history.without_corrections(log, machine.step))
+    identical(result.untouched, history.without_corrections(log, machine.step, []))
   }
 
   claim if succeeds { result.process.levels.size == result.untouched.size }
@@ -112,7 +112,7 @@ pub fn advise(log: [Event], machine: Machine, costs: Costs, horizon: Int? = none
 
   machine.check()
   costs.check()
-  past = History.of(log, machine.step)
+  past = History.of(log, machine.step, [])
   strays = Strays.find(past.untouched, machine.step)
   believed = strays.leave_out(past.untouched)
   process = Process.fit(believed, machine.step)
@@ -144,11 +144,16 @@ pub fn advise(log: [Event], machine: Machine, costs: Costs, horizon: Int? = none
 
 // Returns what each measurement would have been if no correction had been made. `step` is how far
 // one step of the machine moves the measurement.
-pub fn reconstruct(log: [Event], step: F64) -> List<F64> fails Problem {
-  claim succeeds == history.is_readable(log, step)
-  claim if succeeds { identical(result, history.without_corrections(log, step)) }
+//
+// If corrections take time to show, `response` lists the share of one that shows in the first
+// measurement after it, in the second, and so on. After the list ends, all of it shows.
+pub fn reconstruct(log: [Event], step: F64, response: [F64] = []) -> List<F64> fails Problem {
+  claim succeeds == history.is_readable(log, step, response)
+  claim if succeeds {
+    identical(result, history.without_corrections(log, step, response))
+  }
 
-  History.of(log, step).untouched
+  History.of(log, step, response).untouched
 }
 
 // Separates lasting drift from passing noise, in measurements of a process that wasn't corrected.
@@ -164,12 +169,12 @@ pub fn separate(untouched: [F64], step: F64? = none) -> Process fails Problem {
 pub fn review(log: [Event], machine: Machine, costs: Costs) -> Review fails Problem {
   claim if succeeds { is_review_of(result, log, machine, costs) }
   claim if succeeds {
-    untouched = history.without_corrections(log, machine.step)
+    untouched = history.without_corrections(log, machine.step, [])
     every at in result.strays { could_be_stray(at, untouched, machine.step) }
   }
 
   claim if succeeds {
-    untouched = history.without_corrections(log, machine.step)
+    untouched = history.without_corrections(log, machine.step, [])
     match result.in_doubt {
       some(at) => doubt.could_be_in_doubt(at, untouched, result.strays, machine.step)
       none => not doubt.must_have_doubt(unlisted(untouched, result.strays), machine.step)
@@ -178,7 +183,7 @@ pub fn review(log: [Event], machine: Machine, costs: Costs) -> Review fails Prob
 
   machine.check()
   costs.check()
-  past = History.of(log, machine.step)
+  past = History.of(log, machine.step, [])
   reviews.review(past, Strays.find(past.untouched, machine.step), machine, costs)
 }
 

@@ -90,8 +90,8 @@ pub proof fn unconfirmed_corrections_change_no_advice(
     identical(advise(other, machine, costs, horizon), advice)
   }
 
-  unconfirmed_are_ignored(log, machine.step)
-  unconfirmed_are_ignored(other, machine.step)
+  unconfirmed_are_ignored(log, machine.step, [])
+  unconfirmed_are_ignored(other, machine.step, [])
 }
 
 pub proof fn unconfirmed_corrections_change_no_review(
@@ -106,15 +106,15 @@ pub proof fn unconfirmed_corrections_change_no_review(
     identical(review(other, machine, costs), found)
   }
 
-  unconfirmed_are_ignored(log, machine.step)
-  unconfirmed_are_ignored(other, machine.step)
+  unconfirmed_are_ignored(log, machine.step, [])
+  unconfirmed_are_ignored(other, machine.step, [])
 }
 
 // Corrections paid off only if the log's measurements cost less than they would have untouched.
 pub proof fn paying_off_means_costing_less(log: [Event], machine: Machine, costs: Costs) {
   claim if review(log, machine, costs) returns found and found.overall.verdict() == :paid_off {
     actual = unlisted(measurements_in(log), found.strays)
-    untouched = unlisted(without_corrections(log, machine.step), found.strays)
+    untouched = unlisted(without_corrections(log, machine.step, []), found.strays)
     cost_of(actual, machine.target, costs) + found.overall.spent
       < cost_of(untouched, machine.target, costs)
   }
@@ -125,14 +125,14 @@ pub proof fn paying_off_means_costing_less(log: [Event], machine: Machine, costs
 pub proof fn harm_is_never_called_help(log: [Event], machine: Machine, costs: Costs) {
   claim if review(log, machine, costs) returns found {
     actual = unlisted(measurements_in(log), found.strays)
-    untouched = unlisted(without_corrections(log, machine.step), found.strays)
+    untouched = unlisted(without_corrections(log, machine.step, []), found.strays)
     if none_is_closer(actual, untouched, machine.target) { found.overall.verdict() != :paid_off }
   }
 
   if review(log, machine, costs) returns found {
     no_closer_is_no_cheaper(
       unlisted(measurements_in(log), found.strays),
-      unlisted(without_corrections(log, machine.step), found.strays),
+      unlisted(without_corrections(log, machine.step, []), found.strays),
       machine.target,
       costs,
     )
@@ -205,15 +205,15 @@ spec fn differ_only_at(listed: [Size], log: [Event], other: [Event]) -> Bool {
 proof fn same_values_are_kept(log: [Event], other: [Event], step: F64, listed: [Size]) {
   require differ_only_at(listed, log, other), log.size <= 1 << 48, other.size <= 1 << 48
 
-  spec a = without_corrections(log, step)
-  spec b = without_corrections(other, step)
+  spec a = without_corrections(log, step, [])
+  spec b = without_corrections(other, step, [])
 
   claim confirmed_steps(log) == confirmed_steps(other)
   claim identical(unlisted(measurements_in(log), listed), unlisted(measurements_in(other), listed))
   claim identical(unlisted(a, listed), unlisted(b, listed))
 
-  corrections_explain_reconstruction(log, step)
-  corrections_explain_reconstruction(other, step)
+  corrections_explain_reconstruction(log, step, [])
+  corrections_explain_reconstruction(other, step, [])
   listed_values_are_ignored(0, measurements_in(log), measurements_in(other), listed)
   listed_values_are_ignored(0, a, b, listed)
 }

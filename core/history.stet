@@ -2,9 +2,10 @@
 // nobody had touched it.
 
 import ./problem { Problem }
+import ./response { check_response, is_response, shares_below_one, wait_of }
 
-// One line of a log. A correction is a count of the machine's steps, up or down. It takes full
-// effect before the next measurement, and stays in effect.
+// One line of a log. A correction is a count of the machine's steps, up or down. It's logged where
+// it was made, shows as the machine's response says, and then stays in effect.
 pub type Event =
   | measured(F64)
   | confirmed(Int)    // A correction that's known to have been made.
@@ -22,28 +23,42 @@ pub data History {
   setting: Int = 0,
 }
 
-pub fn History.of(log: [Event], step: F64) -> History fails Problem {
+pub fn History.of(log: [Event], step: F64, response: [F64]) -> History fails Problem {
   claim if succeeds { result.is_in_order() }
   claim if succeeds { result.setting == confirmed_steps(log) }
-  claim if succeeds { identical(result.untouched, without_corrections(log, step)) }
+  claim if succeeds {
+    identical(result.untouched, without_corrections(log, step, response))
+  }
+
   claim if succeeds { identical(result.measurements, measurements_in(log)) }
   claim if succeeds { result.corrections == corrections_in(log) }
-  claim succeeds == is_readable(log, step)
+  claim succeeds == is_readable(log, step, response)
 
   if not step.is_finite() or step == 0.0 { fail :bad_step }
+  check_response(response)
 
-  var history = History {}
+  // The first `settled` corrections have shown in full, and add up to `settled_steps`.
+  wait = wait_of(response)
+  var history = History {}, settled = 0, settled_steps = 0
   for at, event in log {
-    invariant is_readable(log[..at], step)
+    invariant is_readable(log[..at], step, response)
 
-    proof beginning_is_readable(log, step, at + 1)
+    proof beginning_is_readable(log, step, response, at + 1)
 
     match event {
       :measured(value) => {
-        if not value.is_finite() { fail :bad_measurement(history.untouched.size) }
+        position = history.measurements.size
+        if not value.is_finite() { fail :bad_measurement(position) }
 
         // Steps are added up as integers, so that rounding errors don't build up over a long log.
-        untouched = value - F64(history.setting) * step
+        while settled < history.corrections.size
+            and history.corrections[settled].after + wait <= position {
+          settled_steps += history.corrections[settled].steps
+          settled += 1
+        }
+
+        in_part = partly_shown(position, history.corrections[settled..], response)
+        untouched = value - (F64(settled_steps) + in_part) * step
         if not untouched.is_finite() { fail :overflow }
         history.measurements.push(value)
         history.untouched.push(untouched)
@@ -58,6 +73,15 @@ pub fn History.of(log: [Event], step: F64) -> History fails Problem {
   }
 
   history
+}
+
+// How many steps show in the measurement at `position`, of corrections that are still waiting.
+fn partly_shown(position: Size, waiting: [Made], response: [F64]) -> F64 {
+  proved require every made in waiting { 0 <= position - made.after < response.size }
+
+  var steps = 0.0
+  for made in waiting { steps += response[position - made.after] * F64(made.steps) }
+  steps
 }
 
 pub spec fn History.is_in_order(self) -> Bool {
@@ -91,31 +115,58 @@ pub spec fn corrections_in(log: [Event]) -> [Made] {
   }
 }
 
-// Whether the step makes sense, and every number fits, both as it's given and untouched.
-pub spec fn is_readable(log: [Event], step: F64) -> Bool {
-  last = log.last() else return step.is_finite() and step != 0.0
+// Whether the step and the response make sense, and every number fits, both as it's given and
+// untouched.
+pub spec fn is_readable(log: [Event], step: F64, response: [F64]) -> Bool {
+  last = log.last() else return step.is_finite() and step != 0.0 and is_response(response)
   steps = confirmed_steps(log)
-  is_readable(log[..log.size - 1], step)
+  is_readable(log[..log.size - 1], step, response)
     and Int.min_value() <= steps <= Int.max_value()
     and if last is :measured(value) {
-      value.is_finite() and (value - distance_moved(steps, step)).is_finite()
+      value.is_finite() and (value - shown_after(log[..log.size - 1], step, response)).is_finite()
     }
 }
 
-proof fn beginning_is_readable(log: [Event], step: F64, count: Int) {
+proof fn beginning_is_readable(log: [Event], step: F64, response: [F64], count: Int) {
   require 0 <= count <= log.size
 
-  claim if is_readable(log, step) { is_readable(log[..count], step) }
+  claim if is_readable(log, step, response) { is_readable(log[..count], step, response) }
 
-  if count < log.size { beginning_is_readable(log[..log.size - 1], step, count) }
+  if count < log.size {
+    beginning_is_readable(log[..log.size - 1], step, response, count)
+  }
 }
 
-// Each measurement, less the corrections that were confirmed before it.
-pub spec fn without_corrections(log: [Event], step: F64) -> [F64] {
+// Each measurement, less the part of each confirmed correction that had shown in it.
+pub spec fn without_corrections(log: [Event], step: F64, response: [F64]) -> [F64] {
   last = log.last() else return []
   earlier = log[..log.size - 1]
-  :measured(value) = last else return without_corrections(earlier, step)
-  without_corrections(earlier, step) + [value - distance_moved(confirmed_steps(earlier), step)]
+  :measured(value) = last else return without_corrections(earlier, step, response)
+  without_corrections(earlier, step, response) + [value - shown_after(earlier, step, response)]
+}
+
+// How far a log's corrections move the measurement that comes next.
+spec fn shown_after(log: [Event], step: F64, response: [F64]) -> F64 {
+  distance_shown(measurements_in(log).size, corrections_in(log), step, response)
+}
+
+// How far corrections move the measurement at a position: all of each one whose wait is over, and
+// a share of each later one.
+pub spec fn distance_shown(at: Int, corrections: [Made], step: F64, response: [F64]) -> F64 {
+  in_full = steps_before(at - shares_below_one(response), corrections)
+  if not (Int.min_value() <= in_full <= Int.max_value()) { return F64.nan() }
+  (F64(in_full) + steps_in_part(at, corrections, response)) * step
+}
+
+spec fn steps_in_part(at: Int, corrections: [Made], response: [F64]) -> F64 {
+  last = corrections.last() else return 0.0
+  earlier = steps_in_part(at, corrections[..corrections.size - 1], response)
+  age = at - last.after
+  if 0 <= age < shares_below_one(response) {
+    earlier + response[age] * F64(last.steps)
+  } else {
+    earlier
+  }
 }
 
 pub spec fn distance_moved(steps: Int, step: F64) -> F64 {
@@ -126,20 +177,23 @@ pub spec fn without_unconfirmed(log: [Event]) -> [Event] {
   log.filter(event => event is not :unconfirmed(_))
 }
 
-pub proof fn unconfirmed_are_ignored(log: [Event], step: F64) {
+pub proof fn unconfirmed_are_ignored(log: [Event], step: F64, response: [F64]) {
   spec rest = without_unconfirmed(log)
 
-  claim is_readable(log, step) == is_readable(rest, step)
+  claim is_readable(log, step, response) == is_readable(rest, step, response)
   claim confirmed_steps(log) == confirmed_steps(rest)
   claim identical(measurements_in(log), measurements_in(rest))
-  claim identical(without_corrections(log, step), without_corrections(rest, step))
+  claim identical(
+    without_corrections(log, step, response),
+    without_corrections(rest, step, response),
+  )
   claim corrections_in(log) == corrections_in(rest)
 
-  if log.size > 0 { unconfirmed_are_ignored(log[..log.size - 1], step) }
+  if log.size > 0 { unconfirmed_are_ignored(log[..log.size - 1], step, response) }
 }
 
 // A log's measurements and corrections are all that its reconstruction depends on.
-pub proof fn corrections_explain_reconstruction(log: [Event], step: F64) {
+pub proof fn corrections_explain_reconstruction(log: [Event], step: F64, response: [F64]) {
   require log.size <= 1 << 48
 
   spec measurements = measurements_in(log)
@@ -147,16 +201,16 @@ pub proof fn corrections_explain_reconstruction(log: [Event], step: F64) {
 
   claim confirmed_steps(log) == corrections.sum(made => made.steps)
   claim every made in corrections { made.after <= measurements.size }
-  claim without_corrections(log, step).size == measurements.size
+  claim without_corrections(log, step, response).size == measurements.size
   claim every at in 0..measurements.size {
     identical(
-      without_corrections(log, step)[at],
-      measurements[at] - distance_moved(steps_before(at, corrections), step),
+      without_corrections(log, step, response)[at],
+      measurements[at] - distance_shown(at, corrections, step, response),
     )
   }
 
   if log.size > 0 {
-    corrections_explain_reconstruction(log[..log.size - 1], step)
+    corrections_explain_reconstruction(log[..log.size - 1], step, response)
   }
 }
 

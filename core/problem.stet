@@ -10,6 +10,7 @@ pub type Problem =
   | bad_measurement(Size)  // Its position among the measurements, from 0.
   | too_few_measurements
   | overflow
+  | bad_response
 
 pub Problem is Shown {
   fn text(self) -> Text {
@@ -24,6 +25,8 @@ pub Problem is Shown {
       :bad_measurement(at) => "measurement number {at + 1} isn't a finite number"
       :too_few_measurements => "it takes at least 3 measurements to tell drift from noise"
       :overflow => "the numbers are too large, or too far apart in size, to compute with"
+      :bad_response =>
+        "each share of a response must be from 0 to 1, and no less than the one before"
     }
   }
 }

@@ -13,7 +13,7 @@ pub spec fn is_review_of(found: Review, log: [Event], machine: Machine, costs: C
   compares(
     found.overall,
     unlisted(measurements, found.strays),
-    unlisted(without_corrections(log, machine.step), found.strays),
+    unlisted(without_corrections(log, machine.step, []), found.strays),
     corrections.count(made => made.after < measurements.size),
     machine.target,
     costs,

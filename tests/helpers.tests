@@ -1,3 +1,4 @@
+import deadband { Event }
 import random
 
 // Measurements of a process that starts at 0 and is never corrected.
@@ -55,4 +56,34 @@ pub fn doubts_in(values: [Int]) -> List<Size> {
     is_low = others.all(other => values[at] < other - limit)
     (at == values.size - 1 and is_jump) or (kept.size <= 4 and (is_high or is_low))
   })
+}
+
+// A line of a log in whole numbers, for a machine whose target is 0 and whose step is 1.
+pub type Line = measured(i8) | confirmed(i8) | unconfirmed(i8)
+
+pub fn Line.event(self) -> Event {
+  match self {
+    :measured(value) => :measured(F64(value))
+    :confirmed(steps) => :confirmed(steps)
+    :unconfirmed(steps) => :unconfirmed(steps)
+  }
+}
+
+// Makes a response out of any numbers, both in eighths and as shares. Eighths don't round.
+pub fn response_in_eighths(numbers: [u8]) -> (List<Int>, List<F64>) {
+  eighths = numbers.map(number => Int(number) % 9).sorted()
+  (eighths, eighths.map(share => F64(share) / 8.0))
+}
+
+// How many eighths of a step show in the measurement on line `at`, from the lines before it.
+pub fn eighths_shown(lines: [Line], at: Size, eighths: [Int]) -> Int {
+  var total = 0
+  for made, line in lines[..at] {
+    if line is :confirmed(steps) {
+      measured_since = lines[made..at].count(later => later is :measured(_))
+      total += Int(steps) * (eighths.get(measured_since) else 8)
+    }
+  }
+
+  total
 }

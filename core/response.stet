@@ -1,0 +1,25 @@
+// How soon a machine's corrections show. A response lists the share of a correction that shows in
+// the first measurement after it, in the second, and so on. After the list ends, all of it shows.
+
+import ./problem { Problem }
+
+pub fn check_response(response: [F64]) fails Problem {
+  claim succeeds == is_response(response)
+
+  var before = 0.0
+  for share in response {
+    if not (before <= share <= 1.0) { fail :bad_response }
+    before = share
+  }
+}
+
+// How many measurements after a correction don't show all of it.
+pub fn wait_of(response: [F64]) -> Size { response.count(share => share < 1.0) }
+
+// Whether each share is from 0 to 1, and no less than the one before.
+pub spec fn is_response(response: [F64]) -> Bool {
+  (every share in response { 0.0 <= share <= 1.0 })
+    and every i in 1..response.size { response[i - 1] <= response[i] }
+}
+
+pub spec fn shares_below_one(response: [F64]) -> Int { response.count(share => share < 1.0) }
