@@ -118,7 +118,7 @@ pub fn advise(log: [Event], machine: Machine, costs: Costs, horizon: Int? = none
   process = Process.fit(believed, machine.step)
   half_width = band(process.drift, machine, costs, horizon else believed.size)
   forecast = Forecast(process, machine, past.setting)
-  past_review = reviews.review(past, strays, machine, costs)
+  past_review = reviews.review(past, strays, machine, costs, [])
   is_awaiting_repeat = forecast.is_outside(half_width) and past_review.in_doubt is not none
   action = if is_awaiting_repeat { Action.hold } else { forecast.action(half_width, costs) }
   forecast_error = forecast.error_at(past.setting)
@@ -166,15 +166,17 @@ pub fn separate(untouched: [F64], step: F64? = none) -> Process fails Problem {
 
 // Compares the corrections in a log with doing nothing, both as a whole and one at a time. Strays
 // are left out, and the review lists them. A measurement in doubt counts, and the review names it.
-pub fn review(log: [Event], machine: Machine, costs: Costs) -> Review fails Problem {
-  claim if succeeds { is_review_of(result, log, machine, costs) }
+// `response` is as for `reconstruct`.
+pub fn review(log: [Event], machine: Machine, costs: Costs, response: [F64] = []) -> Review
+    fails Problem {
+  claim if succeeds { is_review_of(result, log, machine, costs, response) }
   claim if succeeds {
-    untouched = history.without_corrections(log, machine.step, [])
+    untouched = history.without_corrections(log, machine.step, response)
     every at in result.strays { could_be_stray(at, untouched, machine.step) }
   }
 
   claim if succeeds {
-    untouched = history.without_corrections(log, machine.step, [])
+    untouched = history.without_corrections(log, machine.step, response)
     match result.in_doubt {
       some(at) => doubt.could_be_in_doubt(at, untouched, result.strays, machine.step)
       none => not doubt.must_have_doubt(unlisted(untouched, result.strays), machine.step)
@@ -183,8 +185,8 @@ pub fn review(log: [Event], machine: Machine, costs: Costs) -> Review fails Prob
 
   machine.check()
   costs.check()
-  past = History.of(log, machine.step, [])
-  reviews.review(past, Strays.find(past.untouched, machine.step), machine, costs)
+  past = History.of(log, machine.step, response)
+  reviews.review(past, Strays.find(past.untouched, machine.step), machine, costs, response)
 }
 
 // Returns how far the forecast may be from the target, on either side, before a correction is worth

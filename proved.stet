@@ -236,8 +236,8 @@ proof fn same_judgment(
   costs: Costs,
 ) {
   require a.after == b.after, differ_only_at(listed, log, other)
-  require is_judged(a, measurements_in(log), corrections_in(log), listed, machine, costs)
-  require is_judged(b, measurements_in(other), corrections_in(other), listed, machine, costs)
+  require is_judged(a, measurements_in(log), corrections_in(log), listed, machine, costs, [])
+  require is_judged(b, measurements_in(other), corrections_in(other), listed, machine, costs, [])
 
   claim identical(a, b)
 

@@ -16,6 +16,12 @@ pub fn check_response(response: [F64]) fails Problem {
 // How many measurements after a correction don't show all of it.
 pub fn wait_of(response: [F64]) -> Size { response.count(share => share < 1.0) }
 
+// How many measurements after a correction show none of it.
+pub fn delay_of(response: [F64]) -> Size { response.count(share => share == 0.0) }
+
+// The share of a correction that shows in a measurement, if `age` others came between them.
+pub fn share_at(age: Size, response: [F64]) -> F64 { response.get(age) else 1.0 }
+
 // Whether each share is from 0 to 1, and no less than the one before.
 pub spec fn is_response(response: [F64]) -> Bool {
   (every share in response { 0.0 <= share <= 1.0 })
@@ -23,3 +29,10 @@ pub spec fn is_response(response: [F64]) -> Bool {
 }
 
 pub spec fn shares_below_one(response: [F64]) -> Int { response.count(share => share < 1.0) }
+
+pub spec fn shares_of_zero(response: [F64]) -> Int { response.count(share => share == 0.0) }
+
+// The share of a correction, made after so many measurements, that shows in the one at a position.
+pub spec fn share_shown(after: Int, at: Int, response: [F64]) -> F64 {
+  if at < after { 0.0 } else if at - after < response.size { response[at - after] } else { 1.0 }
+}

@@ -5,6 +5,7 @@ import ./doubt
 import ./history { History }
 import ./problem { Problem }
 import ./report
+import ./response { delay_of, share_at }
 import ./review_spec {
   compares, cost_of, has_one_move_for_each_place, is_judged, next_place, root_mean_square,
   root_sum_square, steps_at,
@@ -20,7 +21,7 @@ pub type Verdict =
   | paid_off          // It saved more than it cost.
   | not_worth_it      // It did no harm, but didn't save more than it cost.
   | made_worse        // It left the process further from the target, whatever it cost to make.
-  | nothing_to_judge  // No correction has been followed by a measurement, other than a stray.
+  | nothing_to_judge  // No correction has shown in a measurement, other than a stray.
 
 // A stretch of measurements as they were, beside the same stretch without some corrections.
 // Strays are left out of both.
@@ -70,13 +71,14 @@ pub data Move {
   // How many measurements came before it, strays included.
   after: Size,
   steps: Int,
-  // The measurements from this move until the next, with it and without it. Earlier moves stay in.
+  // The measurements from when this move begins to show until the next one does, with it and
+  // without it. Other moves stay in.
   comparison: Comparison,
 }
 
 pub data Review {
-  // The whole log, beside the untouched process. It leaves out any corrections that come after the
-  // last measurement, since they've had no chance to pay.
+  // The whole log, beside the untouched process. It leaves out any corrections that haven't begun
+  // to show, since they've had no chance to pay.
   overall: Comparison,
   moves: List<Move>,
   // The positions, from 0, of the measurements that every comparison leaves out.
@@ -90,12 +92,17 @@ pub Review is Shown {
   fn text(self) -> Text { report.describe_review(self) }
 }
 
-pub fn review(history: History, strays: Strays, machine: Machine, costs: Costs) -> Review
-    fails Problem {
+pub fn review(
+  history: History,
+  strays: Strays,
+  machine: Machine,
+  costs: Costs,
+  response: [F64],
+) -> Review fails Problem {
   proved require history.is_in_order(), strays.marks.size == history.measurements.size
 
   claim if succeeds {
-    identical(result.overall, compare_overall(history, strays, machine, costs))
+    identical(result.overall, compare_overall(history, strays, machine, costs, response))
   }
 
   claim if succeeds { result.strays == strays.positions() }
@@ -113,7 +120,9 @@ pub fn review(history: History, strays: Strays, machine: Machine, costs: Costs) 
 
   claim if succeeds {
     every move in result.moves {
-      is_judged(move, history.measurements, history.corrections, result.strays, machine, costs)
+      is_judged(
+        move, history.measurements, history.corrections, result.strays, machine, costs, response,
+      )
     }
   }
 
@@ -124,6 +133,7 @@ pub fn review(history: History, strays: Strays, machine: Machine, costs: Costs) 
   }
 
   count = history.measurements.size
+  delay = delay_of(response)
   var moves = List<Move>(), steps = 0, first = 0
   for at, made in history.corrections {
     // The corrections from `first` on are in the same place as this one, and add up to `steps`.
@@ -138,8 +148,14 @@ pub fn review(history: History, strays: Strays, machine: Machine, costs: Costs) 
     next = history.corrections.get(at + 1)?.after
     if next == made.after { continue }
 
-    actual = strays.leave_out(history.measurements[made.after..(next else count)], made.after)
-    without = actual.map(value => value - F64(steps) * machine.step)
+    start = min(made.after + delay, count)
+    measured = history.measurements[start..min((next else count) + delay, count)]
+    undone = List.filled_by(
+      measured.size,
+      i => measured[i] - share_at(delay + i, response) * F64(steps) * machine.step,
+    )
+    actual = strays.leave_out(measured, start)
+    without = strays.leave_out(undone, start)
     comparison = compare(actual, without, at + 1 - first, machine.target, costs)
     prove is_judged(
       Move { after: made.after, steps, comparison },
@@ -148,24 +164,31 @@ pub fn review(history: History, strays: Strays, machine: Machine, costs: Costs) 
       listed,
       machine,
       costs,
+      response,
     )
     moves.push(Move { after: made.after, steps, comparison })
     steps = 0
     first = at + 1
   }
 
-  overall = compare_overall(history, strays, machine, costs)
+  overall = compare_overall(history, strays, machine, costs, response)
   in_doubt = doubt.find(history.untouched, strays, machine.step)
   Review { overall, moves, strays: strays.positions(), in_doubt }
 }
 
-fn compare_overall(history: History, strays: Strays, machine: Machine, costs: Costs) -> Comparison
-    fails Problem {
+fn compare_overall(
+  history: History,
+  strays: Strays,
+  machine: Machine,
+  costs: Costs,
+  response: [F64],
+) -> Comparison fails Problem {
   proved require history.is_in_order(), strays.marks.size == history.measurements.size
 
   actual = strays.leave_out(history.measurements)
   without = strays.leave_out(history.untouched)
-  judged = history.corrections.count(made => made.after < history.measurements.size)
+  delay = delay_of(response)
+  judged = history.corrections.count(made => made.after + delay < history.measurements.size)
   compare(actual, without, judged, machine.target, costs)
 }
 

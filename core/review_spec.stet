@@ -2,25 +2,32 @@
 // only for claims, and calls none of the code that makes a review.
 
 import ./history { Event, Made, corrections_in, measurements_in, without_corrections }
+import ./response { share_shown, shares_of_zero }
 import ./review { Comparison, Move, Review }
 import ./rounding { quotient_rises, square_rises, sum_rises }
 import ./setup { Costs, Machine }
 import ./strays { unlisted, unlisted_from }
 
-pub spec fn is_review_of(found: Review, log: [Event], machine: Machine, costs: Costs) -> Bool {
+pub spec fn is_review_of(
+  found: Review,
+  log: [Event],
+  machine: Machine,
+  costs: Costs,
+  response: [F64],
+) -> Bool {
   measurements = measurements_in(log)
   corrections = corrections_in(log)
   compares(
     found.overall,
     unlisted(measurements, found.strays),
-    unlisted(without_corrections(log, machine.step, []), found.strays),
-    corrections.count(made => made.after < measurements.size),
+    unlisted(without_corrections(log, machine.step, response), found.strays),
+    corrections.count(made => made.after + shares_of_zero(response) < measurements.size),
     machine.target,
     costs,
   )
     and has_one_move_for_each_place(found.moves, corrections)
     and every move in found.moves {
-      is_judged(move, measurements, corrections, found.strays, machine, costs)
+      is_judged(move, measurements, corrections, found.strays, machine, costs, response)
     }
 }
 
@@ -36,7 +43,7 @@ pub spec fn has_one_move_for_each_place(moves: [Move], corrections: [Made]) -> B
 }
 
 // Whether a move is all the corrections in its place, and is compared on every measurement from
-// there to the next correction, other than those that are listed.
+// when it begins to show until the next correction does, other than those that are listed.
 pub spec fn is_judged(
   move: Move,
   measurements: [F64],
@@ -44,20 +51,40 @@ pub spec fn is_judged(
   listed: [Size],
   machine: Machine,
   costs: Costs,
+  response: [F64],
 ) -> Bool {
-  end = next_place(move.after, corrections) else measurements.size
-  if not (move.after <= end <= measurements.size) { return false }
+  count = measurements.size
+  start = first_showing(move.after, count, response)
+  end = first_showing(next_place(move.after, corrections) else count, count, response)
+  if not (0 <= start <= end <= count) { return false }
 
-  actual = unlisted_from(move.after, measurements[move.after..end], listed)
+  without = without_move(move, start, measurements[start..end], machine.step, response)
   move.steps == steps_at(move.after, corrections)
     and compares(
       move.comparison,
-      actual,
-      actual.map(value => value - F64(move.steps) * machine.step),
+      unlisted_from(start, measurements[start..end], listed),
+      unlisted_from(start, without, listed),
       corrections.count(made => made.after == move.after),
       machine.target,
       costs,
     )
+}
+
+// The first of `count` measurements to show any of a move in this place, or `count` if none does.
+pub spec fn first_showing(place: Int, count: Int, response: [F64]) -> Int {
+  min(place + shares_of_zero(response), count)
+}
+
+// A stretch of measurements that begins at `start`, each less the part of a move that showed in it.
+pub spec fn without_move(
+  move: Move,
+  start: Int,
+  values: [F64],
+  step: F64,
+  response: [F64],
+) -> [F64] {
+  range_list(0, values.size)
+    .map(i => values[i] - share_shown(move.after, start + i, response) * F64(move.steps) * step)
 }
 
 pub spec fn steps_at(place: Int, corrections: [Made]) -> Int {

@@ -17,14 +17,14 @@ pub fn is_within(actual: F64, expected: F64, share: F64) -> Bool {
   (actual - expected).abs() <= share * expected.abs()
 }
 
-// The rule for strays, slowly and in whole steps. It returns their positions.
-pub fn strays_in(values: [Int]) -> List<Size> {
+// The rule for strays, slowly and in whole numbers. It returns their positions.
+pub fn strays_in(values: [Int], step: Int = 1) -> List<Size> {
   if values.size < 5 { return [] }
 
   var changes = List<Int>(), found = List<Size>()
   for at in 1..values.size { changes.push((values[at] - values[at - 1]).abs()) }
   changes.sort()
-  usual = max(changes[changes.size.ceil_div(2) - 1], 1)
+  usual = max(changes[changes.size.ceil_div(2) - 1], step)
 
   for at in 0..values.size - 1 {
     others = if at == 0 { [values[1], values[2]] } else { [values[at - 1], values[at + 1]] }

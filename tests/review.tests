@@ -1,5 +1,5 @@
 import deadband { Comparison, Costs, Event, Machine, Verdict, review }
-import ./helpers { is_within, strays_in, wandering }
+import ./helpers { Line, eighths_shown, is_within, response_in_eighths, strays_in, wandering }
 
 const machine = Machine { target: 10.0, step: 0.5 }
 const costs = Costs { adjustment: 3.0, off_target: 1.0 }
@@ -103,9 +103,6 @@ test "a target or a cost that makes no sense is refused" {
   expect review([:measured(1e200)], machine, costs) fails :overflow
 }
 
-// A line of a log in whole numbers, for a machine whose target is 0 and whose step is 1.
-type Line = measured(i8) | confirmed(i8) | unconfirmed(i8)
-
 fn strays_of(lines: [Line]) -> List<Size> {
   var untouched = List<Int>(), setting = 0
   for line in lines {
@@ -148,12 +145,7 @@ fn expect_totals(comparison: Comparison, actual: Int, without: Int) {
 }
 
 test "a review agrees with running the log again in whole numbers" (lines: List<Line>) {
-  log = lines.map(line => match line {
-    :measured(value) => Event.measured(F64(value))
-    :confirmed(steps) => Event.confirmed(steps)
-    :unconfirmed(steps) => Event.unconfirmed(steps)
-  })
-
+  log = lines.map(line => line.event())
   found = review(log, Machine { target: 0.0, step: 1.0 }, costs)
   expect found.strays == strays_of(lines)
 
@@ -165,5 +157,71 @@ test "a review agrees with running the log again in whole numbers" (lines: List<
   for at, move in found.moves {
     span = (move.after, found.moves.get(at + 1)?.after else lines.size)
     expect_totals(move.comparison, replay(lines, (0, 0), span), replay(lines, span, span))
+  }
+}
+
+// The rest is the same for a slow machine, in eighths of a step.
+
+// The log's measurements without the corrections that came after a count of them in `undone`.
+fn slow_replay(lines: [Line], undone: (Int, Int), eighths: [Int]) -> List<Int> {
+  var only_undone = List<Line>(), values = List<Int>()
+  for line in lines {
+    if line is :measured(value) {
+      values.push(8 * Int(value) - eighths_shown(only_undone, only_undone.size, eighths))
+    }
+
+    if line is :measured(_) or undone.0 <= values.size < undone.1 { only_undone.push(line) }
+  }
+
+  values
+}
+
+fn has_begun(after: Int, at: Int, eighths: [Int]) -> Bool {
+  at >= after and (eighths.get(at - after) else 8) > 0
+}
+
+fn expect_slow_totals(comparison: Comparison, counted: [Size], actual: [Int], without: [Int]) {
+  expect comparison.measurements == counted.size
+  expect comparison.off_target_with * 64.0 == F64(counted.sum(at => actual[at].pow(2)))
+  expect comparison.off_target_without * 64.0 == F64(counted.sum(at => without[at].pow(2)))
+  expect comparison.spent == F64(3 * comparison.corrections)
+}
+
+test "a slow machine's review agrees with running the log again" (
+  lines: List<Line>,
+  shares: List<u8>,
+) {
+  (eighths, response) = response_in_eighths(shares.first_items(each(2, shares.size)))
+  found =
+    review(lines.map(line => line.event()), Machine { target: 0.0, step: 1.0 }, costs, response)
+  actual = slow_replay(lines, (0, 0), eighths)
+  untouched = slow_replay(lines, (0, lines.size), eighths)
+  expect found.strays == strays_in(untouched, step: 8)
+
+  var places = List<Size>(), counted = List<Size>()
+  for at, line in lines {
+    if line is :confirmed(steps) and steps != 0 {
+      places.push(lines[..at].count(earlier => earlier is :measured(_)))
+    }
+  }
+
+  for at in 0..actual.size {
+    if not found.strays.has(at) { counted.push(at) }
+  }
+
+  expect_slow_totals(found.overall, counted, actual, untouched)
+  expect found.overall.corrections
+    == places.count(after => has_begun(after, actual.size - 1, eighths))
+  expect found.moves.map(move => move.after) == Set.of(places).keys()
+
+  for move in found.moves {
+    later = places.filter(after => after > move.after)
+    own = counted.filter(
+      at => has_begun(move.after, at, eighths)
+        and not later.any(after => has_begun(after, at, eighths))
+    )
+    without = slow_replay(lines, (move.after, move.after + 1), eighths)
+    expect_slow_totals(move.comparison, own, actual, without)
+    expect move.comparison.corrections == places.count(after => after == move.after)
   }
 }
