@@ -11,6 +11,7 @@ import ./core/doubt
 import ./core/drift as drifts
 import ./core/history { History }
 import ./core/problem
+import ./core/response { check_response, wait_of }
 import ./core/review as reviews
 import ./core/review_spec { is_review_of }
 import ./core/setup
@@ -191,10 +192,15 @@ pub fn review(log: [Event], machine: Machine, costs: Costs, response: [F64] = []
 
 // Returns how far the forecast may be from the target, on either side, before a correction is worth
 // its cost. `drift` is as in a Process, and a correction has `horizon` measurements to pay back.
-pub fn band(drift: F64, machine: Machine, costs: Costs, horizon: Int) -> F64 fails Problem {
+// The horizon loses the wait of the `response`, and if none of it is left, the band is infinite.
+pub fn band(drift: F64, machine: Machine, costs: Costs, horizon: Int, response: [F64] = []) -> F64
+    fails Problem {
   machine.check()
   costs.check()
   if not drift.is_finite() or drift < 0.0 { fail :bad_drift }
   if horizon < 1 { fail :bad_horizon }
-  bands.half_width(drift, machine.step, costs, horizon)
+  check_response(response)
+
+  left = horizon - wait_of(response)
+  if left < 1 { F64.infinity() } else { bands.half_width(drift, machine.step, costs, left) }
 }

@@ -1,6 +1,6 @@
 // Machines whose corrections take time to show.
 
-import deadband { Comparison, Costs, Event, Machine, Problem, reconstruct, review }
+import deadband { Comparison, Costs, Event, Machine, Problem, band, reconstruct, review }
 import ./helpers { Line, eighths_shown, response_in_eighths }
 
 const oven = Machine { target: 200.0, step: 1.0 }
@@ -48,6 +48,7 @@ test "a response is refused unless its shares rise from 0 to 1" {
   response = bad_response()
   expect reconstruct([], 1.0, response) fails :bad_response
   expect review([], oven, costs, response) fails :bad_response
+  expect band(0.0, oven, costs, 9, response) fails :bad_response
   expect "{Problem.bad_response}"
     == "each share of a response must be from 0 to 1, and no less than the one before"
 }
@@ -113,4 +114,16 @@ test "a move is judged until the next one begins to show, and other moves stay i
 test "a late correction that does harm is blamed once it shows" {
   overall = review(corrected(200.0, 5, [200.0, 205.0]), oven, costs, [0.0]).overall
   expect overall.verdict() == :made_worse and figures(overall) == (5, 25.0, 5.0, 0.0)
+}
+
+test "the band's horizon loses the wait, and the band is infinite if nothing is left" {
+  expect band(0.0, oven, costs, 4, two_late).is_near(1.625, 1e-12)
+  expect band(0.0, oven, costs, 3, two_late).is_near(2.25, 1e-12)
+  expect band(0.0, oven, costs, each(2, 1), two_late) == F64.infinity()
+  expect band(0.0, oven, costs, each(0, Int.min_value()), two_late) fails :bad_horizon
+}
+
+test "every share below 1 takes a measurement from the horizon, and no other does" {
+  drift = each(0.0, 0.3)
+  expect band(drift, oven, costs, 5, [0.0, 0.5, 0.99, 1.0, 1.0]) == band(drift, oven, costs, 2)
 }
