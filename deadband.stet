@@ -11,7 +11,7 @@ import ./core/doubt
 import ./core/drift as drifts
 import ./core/history { History }
 import ./core/problem
-import ./core/response { check_response, wait_of }
+import ./core/response { check_response, shares_below_one, wait_of }
 import ./core/review as reviews
 import ./core/review_spec { is_review_of }
 import ./core/setup
@@ -37,8 +37,15 @@ pub type Verdict = reviews.Verdict
 // A correction has `horizon` measurements in which to pay for itself. If the run ends soon, pass
 // the number that are left. By default it's as many as the log has without its strays, since a
 // short log is no evidence about a long future.
-pub fn advise(log: [Event], machine: Machine, costs: Costs, horizon: Int? = none) -> Advice
-    fails Problem {
+//
+// `response` is as for `reconstruct`. A horizon that you pass loses its wait.
+pub fn advise(
+  log: [Event],
+  machine: Machine,
+  costs: Costs,
+  horizon: Int? = none,
+  response: [F64] = [],
+) -> Advice fails Problem {
   claim if succeeds and result.forecast_error.abs() <= result.band { result.action is :hold }
   claim if succeeds and result.action is :adjust(correction) {
     correction.steps != 0
@@ -79,13 +86,21 @@ pub fn advise(log: [Event], machine: Machine, costs: Costs, horizon: Int? = none
   claim if succeeds {
     scatter = costs.of_error(result.process.uncertainty)
     error_left = result.action.error_left(result.forecast_error)
-    identical(result.cost_if_left, costs.of_error(result.forecast_error) + scatter)
-      and identical(result.cost_if_followed, costs.of_error(error_left) + scatter)
+    drifting = costs.of_error(result.process.drift)
+    result.wait == shares_below_one(response)
+      and identical(
+        result.cost_if_left,
+        advice.after_wait(costs.of_error(result.forecast_error) + scatter, result.wait, drifting),
+      )
+      and identical(
+        result.cost_if_followed,
+        advice.after_wait(costs.of_error(error_left) + scatter, result.wait, drifting),
+      )
       and result.cost_if_left.is_finite()
   }
 
   claim if succeeds {
-    identical(result.untouched, history.without_corrections(log, machine.step, []))
+    identical(result.untouched, history.without_corrections(log, machine.step, response))
   }
 
   claim if succeeds { result.process.levels.size == result.untouched.size }
@@ -95,14 +110,19 @@ pub fn advise(log: [Event], machine: Machine, costs: Costs, horizon: Int? = none
       and result.review.in_doubt == result.in_doubt
   }
 
-  claim if succeeds { identical(result.review, review(log, machine, costs)) }
+  claim if succeeds {
+    identical(result.review, review(log, machine, costs, response))
+  }
 
   // The forecast and the band rest on every measurement that isn't listed, and on no other.
   claim if succeeds {
     kept = unlisted(result.untouched, result.strays)
     fitted = separate(kept, machine.step)
     identical(Process { ..result.process, levels: fitted.levels }, fitted)
-      and identical(result.band, band(fitted.drift, machine, costs, horizon else kept.size))
+      and identical(result.band, match horizon {
+        some(given) => band(fitted.drift, machine, costs, given, response)
+        none => band(fitted.drift, machine, costs, kept.size)
+      })
       and identical(
         result.forecast_error,
         fitted.levels[kept.size - 1]
@@ -113,13 +133,18 @@ pub fn advise(log: [Event], machine: Machine, costs: Costs, horizon: Int? = none
 
   machine.check()
   costs.check()
-  past = History.of(log, machine.step, [])
+  past = History.of(log, machine.step, response)
   strays = Strays.find(past.untouched, machine.step)
   believed = strays.leave_out(past.untouched)
   process = Process.fit(believed, machine.step)
-  half_width = band(process.drift, machine, costs, horizon else believed.size)
-  forecast = Forecast(process, machine, past.setting)
-  past_review = reviews.review(past, strays, machine, costs, [])
+  half_width = match horizon {
+    some(given) => band(process.drift, machine, costs, given, response)
+    none => band(process.drift, machine, costs, believed.size)
+  }
+
+  wait = wait_of(response)
+  forecast = Forecast(process, machine, past.setting, wait)
+  past_review = reviews.review(past, strays, machine, costs, response)
   is_awaiting_repeat = forecast.is_outside(half_width) and past_review.in_doubt is not none
   action = if is_awaiting_repeat { Action.hold } else { forecast.action(half_width, costs) }
   forecast_error = forecast.error_at(past.setting)
@@ -132,6 +157,7 @@ pub fn advise(log: [Event], machine: Machine, costs: Costs, horizon: Int? = none
     action,
     is_awaiting_repeat,
     forecast_error,
+    wait,
     band: half_width,
     cost_if_left: forecast.expected_cost(forecast_error, costs),
     cost_if_followed: forecast.expected_cost(error_if_followed, costs),

@@ -19,7 +19,7 @@ pub data Correction {
   amount: F64,
   // The forecast error that's left afterward.
   error_after: F64,
-  // How many measurements it's expected to take to earn back the cost of adjusting.
+  // How many measurements it's expected to take to earn back the cost of adjusting, with the wait.
   payback: F64,
 }
 
@@ -27,12 +27,16 @@ pub data Advice {
   action: Action,
   // Whether the action is to hold only because a measurement is in doubt.
   is_awaiting_repeat: Bool,
-  // How far above the target the next measurement is forecast to be, if nothing more is done.
+  // How far above the target the process is forecast to be, if nothing more is done, once every
+  // confirmed correction has shown in full.
   forecast_error: F64,
-  // The machine is left alone while the forecast error is from -band to +band.
+  // How many measurements after a correction don't show all of it.
+  wait: Size = 0,
+  // The machine is left alone while the forecast error is from -band to +band. It's infinite if
+  // a correction would come too late for the horizon.
   band: F64,
-  // What being off target is expected to cost at the next measurement, if nothing is done and if
-  // the advice is followed. Neither includes the cost of adjusting.
+  // What being off target is expected to cost at the first measurement after the wait, if nothing
+  // is done and if the advice is followed. Neither includes the cost of adjusting.
   cost_if_left: F64,
   cost_if_followed: F64,
   // What each measurement would have been without any corrections.
@@ -52,16 +56,25 @@ pub Advice is Shown {
 }
 
 // A setting is a count of steps from where the machine was when its log began.
-pub type Forecast { untouched_error: F64, uncertainty: F64, step: F64, setting: Int }
+pub type Forecast {
+  untouched_error: F64,
+  uncertainty: F64,
+  drift: F64,
+  step: F64,
+  setting: Int,
+  wait: Size,
+}
 
-pub fn Forecast.new(process: Process, machine: Machine, setting: Int) -> Forecast {
+pub fn Forecast.new(process: Process, machine: Machine, setting: Int, wait: Size) -> Forecast {
   proved require process.levels.size >= 1
 
   Forecast {
     untouched_error: process.levels[process.levels.size - 1] - machine.target,
     uncertainty: process.uncertainty,
+    drift: process.drift,
     step: machine.step,
     setting,
+    wait,
   }
 }
 
@@ -94,13 +107,15 @@ pub fn Forecast.action(self, band: F64, costs: Costs) -> Action fails Problem {
   if not amount.is_finite() { fail :overflow }
 
   saving = costs.of_error(error) - costs.of_error(error_after)
-  payback = if costs.adjustment == 0.0 { 0.0 } else { costs.adjustment / saving }
-  :adjust(Correction { steps, amount, error_after, payback })
+  earning = if costs.adjustment == 0.0 { 0.0 } else { costs.adjustment / saving }
+  :adjust(Correction { steps, amount, error_after, payback: earning + F64(@wait) })
 }
 
-// What being off target is expected to cost at the next measurement, given its forecast error.
+// What being off target is expected to cost at the first measurement after the wait, given its
+// forecast error. The process goes on drifting during the wait.
 pub fn Forecast.expected_cost(self, error: F64, costs: Costs) -> F64 fails Problem {
-  cost = costs.of_error(error) + costs.of_error(@uncertainty)
+  var cost = costs.of_error(error) + costs.of_error(@uncertainty)
+  if @wait > 0 { cost += F64(@wait) * costs.of_error(@drift) }
   if not cost.is_finite() { fail :overflow }
   cost
 }
@@ -108,6 +123,11 @@ pub fn Forecast.expected_cost(self, error: F64, costs: Costs) -> F64 fails Probl
 // The allowance for rounding never puts the edges of two bands out of order.
 pub proof fn edge_rises(narrow: F64, wide: F64) {
   claim if narrow <= wide { (1.0 + tie) * narrow <= (1.0 + tie) * wide }
+}
+
+// A cost for the next measurement, with that of drifting for a wait added.
+pub spec fn after_wait(cost: F64, wait: Size, cost_of_drift: F64) -> F64 {
+  if wait == 0 { cost } else { cost + F64(wait) * cost_of_drift }
 }
 
 // The forecast error once the action has been taken.

@@ -179,6 +179,23 @@ test "the expected cost of the next measurement is what it costs on average" {
   expect is_within(actual, expected, 0.05)
 }
 
+test "the expected cost of the first measurement after a wait is what it costs on average" {
+  var expected = 0.0, actual = 0.0
+  for seed in 0..1000 {
+    values = wandering(seed, 71, 0.5, 1.0)
+    on_target = Machine { target: values[59], step: 0.1 }
+    expected += advise(
+      log_of(values[..60]),
+      on_target,
+      costs,
+      response: List.filled(10, 0.5),
+    ).cost_if_left
+    actual += (values[70] - on_target.target).powi(2)
+  }
+
+  expect is_within(actual, expected, 0.1)
+}
+
 fn steady_then(latest: [F64]) -> List<Event> {
   log_of(wandering(1, 100, 0.0, 0.2).map(noise => machine.target + noise) + latest)
 }

@@ -1,6 +1,8 @@
 // Machines whose corrections take time to show.
 
-import deadband { Comparison, Costs, Event, Machine, Problem, band, reconstruct, review }
+import deadband {
+  Advice, Comparison, Correction, Costs, Event, Machine, Problem, advise, band, reconstruct, review,
+}
 import ./helpers { Line, eighths_shown, response_in_eighths }
 
 const oven = Machine { target: 200.0, step: 1.0 }
@@ -49,6 +51,7 @@ test "a response is refused unless its shares rise from 0 to 1" {
   expect reconstruct([], 1.0, response) fails :bad_response
   expect review([], oven, costs, response) fails :bad_response
   expect band(0.0, oven, costs, 9, response) fails :bad_response
+  expect advise(log_of([200.0, 200.0, 200.0]), oven, costs, response: response) fails :bad_response
   expect "{Problem.bad_response}"
     == "each share of a response must be from 0 to 1, and no less than the one before"
 }
@@ -126,4 +129,94 @@ test "the band's horizon loses the wait, and the band is infinite if nothing is 
 test "every share below 1 takes a measurement from the horizon, and no other does" {
   drift = each(0.0, 0.3)
   expect band(drift, oven, costs, 5, [0.0, 0.5, 0.99, 1.0, 1.0]) == band(drift, oven, costs, 2)
+}
+
+fn expect_correction(advice: Advice, steps: Int) -> Correction {
+  :adjust(correction) = advice.action else panic("the advice is to hold")
+  expect correction.steps == steps
+  correction
+}
+
+fn expect_plain_hold(advice: Advice, forecast_error: F64) {
+  expect advice.action == :hold and not advice.is_awaiting_repeat and advice.in_doubt is none
+  expect advice.forecast_error == forecast_error
+}
+
+test "a slow machine is corrected, and its payback includes the wait" {
+  advice = advise(log_of([206.0, 206.0, 206.0]), oven, costs, response: two_late)
+  expect expect_correction(advice, -6).payback.is_near(2.14, 0.005)
+  expect advice.wait == 2 and advice.cost_if_followed == 0.0 and advice.cost_if_left == 36.0
+
+  free = Costs { ..costs, adjustment: 0.0 }
+  expect expect_correction(
+    advise(log_of([206.0, 206.0, 206.0]), oven, free, response: two_late),
+    -6,
+  ).payback == 2.0
+}
+
+test "a late correction isn't made again while it's on its way" {
+  log = corrected(206.0, -6, [206.0, 206.0, 200.0].first_items(each(0..=3)))
+  advice = advise(log, oven, costs, response: two_late)
+  expect_plain_hold(advice, 0.0)
+  expect advice.untouched == reconstruct(log, 1.0, two_late)
+  expect advice.review == review(log, oven, costs, two_late)
+}
+
+test "nor is the rest of a gradual one" {
+  log = corrected(208.0, -8, [204.0, 202.0, 200.0].first_items(each(1..=3)))
+  advice = advise(log, oven, costs, response: [0.5, 0.75])
+  expect_plain_hold(advice, 0.0)
+  expect advice.untouched.all(value => value == 208.0)
+}
+
+test "a stray during the wait changes no advice" {
+  advice = advise(corrected(206.0, -6, [2060.0, 206.0, 200.0]), oven, costs, response: two_late)
+  expect_plain_hold(advice, 0.0)
+  expect advice.strays == [3]
+}
+
+test "a wrong correction is undone before it has shown" {
+  overdone = advise(corrected(204.0, -8, [204.0]), oven, costs, response: [0.0, 0.5])
+  expect overdone.forecast_error == -4.0
+  _ = expect_correction(overdone, 4)
+
+  needless = advise(corrected(200.0, 5, [200.0]), oven, costs, response: [0.0])
+  expect needless.review.overall.verdict() == :nothing_to_judge
+  _ = expect_correction(needless, -5)
+}
+
+test "a horizon that's given loses the wait, and the default one doesn't" {
+  log = log_of([202.0, 202.0, 202.0])
+  four = advise(log, oven, costs, 4, two_late)
+  expect four.band.is_near(1.625, 1e-12) and expect_correction(four, -2).payback == 3.25
+
+  horizon = each(1..=3)
+  shorter = advise(log, oven, costs, horizon, two_late)
+  expect_plain_hold(shorter, 2.0)
+  expect shorter.band == band(0.0, oven, costs, horizon, two_late)
+
+  expect advise(log, oven, costs, 0, two_late) fails :bad_horizon
+  expect advise(log, oven, costs, response: List.filled(9, 0.0)).band
+    == advise(log, oven, costs).band
+}
+
+test "if a correction would come too late, it's a plain hold even after a jump" {
+  advice = advise(log_of([200.0, 201.0, 290.0]), oven, costs, 2, two_late)
+  expect advice.in_doubt == 2 and advice.action == :hold and not advice.is_awaiting_repeat
+}
+
+test "both expected costs allow for drift during the wait" {
+  log = log_of([200.0, 201.0, 202.0, 203.0, 204.0])
+  slow = advise(log, oven, costs, response: two_late)
+  _ = expect_correction(slow, -4)
+  expect slow.cost_if_followed == 3.0 and slow.cost_if_left == 19.0
+  expect advise(log, oven, costs, response: [0.0, 0.0, 1.0]) == slow
+
+  prompt = advise(log, oven, costs, response: List.filled(each(0, 1), 1.0))
+  expect prompt.cost_if_followed == 1.0 and prompt.cost_if_left == 17.0
+  expect prompt == advise(log, oven, costs)
+
+  // One drift off target costs 12 here, and so does the forecast's uncertainty.
+  quoted = Costs { ..costs, off_target: 3.0, distance: 0.5 }
+  expect advise(log, oven, quoted, response: two_late).cost_if_followed == 36.0
 }
