@@ -158,6 +158,7 @@ pub fn advise(
     is_awaiting_repeat,
     forecast_error,
     wait,
+    on_its_way: history.on_its_way(past.corrections, past.untouched.size, machine.step, response),
     band: half_width,
     cost_if_left: forecast.expected_cost(forecast_error, costs),
     cost_if_followed: forecast.expected_cost(error_if_followed, costs),

@@ -32,6 +32,8 @@ pub data Advice {
   forecast_error: F64,
   // How many measurements after a correction don't show all of it.
   wait: Size = 0,
+  // The signed total of the confirmed corrections, less what showed in the last measurement.
+  on_its_way: F64 = 0.0,
   // The machine is left alone while the forecast error is from -band to +band. It's infinite if
   // a correction would come too late for the horizon.
   band: F64,

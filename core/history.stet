@@ -2,7 +2,11 @@
 // nobody had touched it.
 
 import ./problem { Problem }
-import ./response { check_response, is_response, shares_below_one, wait_of }
+import ./response { check_response, is_response, share_at, shares_below_one, wait_of }
+
+// Less than this share of a step on its way is none. Otherwise rounding would leave a trace of
+// corrections that cancel out: 3 times 1 - 0.7 isn't 1 - 0.1.
+const tie = 1e-9
 
 // One line of a log. A correction is a count of the machine's steps, up or down. It's logged where
 // it was made, shows as the machine's response says, and then stays in effect.
@@ -82,6 +86,17 @@ fn partly_shown(position: Size, waiting: [Made], response: [F64]) -> F64 {
   var steps = 0.0
   for made in waiting { steps += response[position - made.after] * F64(made.steps) }
   steps
+}
+
+// How far the corrections have still to move the process, after `count` measurements.
+pub fn on_its_way(corrections: [Made], count: Size, step: F64, response: [F64]) -> F64 {
+  var steps = 0.0
+  for made in corrections {
+    shown = if made.after < count { share_at(count - 1 - made.after, response) } else { 0.0 }
+    steps += (1.0 - shown) * F64(made.steps)
+  }
+
+  if steps.abs() <= tie { 0.0 } else { steps * step }
 }
 
 pub spec fn History.is_in_order(self) -> Bool {

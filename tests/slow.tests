@@ -172,16 +172,16 @@ test "nor is the rest of a gradual one" {
 test "a stray during the wait changes no advice" {
   advice = advise(corrected(206.0, -6, [2060.0, 206.0, 200.0]), oven, costs, response: two_late)
   expect_plain_hold(advice, 0.0)
-  expect advice.strays == [3]
+  expect advice.strays == [3] and advice.on_its_way == 0.0
 }
 
 test "a wrong correction is undone before it has shown" {
   overdone = advise(corrected(204.0, -8, [204.0]), oven, costs, response: [0.0, 0.5])
-  expect overdone.forecast_error == -4.0
+  expect overdone.forecast_error == -4.0 and overdone.on_its_way == -8.0
   _ = expect_correction(overdone, 4)
 
   needless = advise(corrected(200.0, 5, [200.0]), oven, costs, response: [0.0])
-  expect needless.review.overall.verdict() == :nothing_to_judge
+  expect needless.review.overall.verdict() == :nothing_to_judge and needless.on_its_way == 5.0
   _ = expect_correction(needless, -5)
 }
 
@@ -219,4 +219,73 @@ test "both expected costs allow for drift during the wait" {
   // One drift off target costs 12 here, and so does the forecast's uncertainty.
   quoted = Costs { ..costs, off_target: 3.0, distance: 0.5 }
   expect advise(log, oven, quoted, response: two_late).cost_if_followed == 36.0
+}
+
+test "advice gives the amount that's on its way" {
+  since = each(0..=3)
+  late = corrected(206.0, -6, [206.0, 206.0, 200.0][..since])
+  expect advise(late, oven, costs, response: two_late).on_its_way == [-6.0, -6.0, -6.0, 0.0][since]
+
+  gradual = corrected(208.0, -8, [204.0, 202.0, 200.0][..since])
+  expect advise(gradual, oven, costs, response: [0.5, 0.75]).on_its_way
+    == [-8.0, -4.0, -2.0, 0.0][since]
+}
+
+test "the amount on its way is signed, and in the measurement's units" {
+  advice = advise(
+    corrected(194.0, -3, [194.0, 197.0]),
+    Machine { ..oven, step: -2.0 },
+    costs,
+    response: [0.0, 0.5],
+  )
+  expect_plain_hold(advice, 0.0)
+  expect advice.on_its_way == 3.0
+}
+
+test "an unconfirmed correction isn't on its way" {
+  log = log_of([206.0, 206.0, 206.0]) + [:unconfirmed(-6)] + log_of([206.0, 206.0])
+  advice = advise(log, oven, costs, response: two_late)
+  _ = expect_correction(advice, -6)
+  expect advice.on_its_way == 0.0
+}
+
+test "nothing is on its way if what's left of two corrections cancels out, however it's rounded" {
+  log = corrected(200.0, 3, [200.3]) + [:confirmed(-1), :measured(202.0)]
+  expect advise(log, oven, costs, response: [0.1, 0.7]).on_its_way == 0.0
+}
+
+test "a slow machine gets the same action as a prompt one with the same reconstruction" (
+  later: List<Line>,
+  shares: List<u8>,
+) {
+  (eighths, response) = response_in_eighths(shares.first_items(each(2, shares.size)))
+  lines = [Line.measured(0), Line.measured(1), Line.measured(0)] + later
+
+  // Each line gives a measurement as it would be untouched, and both machines add their
+  // corrections.
+  var slow_log = List<Event>(), prompt_log = List<Event>(), last_shown = 0
+  for at, line in lines {
+    if line is :measured(value) {
+      last_shown = eighths_shown(lines, at, eighths)
+      slow_log.push(:measured(F64(8 * Int(value) + last_shown) / 8.0))
+      prompt_log.push(:measured(F64(8 * Int(value) + eighths_shown(lines, at, [])) / 8.0))
+    } else {
+      slow_log.push(line.event())
+      prompt_log.push(line.event())
+    }
+  }
+
+  machine = Machine { target: 0.0, step: 1.0 }
+  slow = advise(slow_log, machine, costs, response: response)
+  prompt = advise(prompt_log, machine, costs)
+  expect slow.untouched == prompt.untouched and slow.forecast_error == prompt.forecast_error
+  expect slow.is_awaiting_repeat == prompt.is_awaiting_repeat
+  expect slow.on_its_way * 8.0 == F64(eighths_shown(lines, lines.size, []) - last_shown)
+
+  wait = F64(eighths.count(share => share < 8))
+  match prompt.action {
+    :hold => expect slow.action == :hold
+    :adjust(correction) =>
+      expect slow.action == :adjust(Correction { ..correction, payback: correction.payback + wait })
+  }
 }
