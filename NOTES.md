@@ -23,7 +23,7 @@ There are none.
 ## Other rules
 - The forecast error is how far from the target the process is forecast to be once every confirmed correction has shown in full, if the machine is left as it is.
 - An amount on its way that's within a billionth of a step of 0 is 0, and one that's too large for a float is infinite.
-- Even with no wait, a correction that's confirmed after the last measurement is on its way. The words only say so if there's a wait.
+- Even with no wait, a correction that's confirmed after the last measurement is on its way. The words only give the amount if there's a wait, and then to six digits.
 - The cost of being off target grows with the square of the distance, and is the same on both sides. Tolerance limits aren't modeled.
 - A forecast error that's over the band by less than one part in a billion is on its edge, and is left alone.
 - A measurement that's over the limit for a stray by less than one part in a billion is on the limit, and isn't a stray.

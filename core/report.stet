@@ -6,26 +6,42 @@ import ./review { Comparison, Review }
 pub fn describe_advice(advice: Advice) -> Text {
   claim result.ends_with(describe_review(advice.review))
 
-  sign = if advice.forecast_error > 0.0 { "+" } else { "" }
-  position = "The forecast is {sign}{brief(advice.forecast_error)} from the target, and the band is ±{brief(advice.band)}."
   caution = if advice.process.has_clear_drift { "" } else { " There's no clear evidence of drift." }
   sources = "Drift is {brief(advice.process.drift)} a measurement, and noise is {brief(advice.process.noise)}.{caution}"
-  "{describe_action(advice)}\n{position}\n{sources}\n{describe_review(advice.review)}"
+  "{describe_action(advice)}\n{describe_forecast(advice)}\n{sources}\n{describe_review(advice.review)}"
 }
 
 fn describe_action(advice: Advice) -> Text {
   if_left = brief(advice.cost_if_left)
+  measurement = name_first_after(advice.wait)
   match advice.action {
     :hold if advice.is_awaiting_repeat and advice.in_doubt is some(at) =>
       "Hold, and measure again. {describe_doubt(at, advice.untouched.size)}"
-    :hold => "Hold. The next measurement is expected to cost {if_left}."
+    :hold => "Hold. The {measurement} is expected to cost {if_left}."
     :adjust(correction) => {
       // An amount is exact, so it only loses the rounding error of a float.
       order = "Adjust {describe_steps(correction.steps)}, which moves the measurement by {rounded(correction.amount, 14)}."
-      gain = "The next measurement is then expected to cost {brief(advice.cost_if_followed)}, against {if_left} if nothing is done."
+      gain = "The {measurement} is then expected to cost {brief(advice.cost_if_followed)}, against {if_left} if nothing is done."
       "{order}\n{gain}\nMeasurements until it has paid for itself: {brief(correction.payback)}."
     }
   }
+}
+
+fn describe_forecast(advice: Advice) -> Text {
+  band: Text = if advice.band.is_finite() {
+    "the band is ±{brief(advice.band)}"
+  } else {
+    "a correction would come too late"
+  }
+
+  position = "The forecast is {plus(advice.forecast_error)}{brief(advice.forecast_error)} from the target, and {band}."
+  if advice.wait == 0 { return position }
+
+  allowance = "The forecast allows for a wait of {advice.wait.with_noun("measurement")}"
+  if advice.on_its_way == 0.0 { return "{position}\n{allowance}." }
+
+  // An operator will compare this with the amount that they ordered, so it keeps more digits.
+  "{position}\n{allowance}, and {plus(advice.on_its_way)}{rounded(advice.on_its_way, 6)} is on its way."
 }
 
 fn describe_doubt(at: Size, measurements: Size) -> Text {
@@ -90,10 +106,30 @@ fn harm(comparison: Comparison) -> F64 {
 // An operator counts from 1.
 fn name_measurement(at: Size) -> Text { "measurement {(at + 1).with_commas()}" }
 
+// The first measurement that would show all of a correction that's made now.
+fn name_first_after(wait: Size) -> Text {
+  if wait == 0 { return "next measurement" }
+
+  ahead = wait + 1
+  "{ahead.with_commas()}{ordinal_ending(ahead / 10 % 10, ahead % 10)} measurement from now"
+}
+
+table ordinal_ending(tens: Int, ones: Int) -> Str {
+  1 | _ => "th"
+  _ | 1 => "st"
+  _ | 2 => "nd"
+  _ | 3 => "rd"
+  _ | _ => "th"
+}
+
 fn describe_steps(steps: Int) -> Text {
   count = steps.with_commas()
   noun = if steps == 1 or steps == -1 { "step" } else { "steps" }
   "{count.trim_prefix("-")} {noun} {if steps < 0 { "down" } else { "up" }}"
+}
+
+fn plus(number: F64) -> Str {
+  if number > 0.0 { "+" } else { "" }
 }
 
 fn brief(number: F64) -> Text { rounded(number, 3) }

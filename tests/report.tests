@@ -131,3 +131,50 @@ test "the worst move is the one that added the most cost, and a harmless one isn
 test "a refusal counts measurements from 1" {
   expect "{Problem.bad_measurement(0)}" == "measurement number 1 isn't a finite number"
 }
+
+const two_late: List<F64> = [0.0, 0.0]
+
+test "with a wait, advice says which measurement its costs are for, and that it allows for the wait" {
+  log: List<Event> = [:measured(10.1), :measured(10.2), :measured(10.3)]
+  expect "{advise(log, machine, costs, response: two_late)}".lines() == [
+    "Adjust 3 steps down, which moves the measurement by -0.3.",
+    "The 3rd measurement from now is then expected to cost 3, against 12 if nothing is done.",
+    "Measurements until it has paid for itself: 2.11.",
+    "The forecast is +0.3 from the target, and the band is ±0.0957.",
+    "The forecast allows for a wait of 2 measurements.",
+    "Drift is 0.1 a measurement, and noise is 0. There's no clear evidence of drift.",
+    "There are no past corrections to judge yet.",
+  ]
+}
+
+test "with a wait, advice says how much is on its way" {
+  (level, steps, amount) = each((10.5, -5, "-0.5"), (-113.5, 1235, "+123.5"))
+  log = List.filled(3, Event.measured(level)) + [:confirmed(steps)]
+  lines = "{advise(log, machine, costs, response: [0.0])}"
+  expect lines.starts_with("Hold. The 2nd measurement from now is expected to cost 0.\n")
+  expect lines.lines()[2]
+    == "The forecast allows for a wait of 1 measurement, and {amount} is on its way."
+}
+
+test "with no wait, the words are the same as with no response, and nothing is said to be on its way" {
+  log = List.filled(3, Event.measured(10.5)) + [:confirmed(each(-5, -1))]
+  advice = advise(log, machine, costs, response: [1.0, 1.0])
+  expect "{advice}" == "{advise(log, machine, costs)}"
+  expect advice.on_its_way < 0.0 and not "{advice}".contains("way")
+}
+
+test "if a correction would come too late, the words say so in place of the band" {
+  advice = advise(List.filled(3, Event.measured(10.5)), machine, costs, each(1, 2), two_late)
+  expect "{advice}".lines()[..2] == [
+    "Hold. The 3rd measurement from now is expected to cost 25.",
+    "The forecast is +0.5 from the target, and a correction would come too late.",
+  ]
+}
+
+test "the measurement after any wait has its English ending" {
+  (wait, name) =
+    each((3, "4th"), (10, "11th"), (12, "13th"), (20, "21st"), (111, "112th"), (1001, "1,002nd"))
+  advice =
+    advise(List.filled(3, Event.measured(10.0)), machine, costs, response: List.filled(wait, 0.0))
+  expect "{advice}".starts_with("Hold. The {name} measurement from now is")
+}
