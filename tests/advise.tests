@@ -168,6 +168,18 @@ test "any input at all gets finite advice, or is refused" (
   expect advice.cost_if_followed <= advice.cost_if_left
 }
 
+test "any log and response at all get finite advice, or are refused" (
+  log: List<Event>,
+  shares: List<F64>,
+) {
+  response = each(copy shares, shares.filter(share => 0.0 <= share <= 1.0).sorted())
+  advice = advise(log, machine, costs, response: response) catch _ { return }
+  expect [advice.forecast_error, advice.band, advice.on_its_way, advice.cost_if_left].all(
+    number => number.is_finite()
+  )
+  expect advice.cost_if_followed <= advice.cost_if_left
+}
+
 test "the expected cost of the next measurement is what it costs on average" {
   var expected = 0.0, actual = 0.0
   for seed in 0..1000 {

@@ -80,3 +80,33 @@ test "the advice also keeps up with steady wear, which its model doesn't have" {
   expect advised < 0.7 * average_cost(:eager, adjustment, 0.0, wear: 0.05)
   expect advised < 0.1 * average_cost(:idle, adjustment, 0.0, wear: 0.05)
 }
+
+// The average cost of a measurement on a machine with one response, whose advice assumes another.
+fn cost_when_slow(real: [F64], assumed: [F64]) -> F64 {
+  costs = Costs { adjustment: 5.0, off_target: 1.0 }
+  var total = 0.0
+  for seed in 0..runs {
+    var log = List<Event>(), values = wandering(seed, 100, 0.5, 1.0)
+    for at in 0..values.size {
+      log.push(:measured(values[at]))
+      total += values[at] * values[at]
+      if at >= 2 and advise(log, machine, costs, response: assumed).action is :adjust(correction) {
+        log.push(:confirmed(correction.steps))
+        total += costs.adjustment
+        for age, edit value in values[at + 1..] {
+          value += (real.get(age) else 1.0) * correction.amount
+        }
+      }
+    }
+  }
+
+  total / F64(runs * 100)
+}
+
+test "a slow machine that's run on the advice costs little more than its drift during the wait" {
+  set_time_limit(120s)
+  response = each(List.filled(1, 0.0), List.filled(2, 0.0), List.filled(2, 0.0) + [0.25, 0.75])
+  advised = cost_when_slow(response, response)
+  expect advised < 1.1 * (cost_when_slow([], []) + F64(response.size) * 0.5 * 0.5)
+  expect 2.0 * advised < cost_when_slow(response, [])
+}
