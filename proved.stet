@@ -6,9 +6,10 @@ import ./core/history {
   Made, confirmed_steps, corrections_explain_reconstruction, corrections_in, measurements_in,
   unconfirmed_are_ignored, without_corrections, without_unconfirmed,
 }
+import ./core/response { wait_of }
 import ./core/review_spec {
-  cost_of, has_one_move_for_each_place, is_judged, next_place, no_closer_is_no_cheaper,
-  none_is_closer,
+  cost_of, first_showing, has_one_move_for_each_place, is_judged, next_place,
+  no_closer_is_no_cheaper, none_is_closer, without_move,
 }
 import ./core/strays { Strays, is_listed, listed_values_are_ignored, unlisted }
 import ./deadband { Advice, Costs, Event, Machine, Move, advise, band, review }
@@ -19,14 +20,15 @@ pub fn higher_cost_never_narrows_band(
   costs: Costs,
   higher: F64,
   horizon: Int,
+  response: [F64],
 ) -> Bool {
   require costs.adjustment <= higher
 
   claim if succeeds { result }
 
-  cheap = band(drift, machine, costs, horizon)
-  dear = band(drift, machine, Costs { ..costs, adjustment: higher }, horizon)
-  proof bands.never_narrows(drift, machine.step, costs, higher, horizon)
+  cheap = band(drift, machine, costs, horizon, response)
+  dear = band(drift, machine, Costs { ..costs, adjustment: higher }, horizon, response)
+  proof bands.never_narrows(drift, machine.step, costs, higher, horizon - wait_of(response))
   cheap <= dear
 }
 
@@ -37,19 +39,24 @@ pub fn higher_cost_never_narrows_advice(
   costs: Costs,
   higher: F64,
   horizon: Int?,
+  response: [F64],
 ) -> Bool {
   require costs.adjustment <= higher
 
   claim if succeeds { result }
 
-  cheap = advise(log, machine, costs, horizon)
-  dear = advise(log, machine, Costs { ..costs, adjustment: higher }, horizon)
+  cheap = advise(log, machine, costs, horizon, response)
+  dear = advise(log, machine, Costs { ..costs, adjustment: higher }, horizon, response)
   proof bands.never_narrows(
     cheap.process.drift,
     machine.step,
     costs,
     higher,
-    horizon else cheap.untouched.size - cheap.strays.size,
+    if horizon is some(given) {
+      given - cheap.wait
+    } else {
+      cheap.untouched.size - cheap.strays.size
+    },
   )
   proof edge_rises(cheap.band, dear.band)
   cheap.band <= dear.band and (cheap.action is :adjust(_) or dear.action is :hold)
@@ -61,12 +68,13 @@ pub fn confirmed_advice_is_not_repeated(
   machine: Machine,
   costs: Costs,
   horizon: Int?,
+  response: [F64],
 ) -> Bool {
   claim if succeeds { result }
 
-  first = advise(log, machine, costs, horizon)
+  first = advise(log, machine, costs, horizon, response)
   :adjust(correction) = first.action else return true
-  next = advise(log + [:confirmed(correction.steps)], machine, costs, horizon)
+  next = advise(log + [:confirmed(correction.steps)], machine, costs, horizon, response)
 
   // Without this step the search is long, and a harmless edit elsewhere can lose the proof.
   prove identical(next.untouched, first.untouched)
@@ -83,15 +91,16 @@ pub proof fn unconfirmed_corrections_change_no_advice(
   machine: Machine,
   costs: Costs,
   horizon: Int?,
+  response: [F64],
 ) {
   require identical(without_unconfirmed(log), without_unconfirmed(other))
 
-  claim if advise(log, machine, costs, horizon) returns advice {
-    identical(advise(other, machine, costs, horizon), advice)
+  claim if advise(log, machine, costs, horizon, response) returns advice {
+    identical(advise(other, machine, costs, horizon, response), advice)
   }
 
-  unconfirmed_are_ignored(log, machine.step, [])
-  unconfirmed_are_ignored(other, machine.step, [])
+  unconfirmed_are_ignored(log, machine.step, response)
+  unconfirmed_are_ignored(other, machine.step, response)
 }
 
 pub proof fn unconfirmed_corrections_change_no_review(
@@ -99,22 +108,29 @@ pub proof fn unconfirmed_corrections_change_no_review(
   other: [Event],
   machine: Machine,
   costs: Costs,
+  response: [F64],
 ) {
   require identical(without_unconfirmed(log), without_unconfirmed(other))
 
-  claim if review(log, machine, costs) returns found {
-    identical(review(other, machine, costs), found)
+  claim if review(log, machine, costs, response) returns found {
+    identical(review(other, machine, costs, response), found)
   }
 
-  unconfirmed_are_ignored(log, machine.step, [])
-  unconfirmed_are_ignored(other, machine.step, [])
+  unconfirmed_are_ignored(log, machine.step, response)
+  unconfirmed_are_ignored(other, machine.step, response)
 }
 
 // Corrections paid off only if the log's measurements cost less than they would have untouched.
-pub proof fn paying_off_means_costing_less(log: [Event], machine: Machine, costs: Costs) {
-  claim if review(log, machine, costs) returns found and found.overall.verdict() == :paid_off {
+pub proof fn paying_off_means_costing_less(
+  log: [Event],
+  machine: Machine,
+  costs: Costs,
+  response: [F64],
+) {
+  claim if review(log, machine, costs, response) returns found
+      and found.overall.verdict() == :paid_off {
     actual = unlisted(measurements_in(log), found.strays)
-    untouched = unlisted(without_corrections(log, machine.step, []), found.strays)
+    untouched = unlisted(without_corrections(log, machine.step, response), found.strays)
     cost_of(actual, machine.target, costs) + found.overall.spent
       < cost_of(untouched, machine.target, costs)
   }
@@ -122,17 +138,22 @@ pub proof fn paying_off_means_costing_less(log: [Event], machine: Machine, costs
 
 // Whatever the costs, and however they round, corrections that brought no measurement closer to the
 // target didn't pay off.
-pub proof fn harm_is_never_called_help(log: [Event], machine: Machine, costs: Costs) {
-  claim if review(log, machine, costs) returns found {
+pub proof fn harm_is_never_called_help(
+  log: [Event],
+  machine: Machine,
+  costs: Costs,
+  response: [F64],
+) {
+  claim if review(log, machine, costs, response) returns found {
     actual = unlisted(measurements_in(log), found.strays)
-    untouched = unlisted(without_corrections(log, machine.step, []), found.strays)
+    untouched = unlisted(without_corrections(log, machine.step, response), found.strays)
     if none_is_closer(actual, untouched, machine.target) { found.overall.verdict() != :paid_off }
   }
 
-  if review(log, machine, costs) returns found {
+  if review(log, machine, costs, response) returns found {
     no_closer_is_no_cheaper(
       unlisted(measurements_in(log), found.strays),
-      unlisted(without_corrections(log, machine.step, []), found.strays),
+      unlisted(without_corrections(log, machine.step, response), found.strays),
       machine.target,
       costs,
     )
@@ -146,19 +167,21 @@ pub proof fn size_of_strays_changes_no_review(
   other: [Event],
   machine: Machine,
   costs: Costs,
+  response: [F64],
 ) {
-  claim if review(log, machine, costs) returns a and review(other, machine, costs) returns b {
+  claim if review(log, machine, costs, response) returns a
+      and review(other, machine, costs, response) returns b {
     if a.strays == b.strays and differ_only_at(a.strays, log, other) { identical(a, b) }
   }
 
-  if review(log, machine, costs) returns a
-      and review(other, machine, costs) returns b
+  if review(log, machine, costs, response) returns a
+      and review(other, machine, costs, response) returns b
       and a.strays == b.strays
       and differ_only_at(a.strays, log, other) {
-    same_values_are_kept(log, other, machine.step, a.strays)
+    same_values_are_kept(log, other, machine.step, response, a.strays)
     same_places(a.moves, b.moves, corrections_in(log))
     prove every at in 0..a.moves.size { identical(a.moves[at], b.moves[at]) } by {
-      same_judgment(a.moves[at], b.moves[at], log, other, a.strays, machine, costs)
+      same_judgment(a.moves[at], b.moves[at], log, other, a.strays, machine, costs, response)
     }
   }
 }
@@ -170,20 +193,21 @@ pub proof fn size_of_strays_changes_no_advice(
   machine: Machine,
   costs: Costs,
   horizon: Int?,
+  response: [F64],
 ) {
-  claim if advise(log, machine, costs, horizon) returns a
-      and advise(other, machine, costs, horizon) returns b {
+  claim if advise(log, machine, costs, horizon, response) returns a
+      and advise(other, machine, costs, horizon, response) returns b {
     if a.strays == b.strays and differ_only_at(a.strays, log, other) {
       identical(Advice { ..a, untouched: b.untouched }, b)
     }
   }
 
-  if advise(log, machine, costs, horizon) returns a
-      and advise(other, machine, costs, horizon) returns b
+  if advise(log, machine, costs, horizon, response) returns a
+      and advise(other, machine, costs, horizon, response) returns b
       and a.strays == b.strays
       and differ_only_at(a.strays, log, other) {
-    same_values_are_kept(log, other, machine.step, a.strays)
-    size_of_strays_changes_no_review(log, other, machine, costs)
+    same_values_are_kept(log, other, machine.step, response, a.strays)
+    size_of_strays_changes_no_review(log, other, machine, costs, response)
     marks = Strays.find(a.untouched, machine.step).marks
     prove every at in 0..marks.size {
       marks[at] == Strays.find(b.untouched, machine.step).marks[at]
@@ -202,18 +226,24 @@ spec fn differ_only_at(listed: [Size], log: [Event], other: [Event]) -> Bool {
     and every at in 0..a.size { is_listed(at, listed) or identical(a[at], b[at]) }
 }
 
-proof fn same_values_are_kept(log: [Event], other: [Event], step: F64, listed: [Size]) {
+proof fn same_values_are_kept(
+  log: [Event],
+  other: [Event],
+  step: F64,
+  response: [F64],
+  listed: [Size],
+) {
   require differ_only_at(listed, log, other), log.size <= 1 << 48, other.size <= 1 << 48
 
-  spec a = without_corrections(log, step, [])
-  spec b = without_corrections(other, step, [])
+  spec a = without_corrections(log, step, response)
+  spec b = without_corrections(other, step, response)
 
   claim confirmed_steps(log) == confirmed_steps(other)
   claim identical(unlisted(measurements_in(log), listed), unlisted(measurements_in(other), listed))
   claim identical(unlisted(a, listed), unlisted(b, listed))
 
-  corrections_explain_reconstruction(log, step, [])
-  corrections_explain_reconstruction(other, step, [])
+  corrections_explain_reconstruction(log, step, response)
+  corrections_explain_reconstruction(other, step, response)
   listed_values_are_ignored(0, measurements_in(log), measurements_in(other), listed)
   listed_values_are_ignored(0, a, b, listed)
 }
@@ -234,18 +264,32 @@ proof fn same_judgment(
   listed: [Size],
   machine: Machine,
   costs: Costs,
+  response: [F64],
 ) {
   require a.after == b.after, differ_only_at(listed, log, other)
-  require is_judged(a, measurements_in(log), corrections_in(log), listed, machine, costs, [])
-  require is_judged(b, measurements_in(other), corrections_in(other), listed, machine, costs, [])
+  require is_judged(a, measurements_in(log), corrections_in(log), listed, machine, costs, response)
+  require is_judged(
+    b,
+    measurements_in(other),
+    corrections_in(other),
+    listed,
+    machine,
+    costs,
+    response,
+  )
 
   claim identical(a, b)
 
-  end = next_place(a.after, corrections_in(log)) else measurements_in(log).size
+  count = measurements_in(log).size
+  start = first_showing(a.after, count, response)
+  end = first_showing(next_place(a.after, corrections_in(log)) else count, count, response)
+  ours = measurements_in(log)[start..end]
+  theirs = measurements_in(other)[start..end]
+  listed_values_are_ignored(start, ours, theirs, listed)
   listed_values_are_ignored(
-    a.after,
-    measurements_in(log)[a.after..end],
-    measurements_in(other)[a.after..end],
+    start,
+    without_move(a, start, ours, machine.step, response),
+    without_move(b, start, theirs, machine.step, response),
     listed,
   )
 }

@@ -41,11 +41,17 @@ pub fn History.of(log: [Event], step: F64, response: [F64]) -> History fails Pro
   if not step.is_finite() or step == 0.0 { fail :bad_step }
   check_response(response)
 
-  // The first `settled` corrections have shown in full, and add up to `settled_steps`.
   wait = wait_of(response)
-  var history = History {}, settled = 0, settled_steps = 0
+  var history = History {}, settled = Settled {}
   for at, event in log {
     invariant is_readable(log[..at], step, response)
+    invariant history.is_in_order() and history.corrections == corrections_in(log[..at])
+    invariant identical(history.measurements, measurements_in(log[..at]))
+    invariant identical(history.untouched, without_corrections(log[..at], step, response))
+    invariant history.setting == confirmed_steps(log[..at])
+    invariant history.setting == history.corrections.sum(made => made.steps)
+    invariant has_totals_that_fit(history.corrections)
+    invariant settled.is_among(history.corrections, history.measurements.size - wait)
 
     proof beginning_is_readable(log, step, response, at + 1)
 
@@ -54,15 +60,11 @@ pub fn History.of(log: [Event], step: F64, response: [F64]) -> History fails Pro
         position = history.measurements.size
         if not value.is_finite() { fail :bad_measurement(position) }
 
-        // Steps are added up as integers, so that rounding errors don't build up over a long log.
-        while settled < history.corrections.size
-            and history.corrections[settled].after + wait <= position {
-          settled_steps += history.corrections[settled].steps
-          settled += 1
-        }
-
-        in_part = partly_shown(position, history.corrections[settled..], response)
-        untouched = value - (F64(settled_steps) + in_part) * step
+        settled.catch_up(history.corrections, position - wait)
+        in_part = partly_shown(position, history.corrections[settled.count..], response)
+        untouched = value - (F64(settled.steps) + in_part) * step
+        proof settled_are_not_in_part(position, history.corrections, settled.count, response)
+        prove identical(untouched, value - shown_after(log[..at], step, response))
         if not untouched.is_finite() { fail :overflow }
         history.measurements.push(value)
         history.untouched.push(untouched)
@@ -79,9 +81,76 @@ pub fn History.of(log: [Event], step: F64, response: [F64]) -> History fails Pro
   history
 }
 
+// The first `count` corrections of a log, which have shown in full. Their steps are added up as
+// integers, so that rounding errors don't build up over a long log.
+type Settled { count: Size = 0, steps: Int = 0 }
+
+// Takes in every correction that was made after no more than `place` measurements.
+fn Settled.catch_up(edit self, corrections: [Made], place: Int) {
+  proved require @is_among(corrections, place), has_totals_that_fit(corrections)
+  proved require every i in 1..corrections.size { corrections[i - 1].after <= corrections[i].after }
+
+  claim @is_among(corrections, place) and @steps == steps_before(place, corrections)
+  claim every made in corrections[@count..] { made.after > place }
+
+  while @count < corrections.size and corrections[@count].after <= place {
+    invariant @is_among(corrections, place)
+    decreases corrections.size - @count
+
+    prove corrections[..@count + 1].sum(made => made.steps) == @steps + corrections[@count].steps
+    @steps += corrections[@count].steps
+    @count += 1
+  }
+
+  prove every i in @count..corrections.size { corrections[@count].after <= corrections[i].after }
+  proof steps_before_are_first(place, corrections, @count)
+}
+
+spec fn Settled.is_among(self, corrections: [Made], place: Int) -> Bool {
+  @count <= corrections.size
+    and @steps == corrections[..@count].sum(made => made.steps)
+    and every i in 0..@count { corrections[i].after <= place }
+}
+
+// Each of these totals was once the machine's setting.
+spec fn has_totals_that_fit(corrections: [Made]) -> Bool {
+  every count in 0..=corrections.size {
+    Int.min_value() <= corrections[..count].sum(made => made.steps) <= Int.max_value()
+  }
+}
+
+proof fn steps_before_are_first(place: Int, corrections: [Made], count: Int) {
+  require 0 <= count <= corrections.size
+  require every i in 0..corrections.size { (corrections[i].after <= place) == (i < count) }
+
+  claim steps_before(place, corrections) == corrections[..count].sum(made => made.steps)
+
+  last = corrections.size - 1
+  if last >= 0 {
+    steps_before_are_first(place, corrections[..last], min(count, last))
+  }
+}
+
+proof fn settled_are_not_in_part(at: Int, corrections: [Made], count: Int, response: [F64]) {
+  require 0 <= count <= corrections.size
+  require every i in 0..count { corrections[i].after <= at - shares_below_one(response) }
+
+  claim identical(
+    steps_in_part(at, corrections, response),
+    steps_in_part(at, corrections[count..], response),
+  )
+
+  last = corrections.size - 1
+  if last >= 0 {
+    settled_are_not_in_part(at, corrections[..last], min(count, last), response)
+  }
+}
+
 // How many steps show in the measurement at `position`, of corrections that are still waiting.
 fn partly_shown(position: Size, waiting: [Made], response: [F64]) -> F64 {
-  proved require every made in waiting { 0 <= position - made.after < response.size }
+  proved require every made in waiting { 0 <= position - made.after < shares_below_one(response) }
+
+  claim identical(result, steps_in_part(position, waiting, response))
 
   var steps = 0.0
   for made in waiting { steps += response[position - made.after] * F64(made.steps) }
