@@ -11,7 +11,7 @@ import ./core/doubt
 import ./core/drift as drifts
 import ./core/history { History }
 import ./core/problem
-import ./core/response { check_response, shares_below_one, wait_of }
+import ./core/response { check_response, is_response, shares_below_one, wait_of }
 import ./core/review as reviews
 import ./core/review_spec { is_review_of }
 import ./core/setup
@@ -103,6 +103,7 @@ pub fn advise(
     identical(result.untouched, history.without_corrections(log, machine.step, response))
   }
 
+  claim if succeeds { is_response(response) }
   claim if succeeds { result.process.levels.size == result.untouched.size }
   claim if succeeds {
     result.review.overall.measurements + result.strays.size == result.untouched.size
@@ -197,6 +198,7 @@ pub fn separate(untouched: [F64], step: F64? = none) -> Process fails Problem {
 // `response` is as for `reconstruct`.
 pub fn review(log: [Event], machine: Machine, costs: Costs, response: [F64] = []) -> Review
     fails Problem {
+  claim if succeeds { is_response(response) }
   claim if succeeds { is_review_of(result, log, machine, costs, response) }
   claim if succeeds {
     untouched = history.without_corrections(log, machine.step, response)
@@ -222,6 +224,11 @@ pub fn review(log: [Event], machine: Machine, costs: Costs, response: [F64] = []
 // The horizon loses the wait of the `response`, and if none of it is left, the band is infinite.
 pub fn band(drift: F64, machine: Machine, costs: Costs, horizon: Int, response: [F64] = []) -> F64
     fails Problem {
+  claim if succeeds { is_response(response) }
+  claim if succeeds {
+    if horizon > shares_below_one(response) { result.is_finite() } else { result == F64.infinity() }
+  }
+
   machine.check()
   costs.check()
   if not drift.is_finite() or drift < 0.0 { fail :bad_drift }

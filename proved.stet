@@ -3,16 +3,17 @@
 import ./core/advice { edge_rises }
 import ./core/band as bands
 import ./core/history {
-  Made, confirmed_steps, corrections_explain_reconstruction, corrections_in, measurements_in,
-  unconfirmed_are_ignored, without_corrections, without_unconfirmed,
+  Made, confirmed_steps, corrections_explain_reconstruction, corrections_in, distance_moved,
+  measurements_in, no_wait_shows_all, steps_before, unconfirmed_are_ignored, without_corrections,
+  without_unconfirmed,
 }
-import ./core/response { wait_of }
+import ./core/response { counts_mark_showing, share_shown, shares_below_one, wait_of }
 import ./core/review_spec {
   cost_of, first_showing, has_one_move_for_each_place, is_judged, next_place,
   no_closer_is_no_cheaper, none_is_closer, without_move,
 }
 import ./core/strays { Strays, is_listed, listed_values_are_ignored, unlisted }
-import ./deadband { Advice, Costs, Event, Machine, Move, advise, band, review }
+import ./deadband { Advice, Costs, Event, Machine, Move, advise, band, reconstruct, review }
 
 pub fn higher_cost_never_narrows_band(
   drift: F64,
@@ -81,6 +82,76 @@ pub fn confirmed_advice_is_not_repeated(
     and confirmed_steps(log + [:confirmed(correction.steps)])
       == confirmed_steps(log) + correction.steps
   next.action is :hold and next.forecast_error == correction.error_after
+}
+
+// What's on its way is never corrected again: with the same reconstruction, confirmed steps and
+// default horizon, a slow machine gets the same action as a prompt one. Only its payback is later.
+pub proof fn slow_machine_gets_same_action(
+  slow_log: [Event],
+  prompt_log: [Event],
+  machine: Machine,
+  costs: Costs,
+  response: [F64],
+) {
+  require confirmed_steps(slow_log) == confirmed_steps(prompt_log)
+
+  claim if advise(slow_log, machine, costs, none, response) returns slow
+      and advise(prompt_log, machine, costs) returns prompt
+      and identical(slow.untouched, prompt.untouched) {
+    slow.is_awaiting_repeat == prompt.is_awaiting_repeat and match prompt.action {
+      :hold => slow.action is :hold
+      :adjust(at_once) => slow.action is :adjust(later) and later.steps == at_once.steps
+    }
+  }
+}
+
+pub proof fn horizon_loses_the_wait(
+  drift: F64,
+  machine: Machine,
+  costs: Costs,
+  horizon: Int,
+  response: [F64],
+) {
+  claim if band(drift, machine, costs, horizon, response) returns slow
+      and horizon > wait_of(response) {
+    identical(band(drift, machine, costs, horizon - wait_of(response)), slow)
+  }
+}
+
+// No correction is advised that couldn't show in full within the horizon, and no second look
+// either.
+pub proof fn too_late_is_a_plain_hold(
+  log: [Event],
+  machine: Machine,
+  costs: Costs,
+  horizon: Int,
+  response: [F64],
+) {
+  require horizon <= shares_below_one(response)
+
+  claim if advise(log, machine, costs, horizon, response) returns advice {
+    advice.action is :hold and not advice.is_awaiting_repeat
+  }
+}
+
+// With no wait, the reconstruction is each measurement less the corrections confirmed before it.
+pub proof fn no_wait_takes_out_whole_corrections(
+  log: [Event],
+  step: F64,
+  response: [F64],
+  at: Int,
+) {
+  require shares_below_one(response) == 0
+
+  claim if reconstruct(log, step, response) returns untouched and 0 <= at < untouched.size {
+    identical(
+      untouched[at],
+      measurements_in(log)[at] - distance_moved(steps_before(at, corrections_in(log)), step),
+    )
+  }
+
+  corrections_explain_reconstruction(log, step, response)
+  no_wait_shows_all(at, corrections_in(log), step, response)
 }
 
 // If two logs differ only in their unconfirmed corrections, and one gets advice, the other gets the
@@ -158,6 +229,54 @@ pub proof fn harm_is_never_called_help(
       costs,
     )
   }
+}
+
+// A review judges a move from `first_showing` on. Those are just the measurements in which some of
+// it had shown, so it's never credited or blamed for any other.
+pub proof fn moves_are_judged_once_they_show(
+  log: [Event],
+  machine: Machine,
+  costs: Costs,
+  response: [F64],
+  at: Int,
+) {
+  spec count = measurements_in(log).size
+
+  claim if review(log, machine, costs, response) returns found and at < count {
+    every move in found.moves {
+      (at >= first_showing(move.after, count, response))
+        == (share_shown(move.after, at, response) > 0.0)
+    }
+  }
+
+  if review(log, machine, costs, response) returns found and at < count {
+    prove every move in found.moves {
+      (at >= first_showing(move.after, count, response))
+        == (share_shown(move.after, at, response) > 0.0)
+    } by {
+      counts_mark_showing(move.after, at, response)
+    }
+  }
+}
+
+// A move that shows in no measurement gets no verdict.
+pub proof fn unseen_move_has_nothing_to_judge(
+  log: [Event],
+  machine: Machine,
+  costs: Costs,
+  response: [F64],
+  index: Int,
+) {
+  spec last = measurements_in(log).size - 1
+
+  claim if review(log, machine, costs, response) returns found
+      and found.moves.get(index) is some(move) {
+    if share_shown(move.after, last, response) == 0.0 {
+      move.comparison.verdict() == :nothing_to_judge
+    }
+  }
+
+  moves_are_judged_once_they_show(log, machine, costs, response, last)
 }
 
 // Two logs get the same review, down to each move's verdict, if they have the same corrections and

@@ -22,7 +22,10 @@ fn Stakes.new(drift: F64, step: F64, costs: Costs, horizon: Int) -> Stakes {
 }
 
 pub fn half_width(drift: F64, step: F64, costs: Costs, horizon: Int) -> F64 {
+  claim if step.is_finite() { result.is_finite() }
+
   stakes = Stakes(drift, step, costs, horizon)
+  prove if step.is_finite() { 0.0 < stakes.narrowest() <= F64.max_value() }
   break_even(stakes, costs.adjustment, stakes.narrowest(), F64.max_value(), search_rounds)
 }
 

@@ -301,3 +301,35 @@ pub proof fn corrections_explain_reconstruction(log: [Event], step: F64, respons
 pub spec fn steps_before(measurement: Int, corrections: [Made]) -> Int {
   corrections.sum(made => if made.after <= measurement { made.steps } else { 0 })
 }
+
+// With no wait, a measurement shows all of each earlier correction.
+pub proof fn no_wait_shows_all(at: Int, corrections: [Made], step: F64, response: [F64]) {
+  require shares_below_one(response) == 0
+
+  claim identical(steps_in_part(at, corrections, response), 0.0)
+  claim identical(
+    distance_shown(at, corrections, step, response),
+    distance_moved(steps_before(at, corrections), step),
+  )
+
+  if corrections.size > 0 {
+    no_wait_shows_all(at, corrections[..corrections.size - 1], step, response)
+  }
+
+  steps = steps_before(at, corrections)
+  if Int.min_value() <= steps <= Int.max_value() { adding_zero_changes_nothing(steps) }
+}
+
+proof fn adding_zero_changes_nothing(steps: Int) {
+  require Int.min_value() <= steps <= Int.max_value()
+
+  claim identical(F64(steps) + 0.0, F64(steps))
+
+  if steps == 0 {
+    prove identical(F64(steps), 0.0)
+  } else if steps > 0 {
+    prove F64(steps) >= 1.0
+  } else {
+    prove F64(steps) <= -1.0
+  }
+}
