@@ -150,7 +150,6 @@ pub proof fn no_wait_takes_out_whole_corrections(
     )
   }
 
-  corrections_explain_reconstruction(log, step, response)
   no_wait_shows_all(at, corrections_in(log), step, response)
 }
 

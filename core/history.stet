@@ -94,16 +94,13 @@ fn Settled.catch_up(edit self, corrections: [Made], place: Int) {
   claim every made in corrections[@count..] { made.after > place }
 
   while @count < corrections.size and corrections[@count].after <= place {
-    invariant @is_among(corrections, place)
     decreases corrections.size - @count
 
-    prove corrections[..@count + 1].sum(made => made.steps) == @steps + corrections[@count].steps
     @steps += corrections[@count].steps
     @count += 1
   }
 
   prove every i in @count..corrections.size { corrections[@count].after <= corrections[i].after }
-  proof steps_before_are_first(place, corrections, @count)
 }
 
 spec fn Settled.is_among(self, corrections: [Made], place: Int) -> Bool {
@@ -116,18 +113,6 @@ spec fn Settled.is_among(self, corrections: [Made], place: Int) -> Bool {
 spec fn has_totals_that_fit(corrections: [Made]) -> Bool {
   every count in 0..=corrections.size {
     Int.min_value() <= corrections[..count].sum(made => made.steps) <= Int.max_value()
-  }
-}
-
-proof fn steps_before_are_first(place: Int, corrections: [Made], count: Int) {
-  require 0 <= count <= corrections.size
-  require every i in 0..corrections.size { (corrections[i].after <= place) == (i < count) }
-
-  claim steps_before(place, corrections) == corrections[..count].sum(made => made.steps)
-
-  last = corrections.size - 1
-  if last >= 0 {
-    steps_before_are_first(place, corrections[..last], min(count, last))
   }
 }
 
@@ -325,11 +310,7 @@ proof fn adding_zero_changes_nothing(steps: Int) {
 
   claim identical(F64(steps) + 0.0, F64(steps))
 
-  if steps == 0 {
-    prove identical(F64(steps), 0.0)
-  } else if steps > 0 {
-    prove F64(steps) >= 1.0
-  } else {
-    prove F64(steps) <= -1.0
-  }
+  // Only -0.0 would change, and no whole number converts to that.
+  prove if steps > 0 { F64(steps) >= 1.0 }
+  prove if steps < 0 { F64(steps) <= -1.0 }
 }

@@ -43,15 +43,4 @@ pub proof fn counts_mark_showing(after: Int, at: Int, response: [F64]) {
 
   claim (share_shown(after, at, response) > 0.0) == (at >= after + shares_of_zero(response))
   claim (share_shown(after, at, response) == 1.0) == (at >= after + shares_below_one(response))
-
-  low_shares_come_first(response)
-}
-
-proof fn low_shares_come_first(response: [F64]) {
-  require is_response(response)
-
-  claim every i in 0..response.size { (response[i] == 0.0) == (i < shares_of_zero(response)) }
-  claim every i in 0..response.size { (response[i] < 1.0) == (i < shares_below_one(response)) }
-
-  if response.size > 0 { low_shares_come_first(response[..response.size - 1]) }
 }
