@@ -60,10 +60,18 @@ pub fn History.of(log: [Event], step: F64, response: [F64]) -> History fails Pro
         position = history.measurements.size
         if not value.is_finite() { fail :bad_measurement(position) }
 
-        settled.catch_up(history.corrections, position - wait)
-        in_part = partly_shown(position, history.corrections[settled.count..], response)
-        untouched = value - (F64(settled.steps) + in_part) * step
-        proof settled_are_not_in_part(position, history.corrections, settled.count, response)
+        // Most machines have no wait, and they needn't pay for keeping track of one.
+        shown = if wait == 0 {
+          proof no_wait_shows_all(position, history.corrections, step, response)
+          F64(history.setting)
+        } else {
+          settled.catch_up(history.corrections, position - wait)
+          proof settled_are_not_in_part(position, history.corrections, settled.count, response)
+          F64(settled.steps)
+            + partly_shown(position, history.corrections[settled.count..], response)
+        }
+
+        untouched = value - shown * step
         prove identical(untouched, value - shown_after(log[..at], step, response))
         if not untouched.is_finite() { fail :overflow }
         history.measurements.push(value)

@@ -5,10 +5,10 @@ import ./doubt
 import ./history { History }
 import ./problem { Problem }
 import ./report
-import ./response { delay_of, share_at }
+import ./response { delay_of, share_at, share_shown }
 import ./review_spec {
   compares, cost_of, has_one_move_for_each_place, is_judged, next_place, root_mean_square,
-  root_sum_square, steps_at,
+  root_sum_square, steps_at, without_move,
 }
 import ./setup { Costs, Machine }
 import ./strays { Strays }
@@ -135,6 +135,7 @@ pub fn review(
   count = history.measurements.size
   delay = delay_of(response)
   var moves = List<Move>(), steps = 0, first = 0
+  var undone = List<F64>()  // Every move reuses this, since there may be a million of them.
   for at, made in history.corrections {
     // The corrections from `first` on are in the same place as this one, and add up to `steps`.
     invariant 0 <= first <= at and (first == at or at < all.size)
@@ -150,13 +151,31 @@ pub fn review(
 
     start = min(made.after + delay, count)
     measured = history.measurements[start..min((next else count) + delay, count)]
-    undone = List.filled_by(
-      measured.size,
-      i => measured[i] - share_at(delay + i, response) * F64(steps) * machine.step,
-    )
+    undone.clear()
+    for i, value in measured {
+      invariant undone.size == i and every j in 0..i {
+        identical(
+          undone[j],
+          measured[j] - share_shown(made.after, start + j, response) * F64(steps) * machine.step,
+        )
+      }
+
+      undone.push(value - share_at(delay + i, response) * F64(steps) * machine.step)
+    }
+
     actual = strays.leave_out(measured, start)
     without = strays.leave_out(undone, start)
     comparison = compare(actual, without, at + 1 - first, machine.target, costs)
+    prove identical(
+      undone,
+      without_move(
+        Move { after: made.after, steps, comparison },
+        start,
+        measured,
+        machine.step,
+        response,
+      ),
+    )
     prove is_judged(
       Move { after: made.after, steps, comparison },
       history.measurements,
