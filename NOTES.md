@@ -18,7 +18,7 @@ There are none.
 12. No verdict that rests on a measurement in doubt reaches me without a warning.
 13. I'm never told to correct again for what's on its way: with the same reconstruction, confirmed steps and default horizon, a slow machine is told to hold or to move the same steps as a prompt one.
 14. No move is credited or blamed for a measurement in which none of it had shown.
-15. A machine with no wait gets the same answers and words as one with no response, as fast.
+15. A machine with no wait gets the answers and words that it got before there were responses, as fast.
 
 ## Other rules
 - The forecast error is how far from the target the process is forecast to be once every confirmed correction has shown in full, if the machine is left as it is.

@@ -48,7 +48,7 @@ demo/main.stet runs a simulated filler for two shifts, one corrected after every
 
 | Call | What it returns |
 |-|-|
-| `advise(log, machine, costs)` | `:hold` or `:adjust`, with the steps, the forecast error, the band, and the next measurement's expected cost with and without acting. It includes the next three results too, the `strays` that it left out, and any measurement that's `in_doubt`. |
+| `advise(log, machine, costs)` | `:hold` or `:adjust`, with the steps, the forecast error, the band, the amount that's `on_its_way`, and the expected cost, with and without acting, of the next measurement (or the first after a slow machine's `wait`). It includes the next three results too, the `strays` that it left out, and any measurement that's `in_doubt`. |
 | `reconstruct(log, step)` | What each measurement would have been without any corrections. |
 | `separate(untouched, step)` | The size of the drift and of the noise, and the level under each measurement. It leaves nothing out. The step is optional, and keeps a reconstruction's rounding from being taken for drift. |
 | `review(log, machine, costs)` | Past corrections against doing nothing, `overall` and for each of the `moves`. Each comparison's `verdict()` is `:paid_off`, `:not_worth_it`, `:made_worse` or `:nothing_to_judge`. It gives `strays` and `in_doubt` too. |
@@ -56,9 +56,52 @@ demo/main.stet runs a simulated filler for two shifts, one corrected after every
 
 Bad input fails with a `Problem` that says what's wrong, such as a number that isn't finite, or fewer than 3 measurements to advise on. A million measurements take about a second.
 
+## A slow machine
+An oven warms slowly, and a gauge down the line sees a correction several parts late. Describe that with a **response**: the share of a correction that shows in the first measurement after it, in the second, and so on. After the list ends, all of it shows. So `[0.0, 0.0]` is two measurements late, and `[0.5, 0.75]` is gradual. The **wait** is the number of shares below 1.
+
+`advise`, `review`, `reconstruct` and `band` each take a `response` as their last argument, so pass the same one to each. Without it there's no wait. Each share must be from 0 to 1, and no less than the one before, or the call fails with `:bad_response`.
+
+```stet
+import local/deadband { Costs, Event, Machine, advise }
+
+fn main() {
+  oven = Machine { target: 200.0, step: 1.0 }
+  costs = Costs { adjustment: 5.0, off_target: 1.0 }
+
+  // Half of a correction shows in the first measurement after it, and three quarters in the second.
+  response = [0.5, 0.75]
+
+  log: List<Event> = [
+    :measured(208.0), :measured(208.0), :measured(208.0),
+    :confirmed(-8),  // Log it where it was made, and not where it shows.
+    :measured(204.0),
+  ]
+
+  Console.print("{advise(log, oven, costs, response: response)}")
+}
+```
+```text
+Hold. The 3rd measurement from now is expected to cost 0.
+The forecast is 0 from the target, and the band is ±1.12.
+The forecast allows for a wait of 2 measurements, and -4 is on its way.
+Drift is 0 a measurement, and noise is 0. There's no clear evidence of drift.
+Past corrections paid off. The typical error was 7.21, against 8 untouched.
+Being off target cost 208 and adjusting cost 5, against 256 for doing nothing.
+```
+
+**To find your response,** make one test correction while the process is steady, much larger than its noise, and leave the machine alone until the measurements settle. Divide each measurement's change from the old level by the correction's full amount. If the oven reads 208, and after 8 down it reads 204, 202, 200 and 200, the shares are 4/8, 6/8 and then 1, so the response is `[0.5, 0.75]`. Noise can put a share below 0, above 1 or below the one before, so even those out, and write 0 for a measurement that only noise has moved.
+
+**The response is taken on your word.** It's never checked against the log, and it's the same for every correction, up or down. If the machine is slower than you say, the rest of the wait is taken for drift, and you may be told to correct twice. A wrong response misleads the verdicts too. A machine that overshoots can't be described.
+
+- **The forecast error** is where the process will be once every confirmed correction has shown in full. You may be told to adjust while one is on its way, but only for what it won't put right.
+- **`on_its_way`** is the signed total of the confirmed corrections, less what showed in the last measurement, in the measurement's units. Overlapping corrections add up, and every measurement counts toward the wait, even a stray.
+- **The expected costs** are for the first measurement that would show all of a correction made now. Each adds the wait times the cost of being one drift off target. Payback includes the wait.
+- **A horizon that you give loses the wait.** If nothing is left, the band is infinite, it's a plain hold, and the words say that a correction would come too late. The default horizon loses nothing.
+- **A review** counts a correction, and pays for it, once any of it has shown. A move is placed where you made it, and judged from the first measurement that shows any of it until the next move begins to show. Without the move, each of those lacks just the part of it that had shown.
+
 ## What to know
 - **A correction has to pay for itself within a horizon.** By default that's as many measurements as the log has, less its strays. If the run ends after 20 more, pass `horizon: 20` to `advise`.
-- **Measurements should be evenly spaced,** and a correction should take its full effect before the next one. Estimates from fewer than about 30 are rough.
+- **Measurements should be evenly spaced,** and unless you give a response, a correction should take its full effect before the next one. Estimates from fewer than about 30 are rough.
 - **A measurement in doubt gets a second look.** It still counts in every figure and verdict. `in_doubt` gives its position, counted as a stray's is. There's at most one, and none among fewer than three. In the reconstruction, strays aside, a measurement is in doubt if:
   - it's the last, and is a lone jump: its change is more than twice any before it; or
   - there are only three or four, and it's above all the others, or below them all, by more than ten times their spread. The spread is their highest less their lowest, or one step if that's larger.
@@ -78,10 +121,10 @@ Bad input fails with a `Problem` that says what's wrong, such as a number that i
 - **A coarse gauge's flicker can be left out as strays,** since the rule doesn't know how finely the gauge reads. If it reads in 0.01, a step is 0.0005 and most readings repeat, every lone 10.01 among 10.0s is a stray, and the noise is given as 0. That can happen whenever one unit of the gauge is more than ten steps.
 - **Rounding doesn't decide a tie,** such as an error on the edge of the band, while measurements are within about a million steps of 0. Beyond that, as with 10 MHz trimmed in mHz, give the measurements and the target as offsets from a nominal value.
 - **Drift is modeled as a random walk under noise** (Box and Jenkins's bounded adjustment). Steady wear is followed with some lag, and isn't anticipated. Nor are cycles.
-- **One move's verdict may be luck,** since it rests on the measurements until the next move, and there may be just one. The overall verdict says more.
+- **One move's verdict may be luck,** since it rests on the measurements until the next move shows, and there may be just one. The overall verdict says more.
 
 ## What's proved
-These hold for every call that returns an answer. The sums and products in them are those of floats.
+These hold for every call that returns an answer, with any response. The sums and products in them are those of floats.
 
 **The action**
 - No adjustment is advised while the forecast error is inside the band, or on its edge.
@@ -90,17 +133,23 @@ These hold for every call that returns an answer. The sums and products in them 
 - If the last change is more than 2.001 times any before it, corrections and strays aside, and more than a thousandth of a step, the advice is always to hold (for the same steps, and changes up to 1e50).
 - An amount is a whole number of steps, other than 0, times the machine's step.
 - An advised correction brings the forecast closer to the target. If you confirm it and ask again, the forecast error is the one that was promised, and the advice is to hold.
-- The two expected costs are those of the forecast error as it is and as the advice leaves it, each with the cost of the forecast's uncertainty added.
+- The two expected costs are those of the forecast error as it is and as the advice leaves it, each with the cost of the forecast's uncertainty added, and the wait times the cost of one drift.
 - With all else the same, a higher adjustment cost never narrows the band, even by a rounding error, and never turns a hold into an adjustment.
 
 **Corrections**
-- The reconstruction is each measurement less the corrections that were confirmed before it, and nothing else. `reconstruct` refuses a log only for a step of 0, a number that isn't finite, or an overflow.
+- The reconstruction is each measurement less the part of each confirmed correction that had shown in it, and nothing else. With no wait, that's all of each one before it. `reconstruct` refuses a log only for a step of 0, a bad response, a number that isn't finite, or an overflow.
 - Unconfirmed corrections change no part of the advice or of a review, and never decide whether there is one.
+
+**Slow machines**
+- With the same reconstruction, total of confirmed steps and default horizon, a slow machine and a prompt one are both told to hold, both to measure again, or both to move the same steps.
+- A move is judged only on measurements in which some of it had shown, by the response. One that has shown in none has nothing to judge.
+- With a horizon that you give, the band is a prompt machine's for what the wait leaves of it. It's infinite just when nothing is left, and the advice is then a plain hold.
+- A bad response never gets advice, a review, a reconstruction or a band.
 
 **Reviews**
 - Advice includes the same review that `review` gives, with the same strays and the same measurement in doubt.
-- The overall comparison's costs are those of every measurement in the log that isn't listed as a stray, as it was and untouched, and of every confirmed correction before the last measurement.
-- Each confirmed correction, other than of 0 steps, is in just one move. A move's costs are those of its corrections, and of every unlisted measurement from there to the next move, with the move and without it.
+- The overall comparison's costs are those of every measurement in the log that isn't listed as a stray, as it was and untouched, and of every confirmed correction that had begun to show by the last measurement.
+- Each confirmed correction, other than of 0 steps, is in just one move. A move's costs are those of its corrections, and of every unlisted measurement from when it begins to show until the next move does, with the move and without the part of it that had shown.
 - A verdict is `:paid_off` only if those costs are lower with the corrections than without, and `:made_worse` only if being off target cost more with them. It's `:not_worth_it` only if any harm, and any net saving, is within two parts in a billion (give or take 1e-50, for costs up to 1e50).
 - If the corrections brought no unlisted measurement closer to the target, the overall verdict is never `:paid_off`, whatever the costs.
 
@@ -110,7 +159,7 @@ These hold for every call that returns an answer. The sums and products in them 
 - If a review gives one and has an overall verdict, its words include the warning for that measurement, and the words of advice end with those of its review. What the warning says, and that it's there just once, are only tested.
 
 **Strays**
-- The forecast, drift and noise are what `separate` gives for all the unlisted measurements of the reconstruction and the machine's step, and the band is what `band` gives for that drift. What those two compute is only tested. Advice has a level for every measurement.
+- The forecast, drift and noise are what `separate` gives for all the unlisted measurements of the reconstruction and the machine's step, and the band is what `band` gives for that drift (with the response, if you gave a horizon). What those two compute is only tested. Advice has a level for every measurement.
 - A listed stray is more than ten steps above both its neighbors or below both (the next two, for the first). It's never the last measurement, nor in a log of fewer than five. The rest of the rule for finding strays is only tested.
 - If two logs have the same corrections and the same strays, and differ only in how far out those lie, they get the same review, down to each move's verdict, and the same advice in all but its reconstruction. That a stray's size doesn't change which measurements are strays is only tested, and is false in one corner: a wild first and third measurement, as above.
 
@@ -124,6 +173,8 @@ These hold for every call that returns an answer. The sums and products in them 
 - The drift, noise, levels and uncertainty, and whether drift is clear, against the textbook's matrix formulas and simulated processes.
 - That the band costs within 1% of the best policy found by dynamic programming, for 16 mixes of step and cost, and never holds an error that's sure to repay its correction at the next measurement.
 - That simulated machines run on the advice cost within 10% of ones whose true drift is known, and less than ones corrected every time.
-- The wording of reports, including that they mention the strays.
+- The amount that's on its way, against a slow version in whole numbers, and that shares of 1 change no answer and no words.
+- That simulated slow machines run on the advice cost within 10% of a prompt one plus their drift during the wait, and under half of what they cost if their response isn't given.
+- The wording of reports, including that they mention the strays, the wait and what's on its way.
 
 Two assumptions about a float's digits, in formatting a report, are checked at run time.
