@@ -5,11 +5,12 @@ pub module
 
 must only panic explicitly
 
-import ./core/advice { Forecast }
+import ./core/advice { Forecast, Limited }
 import ./core/band as bands
 import ./core/doubt
 import ./core/drift as drifts
 import ./core/history { History }
+import ./core/limit { check_limit }
 import ./core/problem
 import ./core/response { check_response, is_response, shares_below_one, wait_of }
 import ./core/review as reviews
@@ -39,12 +40,16 @@ pub type Verdict = reviews.Verdict
 // short log is no evidence about a long future.
 //
 // `response` is as for `reconstruct`. A horizon that you pass loses its wait.
+//
+// `limit` is the furthest that one correction may move the measurement, up or down. A larger one is
+// cut short, to as many whole steps as fit.
 pub fn advise(
   log: [Event],
   machine: Machine,
   costs: Costs,
   horizon: Int? = none,
   response: [F64] = [],
+  limit: F64? = none,
 ) -> Advice fails Problem {
   claim if succeeds and result.forecast_error.abs() <= result.band { result.action is :hold }
   claim if succeeds and result.action is :adjust(correction) {
@@ -54,10 +59,12 @@ pub fn advise(
       and correction.error_after.abs() < result.forecast_error.abs()
   }
 
-  // An error outside the band is corrected to the nearest step, unless a measurement is in doubt.
+  // An error outside the band is corrected to the nearest step, unless a measurement is in doubt
+  // or the limit is in the way.
   claim if succeeds
       and advice.is_clearly_outside(result.forecast_error, result.band)
-      and not result.is_awaiting_repeat {
+      and not result.is_awaiting_repeat
+      and not result.is_cut_short {
     level = result.process.levels[result.untouched.size - 1]
     if advice.is_in_reach(level - machine.target, machine.step) {
       advice.is_within_half_step(result.action.error_left(result.forecast_error), machine.step)
@@ -134,6 +141,7 @@ pub fn advise(
 
   machine.check()
   costs.check()
+  check_limit(limit)
   past = History.of(log, machine.step, response)
   strays = Strays.find(past.untouched, machine.step)
   believed = strays.leave_out(past.untouched)
@@ -147,7 +155,8 @@ pub fn advise(
   forecast = Forecast(process, machine, past.setting, wait)
   past_review = reviews.review(past, strays, machine, costs, response)
   is_awaiting_repeat = forecast.is_outside(half_width) and past_review.in_doubt is not none
-  action = if is_awaiting_repeat { Action.hold } else { forecast.action(half_width, costs) }
+  wanted = if is_awaiting_repeat { Action.hold } else { forecast.action(half_width, costs) }
+  Limited { action, is_cut_short } = forecast.limited(wanted, limit, costs)
   forecast_error = forecast.error_at(past.setting)
   error_if_followed = match action {
     :hold => forecast_error
@@ -157,6 +166,7 @@ pub fn advise(
   Advice {
     action,
     is_awaiting_repeat,
+    is_cut_short,
     forecast_error,
     wait,
     on_its_way: history.on_its_way(past.corrections, past.untouched.size, machine.step, response),

@@ -1,6 +1,7 @@
 // Turns a forecast and a band into advice.
 
 import ./drift { Process }
+import ./limit { steps_within }
 import ./problem { Problem }
 import ./report
 import ./review { Review }
@@ -27,6 +28,8 @@ pub data Advice {
   action: Action,
   // Whether the action is to hold only because a measurement is in doubt.
   is_awaiting_repeat: Bool,
+  // Whether the limit cut the correction short. If it's less than one step, the action is to hold.
+  is_cut_short: Bool = false,
   // How far above the target the process is forecast to be, if nothing more is done, once every
   // confirmed correction has shown in full.
   forecast_error: F64,
@@ -104,11 +107,31 @@ pub fn Forecast.action(self, band: F64, costs: Costs) -> Action fails Problem {
   prove if is_in_reach(@untouched_error, @step) { is_within_half_step(error_after, @step) }
   if not (error_after.abs() < error.abs()) { return :hold }
 
-  steps = best.checked_sub(@setting) else fail :overflow
+  @adjust(best.checked_sub(@setting) else fail :overflow, error_after, costs)
+}
+
+// An action, and what the limit did to it.
+pub data Limited { action: Action, is_cut_short: Bool = false }
+
+pub fn Forecast.limited(self, action: Action, limit: F64?, costs: Costs) -> Limited fails Problem {
+  furthest = limit else return Limited { action }
+  :adjust(wanted) = action else return Limited { action }
+
+  steps = steps_within(furthest, wanted.steps, @step)
+  if steps == wanted.steps { return Limited { action } }
+  if steps == 0 { return Limited { action: :hold, is_cut_short: true } }
+
+  // An error can be so much larger than the limit that a float can't show the correction.
+  error_after = @error_at(@setting.checked_add(steps) else fail :overflow)
+  if not (error_after.abs() < @error_at(@setting).abs()) { fail :overflow }
+  Limited { action: @adjust(steps, error_after, costs), is_cut_short: true }
+}
+
+fn Forecast.adjust(self, steps: Int, error_after: F64, costs: Costs) -> Action fails Problem {
   amount = F64(steps) * @step
   if not amount.is_finite() { fail :overflow }
 
-  saving = costs.of_error(error) - costs.of_error(error_after)
+  saving = costs.of_error(@error_at(@setting)) - costs.of_error(error_after)
   earning = if costs.adjustment == 0.0 { 0.0 } else { costs.adjustment / saving }
   :adjust(Correction { steps, amount, error_after, payback: earning + F64(@wait) })
 }

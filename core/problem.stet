@@ -11,6 +11,7 @@ pub type Problem =
   | too_few_measurements
   | overflow
   | bad_response
+  | bad_limit
 
 pub Problem is Shown {
   fn text(self) -> Text {
@@ -27,6 +28,7 @@ pub Problem is Shown {
       :overflow => "the numbers are too large, or too far apart in size, to compute with"
       :bad_response =>
         "each share of a response must be from 0 to 1, and no less than the one before"
+      :bad_limit => "the limit on a correction must be finite and above 0"
     }
   }
 }

@@ -1,0 +1,27 @@
+// The furthest that one correction may move the measurement, up or down.
+
+import ./problem { Problem }
+
+// An amount that's over the limit by less than this share is on it. Otherwise rounding would put
+// 3 steps of 0.1 over a limit of 0.3.
+const tie = 1e-9
+
+pub fn check_limit(limit: F64?) fails Problem {
+  if limit is some(size) and not (size.is_finite() and size > 0.0) { fail :bad_limit }
+}
+
+// Returns `steps` if they're within the limit, and otherwise as many as are, in the same direction.
+// That's 0 if even one step is too far.
+pub fn steps_within(limit: F64, steps: Int, step: F64) -> Int fails Problem {
+  if not is_over(limit, steps, step) { return steps }
+
+  // Rounding down at once would lose a step where the quotient falls just short, as 0.3 / 0.1 does.
+  var most = (limit / step.abs()).round().to_int(low: 0) else fail :overflow
+  while most > 0 and is_over(limit, most, step) { most -= 1 }
+  if steps < 0 { -most } else { most }
+}
+
+fn is_over(limit: F64, steps: Int, step: F64) -> Bool {
+  distance = (F64(steps) * step).abs()
+  distance > limit and distance - limit >= tie * limit
+}
