@@ -17,14 +17,20 @@ fn describe_action(advice: Advice) -> Text {
   match advice.action {
     :hold if advice.is_awaiting_repeat and advice.in_doubt is some(at) =>
       "Hold, and measure again. {describe_doubt(at, advice.untouched.size)}"
+    :hold if advice.is_cut_short => "Hold. The {measurement} is expected to cost {if_left}.\n{describe_cut(advice.forecast_error)} Even one step is over the limit."
     :hold => "Hold. The {measurement} is expected to cost {if_left}."
     :adjust(correction) => {
       // An amount is exact, so it only loses the rounding error of a float.
       order = "Adjust {describe_steps(correction.steps)}, which moves the measurement by {rounded(correction.amount, 14)}."
+      cut: Text = if advice.is_cut_short { "\n{describe_cut(correction.error_after)}" } else { "" }
       gain = "The {measurement} is then expected to cost {brief(advice.cost_if_followed)}, against {if_left} if nothing is done."
-      "{order}\n{gain}\nMeasurements until it has paid for itself: {brief(correction.payback)}."
+      "{order}{cut}\n{gain}\nMeasurements until it has paid for itself: {brief(correction.payback)}."
     }
   }
+}
+
+fn describe_cut(error_left: F64) -> Text {
+  "The correction was cut short by the limit, which leaves a forecast error of {plus(error_left)}{brief(error_left)}."
 }
 
 fn describe_forecast(advice: Advice) -> Text {

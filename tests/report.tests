@@ -178,3 +178,32 @@ test "the measurement after any wait has its English ending" {
     advise(List.filled(3, Event.measured(10.0)), machine, costs, response: List.filled(wait, 0.0))
   expect "{advice}".starts_with("Hold. The {name} measurement from now is")
 }
+
+test "advice that's cut short says so, and gives the forecast error that will be left" {
+  advice = advise(List.filled(3, Event.measured(10.8)), machine, costs, limit: 0.3)
+  expect "{advice}".lines() == [
+    "Adjust 3 steps down, which moves the measurement by -0.3.",
+    "The correction was cut short by the limit, which leaves a forecast error of +0.5.",
+    "The next measurement is then expected to cost 25, against 64 if nothing is done.",
+    "Measurements until it has paid for itself: 0.0256.",
+    "The forecast is +0.8 from the target, and the band is ±0.0667.",
+    "Drift is 0 a measurement, and noise is 0. There's no clear evidence of drift.",
+    "There are no past corrections to judge yet.",
+  ]
+
+  below = advise(List.filled(3, Event.measured(9.2)), machine, costs, limit: 0.3)
+  expect "{below}".lines()[1].ends_with(" leaves a forecast error of -0.5.")
+}
+
+test "if a limit leaves no room for a step, the words say why it's a hold" {
+  advice = advise(List.filled(3, Event.measured(10.8)), machine, costs, limit: 0.05)
+  expect "{advice}".lines()[..2] == [
+    "Hold. The next measurement is expected to cost 64.",
+    "The correction was cut short by the limit, which leaves a forecast error of +0.8. Even one step is over the limit.",
+  ]
+}
+
+test "a limit that isn't in the way isn't mentioned" {
+  log = List.filled(3, Event.measured(each(10.0, 10.1, 10.3)))
+  expect "{advise(log, machine, costs, limit: 0.3)}" == "{advise(log, machine, costs)}"
+}
