@@ -42,7 +42,8 @@ pub type Verdict = reviews.Verdict
 // `response` is as for `reconstruct`. A horizon that you pass loses its wait.
 //
 // `limit` is the furthest that one correction may move the measurement, up or down. A larger one is
-// cut short, to as many whole steps as fit.
+// cut short, to as many whole steps as fit. Once that's confirmed, the rest waits for a
+// measurement.
 pub fn advise(
   log: [Event],
   machine: Machine,
@@ -64,7 +65,8 @@ pub fn advise(
   claim if succeeds
       and advice.is_clearly_outside(result.forecast_error, result.band)
       and not result.is_awaiting_repeat
-      and not result.is_cut_short {
+      and not result.is_cut_short
+      and not result.is_awaiting_measurement {
     level = result.process.levels[result.untouched.size - 1]
     if advice.is_in_reach(level - machine.target, machine.step) {
       advice.is_within_half_step(result.action.error_left(result.forecast_error), machine.step)
@@ -156,7 +158,8 @@ pub fn advise(
   past_review = reviews.review(past, strays, machine, costs, response)
   is_awaiting_repeat = forecast.is_outside(half_width) and past_review.in_doubt is not none
   wanted = if is_awaiting_repeat { Action.hold } else { forecast.action(half_width, costs) }
-  Limited { action, is_cut_short } = forecast.limited(wanted, limit, costs)
+  Limited { action, is_cut_short, is_awaiting_measurement } =
+    forecast.limited(wanted, limit, past, costs)
   forecast_error = forecast.error_at(past.setting)
   error_if_followed = match action {
     :hold => forecast_error
@@ -167,6 +170,7 @@ pub fn advise(
     action,
     is_awaiting_repeat,
     is_cut_short,
+    is_awaiting_measurement,
     forecast_error,
     wait,
     on_its_way: history.on_its_way(past.corrections, past.untouched.size, machine.step, response),

@@ -1,7 +1,8 @@
 // Turns a forecast and a band into advice.
 
 import ./drift { Process }
-import ./limit { steps_within }
+import ./history { History }
+import ./limit { is_rest_of_cut, steps_within }
 import ./problem { Problem }
 import ./report
 import ./review { Review }
@@ -30,6 +31,9 @@ pub data Advice {
   is_awaiting_repeat: Bool,
   // Whether the limit cut the correction short. If it's less than one step, the action is to hold.
   is_cut_short: Bool = false,
+  // Whether the action is to hold only because a correction that was cut short has just been
+  // confirmed. The rest of it has to wait for the next measurement.
+  is_awaiting_measurement: Bool = false,
   // How far above the target the process is forecast to be, if nothing more is done, once every
   // confirmed correction has shown in full.
   forecast_error: F64,
@@ -111,11 +115,21 @@ pub fn Forecast.action(self, band: F64, costs: Costs) -> Action fails Problem {
 }
 
 // An action, and what the limit did to it.
-pub data Limited { action: Action, is_cut_short: Bool = false }
+pub data Limited {
+  action: Action,
+  is_cut_short: Bool = false,
+  is_awaiting_measurement: Bool = false,
+}
 
-pub fn Forecast.limited(self, action: Action, limit: F64?, costs: Costs) -> Limited fails Problem {
+pub fn Forecast.limited(self, action: Action, limit: F64?, past: History, costs: Costs) -> Limited
+    fails Problem {
   furthest = limit else return Limited { action }
   :adjust(wanted) = action else return Limited { action }
+
+  // Two corrections with no measurement between them would be one move that's over the limit.
+  if is_rest_of_cut(furthest, wanted.steps, @step, past.latest_steps()) {
+    return Limited { action: :hold, is_awaiting_measurement: true }
+  }
 
   steps = steps_within(furthest, wanted.steps, @step)
   if steps == wanted.steps { return Limited { action } }

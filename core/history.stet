@@ -89,6 +89,11 @@ pub fn History.of(log: [Event], step: F64, response: [F64]) -> History fails Pro
   history
 }
 
+// The steps of each correction that was made after the last measurement.
+pub fn History.latest_steps(self) -> List<Int> {
+  @corrections.filter(made => made.after == @measurements.size).map(made => made.steps)
+}
+
 // The first `count` corrections of a log, which have shown in full. Their steps are added up as
 // integers, so that rounding errors don't build up over a long log.
 type Settled { count: Size = 0, steps: Int = 0 }

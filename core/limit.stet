@@ -21,6 +21,19 @@ pub fn steps_within(limit: F64, steps: Int, step: F64) -> Int fails Problem {
   if steps < 0 { -most } else { most }
 }
 
+// Whether `steps` are the rest of a correction that was cut short and has just been made. `latest`
+// has the steps of each correction since the last measurement, since it may be logged in parts.
+pub fn is_rest_of_cut(limit: F64, steps: Int, step: F64, latest: [Int]) -> Bool fails Problem {
+  var made = 0
+  for part in reverse latest {
+    made = made.checked_add(part) else fail :overflow
+    whole = made.checked_add(steps) else fail :overflow
+    if made != 0 and steps_within(limit, whole, step) == made { return true }
+  }
+
+  false
+}
+
 fn is_over(limit: F64, steps: Int, step: F64) -> Bool {
   distance = (F64(steps) * step).abs()
   distance > limit and distance - limit >= tie * limit

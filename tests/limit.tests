@@ -139,3 +139,42 @@ test "a limit that isn't a finite number above 0 is refused, even if no correcti
   expect advise(steady(each(200.0, 210.0)), oven, costs, limit: limit) fails :bad_limit
   expect "{Problem.bad_limit}" == "the limit on a correction must be finite and above 0"
 }
+
+fn expect_to_await_measurement(advice: Advice, forecast_error: F64) {
+  expect advice.action == :hold and advice.is_awaiting_measurement
+  expect not advice.is_cut_short and not advice.is_awaiting_repeat
+  expect advice.forecast_error == forecast_error and advice.cost_if_followed == advice.cost_if_left
+}
+
+test "once a correction that was cut short is confirmed, the rest waits for a measurement" {
+  // The rest may be over the limit too, or within it.
+  (level, steps, left) = each((210.0, -4, 6.0), (206.0, -4, 2.0), (190.0, 4, -6.0))
+  response = List.filled(each(0, 2), 0.0)
+  log = steady(level) + [:confirmed(steps)]
+  expect_to_await_measurement(advise(log, oven, costs, response: response, limit: 4.0), left)
+}
+
+test "it waits however that was logged, and whatever corrections came before it" {
+  endings: List<List<Event>> = [
+    [:confirmed(-4), :confirmed(0), :unconfirmed(-4)],
+    [:confirmed(-1), :confirmed(-3)],
+    [:confirmed(-5), :confirmed(1)],
+  ]
+  ending = endings[each(0..3)]
+  expect_to_await_measurement(advise(steady(210.0) + ending, oven, costs, limit: 4.0), 6.0)
+
+  log = steady(210.0) + [:confirmed(7)] + ending
+  expect_to_await_measurement(advise(log, oven, costs, limit: 4.0), 13.0)
+}
+
+test "if the rest is inside the band, it's a plain hold" {
+  expect_as_with_no_limit(steady(205.0) + [:confirmed(-4)], oven, costs, 4.0, 0)
+}
+
+test "a correction that wasn't the advice, or isn't confirmed, is nothing to wait for" {
+  (steps, left) = each((-3, 13.0), (-10, 6.0), (4, 20.0))
+  _ = expect_cut(advise(steady(220.0) + [:confirmed(steps)], oven, costs, limit: 4.0), -4, left)
+  _ = expect_cut(advise(steady(210.0) + [:unconfirmed(-4)], oven, costs, limit: 4.0), -4, 6.0)
+  expect_as_with_no_limit(steady(210.0) + [:confirmed(-7)], oven, costs, 4.0, -3)
+  expect_as_with_no_limit(steady(202.0) + [:confirmed(-4)], oven, costs, 4.0, 2)
+}

@@ -207,3 +207,11 @@ test "a limit that isn't in the way isn't mentioned" {
   log = List.filled(3, Event.measured(each(10.0, 10.1, 10.3)))
   expect "{advise(log, machine, costs, limit: 0.3)}" == "{advise(log, machine, costs)}"
 }
+
+test "advice to wait with the rest of a correction says why" {
+  log = List.filled(3, Event.measured(10.8)) + [:confirmed(-3)]
+  expect "{advise(log, machine, costs, limit: 0.3)}".lines()[..2] == [
+    "Hold, and measure again. The last correction went as far as the limit allows.",
+    "The forecast is +0.5 from the target, and the band is ±0.0667.",
+  ]
+}
