@@ -1,6 +1,7 @@
 // A limit on how far one correction may move the machine.
 
 import deadband { Advice, Correction, Costs, Event, Machine, Problem, advise }
+import ./helpers { Line, response_in_eighths, wandering }
 
 const oven = Machine { target: 200.0, step: 1.0 }
 const costs = Costs { adjustment: 5.0, off_target: 1.0 }
@@ -177,4 +178,88 @@ test "a correction that wasn't the advice, or isn't confirmed, is nothing to wai
   _ = expect_cut(advise(steady(210.0) + [:unconfirmed(-4)], oven, costs, limit: 4.0), -4, 6.0)
   expect_as_with_no_limit(steady(210.0) + [:confirmed(-7)], oven, costs, 4.0, -3)
   expect_as_with_no_limit(steady(202.0) + [:confirmed(-4)], oven, costs, 4.0, 2)
+}
+
+// The rule for a limit, slowly and in whole numbers: take off a step at a time until it fits.
+fn steps_that_fit(steps: Int, step: Int, limit: Int) -> Int {
+  var fitting = steps
+  while (fitting * step).abs() > limit { fitting -= fitting.sign() }
+  fitting
+}
+
+test "a limit in decimals cuts a correction as it would in whole numbers, and changes nothing else" (
+  lines: List<Line>,
+  level: i8,
+  shares: List<u8>,
+  gearing: u8,
+  room: u8,
+) {
+  // The step and the limit are in tenths.
+  step = each(1, -1) * (Int(gearing) % 20 + 1)
+  limit = each(Int(room) + 1, step.abs() * (Int(room) % 9 + 1))
+  machine = Machine { target: 0.0, step: F64(step) / 10.0 }
+  (_, response) = response_in_eighths(shares.first_items(3))
+  log = lines.map(line => line.event()) + steady(F64(level))
+
+  free = advise(log, machine, costs, response: response)
+  advice = advise(log, machine, costs, response: response, limit: F64(limit) / 10.0)
+  wanted = if free.action is :adjust(correction) { correction.steps } else { 0 }
+  steps = steps_that_fit(wanted, step, limit)
+  if steps == wanted {
+    expect advice == free
+    return
+  }
+
+  left = free.forecast_error + F64(steps * step) / 10.0
+  if steps == 0 { expect advice.action == :hold } else { _ = expect_cut(advice, steps, left) }
+  saving = free.forecast_error * free.forecast_error - left * left
+  expect advice.cost_if_followed.is_near(free.cost_if_left - saving, 1e-9 * free.cost_if_left)
+  expect advice == Advice {
+    ..free,
+    action: advice.action,
+    is_cut_short: true,
+    cost_if_followed: advice.cost_if_followed,
+  }
+}
+
+test "any input at all gets a correction within the limit that isn't repeated, or is refused" (
+  events: List<Event>,
+  level: F64,
+  step: F64,
+  limit: F64,
+) {
+  log = steady(level) + events.first_items(each(0, events.size))
+  machine = Machine { ..oven, step: each(1.0, step) }
+  advice = advise(log, machine, costs, limit: limit.abs()) catch _ { return }
+  expect advice.cost_if_followed <= advice.cost_if_left
+  :adjust(correction) = advice.action else return
+  expect correction.amount.abs() / limit.abs() <= 1.0 + 1e-9
+
+  next = advise(log + [:confirmed(correction.steps)], machine, costs, limit: limit.abs()) catch _ {
+    return
+  }
+
+  expect next.action == :hold
+}
+
+test "a machine that takes every correction it's offered never moves too far between measurements" {
+  response = List.filled(each(0, 2), 0.0)
+  var log = List<Event>(), values = wandering(each(0..5), 60, 0.1, 0.5).map(noise => 250.0 + noise)
+  for at in 0..values.size {
+    log.push(:measured(values[at]))
+    if at < 2 { continue }
+
+    var moved = 0.0
+    while advise(log, oven, costs, response: response, limit: 4.0).action is :adjust(correction) {
+      log.push(:confirmed(correction.steps))
+      moved += correction.amount.abs()
+      expect moved <= 4.0
+      for age, edit value in values[at + 1..] {
+        value += (response.get(age) else 1.0) * correction.amount
+      }
+    }
+  }
+
+  // It takes 13 corrections to get there, and it doesn't overshoot.
+  expect values[20..].all(value => value.is_near(oven.target, 3.0))
 }
