@@ -9,7 +9,7 @@ import ./core/advice { Forecast, Limited }
 import ./core/band as bands
 import ./core/doubt
 import ./core/drift as drifts
-import ./core/history { History }
+import ./core/history { History, latest_steps }
 import ./core/limit { check_limit }
 import ./core/problem
 import ./core/response { check_response, is_response, shares_below_one, wait_of }
@@ -158,8 +158,12 @@ pub fn advise(
   past_review = reviews.review(past, strays, machine, costs, response)
   is_awaiting_repeat = forecast.is_outside(half_width) and past_review.in_doubt is not none
   wanted = if is_awaiting_repeat { Action.hold } else { forecast.action(half_width, costs) }
-  Limited { action, is_cut_short, is_awaiting_measurement } =
-    forecast.limited(wanted, limit, past, costs)
+  Limited { action, is_cut_short, is_awaiting_measurement } = match limit {
+    some(furthest) =>
+      forecast.limited(wanted, furthest, latest_steps(past.corrections, past.untouched.size), costs)
+    none => Limited { action: wanted }
+  }
+
   forecast_error = forecast.error_at(past.setting)
   error_if_followed = match action {
     :hold => forecast_error

@@ -1,11 +1,11 @@
 // Rules that compare two calls of the package. This file is only here for its proofs.
 
-import ./core/advice { edge_rises }
+import ./core/advice { Forecast, edge_rises, made_is_not_repeated }
 import ./core/band as bands
 import ./core/history {
   Made, confirmed_steps, corrections_explain_reconstruction, corrections_in, distance_moved,
-  measurements_in, no_wait_shows_all, steps_before, unconfirmed_are_ignored, without_corrections,
-  without_unconfirmed,
+  latest_steps, measurements_in, no_wait_shows_all, steps_before, unconfirmed_are_ignored,
+  without_corrections, without_unconfirmed,
 }
 import ./core/response { counts_mark_showing, share_shown, shares_below_one, wait_of }
 import ./core/review_spec {
@@ -41,13 +41,14 @@ pub fn higher_cost_never_narrows_advice(
   higher: F64,
   horizon: Int?,
   response: [F64],
+  limit: F64?,
 ) -> Bool {
   require costs.adjustment <= higher
 
   claim if succeeds { result }
 
-  cheap = advise(log, machine, costs, horizon, response)
-  dear = advise(log, machine, Costs { ..costs, adjustment: higher }, horizon, response)
+  cheap = advise(log, machine, costs, horizon, response, limit)
+  dear = advise(log, machine, Costs { ..costs, adjustment: higher }, horizon, response, limit)
   proof bands.never_narrows(
     cheap.process.drift,
     machine.step,
@@ -70,17 +71,38 @@ pub fn confirmed_advice_is_not_repeated(
   costs: Costs,
   horizon: Int?,
   response: [F64],
+  limit: F64?,
 ) -> Bool {
   claim if succeeds { result }
 
-  first = advise(log, machine, costs, horizon, response)
+  first = advise(log, machine, costs, horizon, response, limit)
   :adjust(correction) = first.action else return true
-  next = advise(log + [:confirmed(correction.steps)], machine, costs, horizon, response)
+  next = advise(log + [:confirmed(correction.steps)], machine, costs, horizon, response, limit)
 
   // Without this step the search is long, and a harmless edit elsewhere can lose the proof.
   prove identical(next.untouched, first.untouched)
     and confirmed_steps(log + [:confirmed(correction.steps)])
       == confirmed_steps(log) + correction.steps
+  spec longer = log + [:confirmed(correction.steps)]
+  spec earlier = latest_steps(corrections_in(log), first.untouched.size)
+  spec latest = latest_steps(corrections_in(longer), first.untouched.size)
+  prove latest.last() == correction.steps
+  prove next.forecast_error == correction.error_after
+  prove identical(next.band, first.band) and identical(next.process, first.process)
+  spec before = Forecast(first.process, machine, confirmed_steps(log), first.wait)
+  spec after = Forecast(first.process, machine, confirmed_steps(longer), first.wait)
+  prove if limit is none { next.action is :hold }
+  if limit is some(furthest) {
+    prove before.action(first.band, costs) returns wanted
+      and before.limited(wanted, furthest, earlier, costs) returns got
+      and identical(got.action, first.action)
+    prove after.action(first.band, costs) returns wanted
+      and after.limited(wanted, furthest, latest, costs) returns got
+      and identical(got.action, next.action)
+    proof made_is_not_repeated(before, after, first.band, furthest, earlier, latest, costs)
+    prove next.action is :hold
+  }
+
   next.action is :hold and next.forecast_error == correction.error_after
 }
 
@@ -126,11 +148,15 @@ pub proof fn too_late_is_a_plain_hold(
   costs: Costs,
   horizon: Int,
   response: [F64],
+  limit: F64?,
 ) {
   require horizon <= shares_below_one(response)
 
-  claim if advise(log, machine, costs, horizon, response) returns advice {
-    advice.action is :hold and not advice.is_awaiting_repeat
+  claim if advise(log, machine, costs, horizon, response, limit) returns advice {
+    advice.action is :hold
+      and not advice.is_awaiting_repeat
+      and not advice.is_cut_short
+      and not advice.is_awaiting_measurement
   }
 }
 
@@ -162,11 +188,12 @@ pub proof fn unconfirmed_corrections_change_no_advice(
   costs: Costs,
   horizon: Int?,
   response: [F64],
+  limit: F64?,
 ) {
   require identical(without_unconfirmed(log), without_unconfirmed(other))
 
-  claim if advise(log, machine, costs, horizon, response) returns advice {
-    identical(advise(other, machine, costs, horizon, response), advice)
+  claim if advise(log, machine, costs, horizon, response, limit) returns advice {
+    identical(advise(other, machine, costs, horizon, response, limit), advice)
   }
 
   unconfirmed_are_ignored(log, machine.step, response)
@@ -312,16 +339,17 @@ pub proof fn size_of_strays_changes_no_advice(
   costs: Costs,
   horizon: Int?,
   response: [F64],
+  limit: F64?,
 ) {
-  claim if advise(log, machine, costs, horizon, response) returns a
-      and advise(other, machine, costs, horizon, response) returns b {
+  claim if advise(log, machine, costs, horizon, response, limit) returns a
+      and advise(other, machine, costs, horizon, response, limit) returns b {
     if a.strays == b.strays and differ_only_at(a.strays, log, other) {
       identical(Advice { ..a, untouched: b.untouched }, b)
     }
   }
 
-  if advise(log, machine, costs, horizon, response) returns a
-      and advise(other, machine, costs, horizon, response) returns b
+  if advise(log, machine, costs, horizon, response, limit) returns a
+      and advise(other, machine, costs, horizon, response, limit) returns b
       and a.strays == b.strays
       and differ_only_at(a.strays, log, other) {
     same_values_are_kept(log, other, machine.step, response, a.strays)

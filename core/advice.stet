@@ -1,7 +1,6 @@
 // Turns a forecast and a band into advice.
 
 import ./drift { Process }
-import ./history { History }
 import ./limit { is_rest_of_cut, steps_within }
 import ./problem { Problem }
 import ./report
@@ -121,17 +120,17 @@ pub data Limited {
   is_awaiting_measurement: Bool = false,
 }
 
-pub fn Forecast.limited(self, action: Action, limit: F64?, past: History, costs: Costs) -> Limited
+// `latest` has the steps of each correction since the last measurement.
+pub fn Forecast.limited(self, action: Action, limit: F64, latest: [Int], costs: Costs) -> Limited
     fails Problem {
-  furthest = limit else return Limited { action }
   :adjust(wanted) = action else return Limited { action }
 
   // Two corrections with no measurement between them would be one move that's over the limit.
-  if is_rest_of_cut(furthest, wanted.steps, @step, past.latest_steps()) {
+  if is_rest_of_cut(limit, wanted.steps, @step, latest) {
     return Limited { action: :hold, is_awaiting_measurement: true }
   }
 
-  steps = steps_within(furthest, wanted.steps, @step)
+  steps = steps_within(limit, wanted.steps, @step)
   if steps == wanted.steps { return Limited { action } }
   if steps == 0 { return Limited { action: :hold, is_cut_short: true } }
 
@@ -157,6 +156,29 @@ pub fn Forecast.expected_cost(self, error: F64, costs: Costs) -> F64 fails Probl
   if @wait > 0 { cost += F64(@wait) * costs.of_error(@drift) }
   if not cost.is_finite() { fail :overflow }
   cost
+}
+
+// Once a correction is made, either nothing is left of it, or the rest has to wait.
+pub proof fn made_is_not_repeated(
+  before: Forecast,
+  after: Forecast,
+  band: F64,
+  limit: F64,
+  earlier: [Int],
+  latest: [Int],
+  costs: Costs,
+) {
+  require identical(after, Forecast { ..before, setting: after.setting })
+  require latest.last() is some(last) and after.setting == before.setting + last
+
+  claim if before.action(band, costs) returns wanted
+      and before.limited(wanted, limit, earlier, costs) returns first
+      and first.action is :adjust(made)
+      and latest.last() == made.steps
+      and after.action(band, costs) returns rest
+      and after.limited(rest, limit, latest, costs) returns next {
+    next.action is :hold
+  }
 }
 
 // The allowance for rounding never puts the edges of two bands out of order.
