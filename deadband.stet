@@ -10,7 +10,7 @@ import ./core/band as bands
 import ./core/doubt
 import ./core/drift as drifts
 import ./core/history { History, latest_steps }
-import ./core/limit { check_limit }
+import ./core/limit { check_limit, is_within_limit }
 import ./core/problem
 import ./core/response { check_response, is_response, shares_below_one, wait_of }
 import ./core/review as reviews
@@ -71,6 +71,21 @@ pub fn advise(
     if advice.is_in_reach(level - machine.target, machine.step) {
       advice.is_within_half_step(result.action.error_left(result.forecast_error), machine.step)
     }
+  }
+
+  // No correction is larger than the limit, and without one, nothing is cut short or held back.
+  claim if succeeds {
+    match limit {
+      some(furthest) => 0.0 < furthest < F64.infinity()
+        and if result.action is :adjust(correction) { is_within_limit(correction.amount, furthest) }
+      none => not result.is_cut_short and not result.is_awaiting_measurement
+    }
+  }
+
+  // A correction is held back only if another has been confirmed since the last measurement.
+  claim if succeeds and result.is_awaiting_measurement {
+    result.action is :hold
+      and any made in history.corrections_in(log) { made.after == result.untouched.size }
   }
 
   // A second look is only for a measurement in doubt, and nothing is adjusted while there is one.

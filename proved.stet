@@ -1,12 +1,13 @@
 // Rules that compare two calls of the package. This file is only here for its proofs.
 
-import ./core/advice { Forecast, edge_rises, made_is_not_repeated }
+import ./core/advice { Forecast, edge_rises, is_in_reach, made_is_not_repeated }
 import ./core/band as bands
 import ./core/history {
   Made, confirmed_steps, corrections_explain_reconstruction, corrections_in, distance_moved,
   latest_steps, measurements_in, no_wait_shows_all, steps_before, unconfirmed_are_ignored,
   without_corrections, without_unconfirmed,
 }
+import ./core/limit { has_no_room_for_more, is_within_limit }
 import ./core/response { counts_mark_showing, share_shown, shares_below_one, wait_of }
 import ./core/review_spec {
   cost_of, first_showing, has_one_move_for_each_place, is_judged, next_place,
@@ -106,20 +107,74 @@ pub fn confirmed_advice_is_not_repeated(
   next.action is :hold and next.forecast_error == correction.error_after
 }
 
+// A limit changes no forecast, band, stray, doubt or review.
+pub proof fn limit_changes_only_the_action(
+  log: [Event],
+  machine: Machine,
+  costs: Costs,
+  horizon: Int?,
+  response: [F64],
+  limit: F64,
+) {
+  claim if advise(log, machine, costs, horizon, response, limit) returns limited
+      and advise(log, machine, costs, horizon, response) returns free {
+    identical(free, Advice {
+      ..limited,
+      action: free.action,
+      cost_if_followed: free.cost_if_followed,
+      is_cut_short: false,
+      is_awaiting_measurement: false,
+    })
+  }
+}
+
+// A hold stays a hold. Unless it waits for a measurement, a correction within the limit stays as it
+// is, and a larger one is cut short to as many steps as fit, in the same direction.
+pub proof fn limit_cuts_only_what_is_over_it(
+  log: [Event],
+  machine: Machine,
+  costs: Costs,
+  horizon: Int?,
+  response: [F64],
+  limit: F64,
+) {
+  claim if advise(log, machine, costs, horizon, response, limit) returns limited
+      and advise(log, machine, costs, horizon, response) returns free {
+    match free.action {
+      :hold => identical(limited, free)
+      :adjust(_) if limited.is_awaiting_measurement => not limited.is_cut_short
+      :adjust(wanted) if is_within_limit(wanted.amount, limit) => identical(limited, free)
+      :adjust(wanted) => {
+        steps = if limited.action is :adjust(cut) { cut.steps } else { 0 }
+        limited.is_cut_short
+          and (steps == 0 or (steps < 0) == (wanted.steps < 0))
+          and if is_in_reach(limit, machine.step) {
+            has_no_room_for_more(steps.abs(), machine.step, limit)
+          }
+      }
+    }
+  }
+}
+
 // What's on its way is never corrected again: with the same reconstruction, confirmed steps and
 // default horizon, a slow machine gets the same action as a prompt one. Only its payback is later.
+// With a limit, they must also have had the same corrections since their last measurements.
 pub proof fn slow_machine_gets_same_action(
   slow_log: [Event],
   prompt_log: [Event],
   machine: Machine,
   costs: Costs,
   response: [F64],
+  limit: F64?,
 ) {
   require confirmed_steps(slow_log) == confirmed_steps(prompt_log)
 
-  claim if advise(slow_log, machine, costs, none, response) returns slow
-      and advise(prompt_log, machine, costs) returns prompt
-      and identical(slow.untouched, prompt.untouched) {
+  claim if advise(slow_log, machine, costs, none, response, limit) returns slow
+      and advise(prompt_log, machine, costs, limit: limit) returns prompt
+      and identical(slow.untouched, prompt.untouched)
+      and (limit is none
+        or latest_steps(corrections_in(slow_log), slow.untouched.size)
+          == latest_steps(corrections_in(prompt_log), slow.untouched.size)) {
     slow.is_awaiting_repeat == prompt.is_awaiting_repeat and match prompt.action {
       :hold => slow.action is :hold
       :adjust(at_once) => slow.action is :adjust(later) and later.steps == at_once.steps

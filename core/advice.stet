@@ -123,6 +123,8 @@ pub data Limited {
 // `latest` has the steps of each correction since the last measurement.
 pub fn Forecast.limited(self, action: Action, limit: F64, latest: [Int], costs: Costs) -> Limited
     fails Problem {
+  proved require 0.0 < limit < F64.infinity(), @step.is_finite()
+
   :adjust(wanted) = action else return Limited { action }
 
   // Two corrections with no measurement between them would be one move that's over the limit.
@@ -168,6 +170,7 @@ pub proof fn made_is_not_repeated(
   latest: [Int],
   costs: Costs,
 ) {
+  require 0.0 < limit < F64.infinity(), before.step.is_finite()
   require identical(after, Forecast { ..before, setting: after.setting })
   require latest.last() is some(last) and after.setting == before.setting + last
 
