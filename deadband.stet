@@ -88,6 +88,15 @@ pub fn advise(
       and any made in history.corrections_in(log) { made.after == result.untouched.size }
   }
 
+  // With a limit, the action is the forecast's own, as that limit leaves it.
+  claim if succeeds and limit is some(furthest) and not result.is_awaiting_repeat {
+    forecast = Forecast(result.process, machine, history.confirmed_steps(log), result.wait)
+    latest = latest_steps(history.corrections_in(log), result.untouched.size)
+    forecast.action(result.band, costs) returns wanted
+      and forecast.limited(wanted, furthest, latest, costs) returns allowed
+      and identical(allowed.action, result.action)
+  }
+
   // A second look is only for a measurement in doubt, and nothing is adjusted while there is one.
   claim if succeeds and result.is_awaiting_repeat { result.in_doubt is not none }
   claim if succeeds and result.in_doubt is some(at) {
@@ -160,6 +169,7 @@ pub fn advise(
   costs.check()
   check_limit(limit)
   past = History.of(log, machine.step, response)
+  prove is_response(response)  // It's a long search if it's left to the end.
   strays = Strays.find(past.untouched, machine.step)
   believed = strays.leave_out(past.untouched)
   process = Process.fit(believed, machine.step)

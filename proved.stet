@@ -78,30 +78,29 @@ pub fn confirmed_advice_is_not_repeated(
 
   first = advise(log, machine, costs, horizon, response, limit)
   :adjust(correction) = first.action else return true
-  next = advise(log + [:confirmed(correction.steps)], machine, costs, horizon, response, limit)
+  longer = log + [:confirmed(correction.steps)]
+  next = advise(longer, machine, costs, horizon, response, limit)
 
-  // Without this step the search is long, and a harmless edit elsewhere can lose the proof.
+  // Without these steps the search is long, and a harmless edit elsewhere can lose the proof.
   prove identical(next.untouched, first.untouched)
-    and confirmed_steps(log + [:confirmed(correction.steps)])
-      == confirmed_steps(log) + correction.steps
-  spec longer = log + [:confirmed(correction.steps)]
-  spec earlier = latest_steps(corrections_in(log), first.untouched.size)
-  spec latest = latest_steps(corrections_in(longer), first.untouched.size)
-  prove latest.last() == correction.steps
-  prove next.forecast_error == correction.error_after
+    and confirmed_steps(longer) == confirmed_steps(log) + correction.steps
   prove identical(next.band, first.band) and identical(next.process, first.process)
-  spec before = Forecast(first.process, machine, confirmed_steps(log), first.wait)
-  spec after = Forecast(first.process, machine, confirmed_steps(longer), first.wait)
+  prove next.forecast_error == correction.error_after
   prove if limit is none { next.action is :hold }
+
+  // With a limit, the same forecast is asked again, and this correction is now its latest.
   if limit is some(furthest) {
-    prove before.action(first.band, costs) returns wanted
-      and before.limited(wanted, furthest, earlier, costs) returns got
-      and identical(got.action, first.action)
-    prove after.action(first.band, costs) returns wanted
-      and after.limited(wanted, furthest, latest, costs) returns got
-      and identical(got.action, next.action)
-    proof made_is_not_repeated(before, after, first.band, furthest, earlier, latest, costs)
-    prove next.action is :hold
+    spec latest = latest_steps(corrections_in(longer), first.untouched.size)
+    prove latest.last() == correction.steps
+    proof made_is_not_repeated(
+      Forecast(first.process, machine, confirmed_steps(log), first.wait),
+      Forecast(first.process, machine, confirmed_steps(longer), first.wait),
+      first.band,
+      furthest,
+      latest_steps(corrections_in(log), first.untouched.size),
+      latest,
+      costs,
+    )
   }
 
   next.action is :hold and next.forecast_error == correction.error_after
