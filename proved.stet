@@ -174,10 +174,12 @@ pub proof fn slow_machine_gets_same_action(
       and (limit is none
         or latest_steps(corrections_in(slow_log), slow.untouched.size)
           == latest_steps(corrections_in(prompt_log), slow.untouched.size)) {
-    slow.is_awaiting_repeat == prompt.is_awaiting_repeat and match prompt.action {
-      :hold => slow.action is :hold
-      :adjust(at_once) => slow.action is :adjust(later) and later.steps == at_once.steps
-    }
+    slow.is_awaiting_repeat == prompt.is_awaiting_repeat
+      and slow.is_awaiting_measurement == prompt.is_awaiting_measurement
+      and match prompt.action {
+        :hold => slow.action is :hold
+        :adjust(at_once) => slow.action is :adjust(later) and later.steps == at_once.steps
+      }
   }
 }
 
