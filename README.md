@@ -48,7 +48,7 @@ demo/main.stet runs a simulated filler for two shifts, one corrected after every
 
 | Call | What it returns |
 |-|-|
-| `advise(log, machine, costs)` | `:hold` or `:adjust`, with the steps, the forecast error, the band, the amount that's `on_its_way`, and the expected cost, with and without acting, of the next measurement (or the first after a slow machine's `wait`). It includes the next three results too, the `strays` that it left out, and any measurement that's `in_doubt`. |
+| `advise(log, machine, costs)` | `:hold` or `:adjust`, with the steps, the forecast error, the band, the amount that's `on_its_way`, and the expected cost, with and without acting, of the next measurement (or the first after a slow machine's `wait`). It includes the next three results too, the `strays` that it left out, and any measurement that's `in_doubt`. It says whether a `limit` cut the correction short. |
 | `reconstruct(log, step)` | What each measurement would have been without any corrections. |
 | `separate(untouched, step)` | The size of the drift and of the noise, and the level under each measurement. It leaves nothing out. The step is optional, and keeps a reconstruction's rounding from being taken for drift. |
 | `review(log, machine, costs)` | Past corrections against doing nothing, `overall` and for each of the `moves`. Each comparison's `verdict()` is `:paid_off`, `:not_worth_it`, `:made_worse` or `:nothing_to_judge`. It gives `strays` and `in_doubt` too. |
@@ -59,7 +59,7 @@ Bad input fails with a `Problem` that says what's wrong, such as a number that i
 ## A slow machine
 An oven warms slowly, and a gauge down the line sees a correction several parts late. Describe that with a **response**: the share of a correction that shows in the first measurement after it, in the second, and so on. After the list ends, all of it shows. So `[0.0, 0.0]` is two measurements late, and `[0.5, 0.75]` is gradual. The **wait** is the number of shares below 1.
 
-`advise`, `review`, `reconstruct` and `band` each take a `response` as their last argument, so pass the same one to each. Without it there's no wait. Each share must be from 0 to 1, and no less than the one before, or the call fails with `:bad_response`.
+`advise`, `review`, `reconstruct` and `band` each take an optional `response`, so pass the same one to each. Without it there's no wait. Each share must be from 0 to 1, and no less than the one before, or the call fails with `:bad_response`.
 
 ```stet
 import local/deadband { Costs, Event, Machine, advise }
@@ -99,6 +99,40 @@ Being off target cost 208 and adjusting cost 5, against 256 for doing nothing.
 - **A horizon that you give loses the wait.** If nothing is left, the band is infinite, it's a plain hold, and the words say that a correction would come too late. The default horizon loses nothing.
 - **A review** counts a correction, and pays for it, once any of it has shown. A move is placed where you made it, and judged from the first measurement that shows any of it until the next move begins to show. Without the move, each of those lacks just the part of it that had shown.
 
+## A limit
+A machine can only take so much at once. Pass `advise` a `limit`: the furthest that one correction may move the measurement, up or down, in the measurement's units. By default there's none. One that isn't a finite number above 0 fails with `:bad_limit`.
+
+```stet
+import local/deadband { Costs, Event, Machine, advise }
+
+fn main() {
+  oven = Machine { target: 200.0, step: 1.0 }
+  costs = Costs { adjustment: 5.0, off_target: 1.0 }
+  log: List<Event> = [:measured(210.0), :measured(210.0), :measured(210.0)]
+
+  // Turning the oven by more than 4 degrees in one go would crack its load.
+  advice = advise(log, oven, costs, limit: 4.0)
+  Console.print("{advice}")
+  if advice.is_cut_short { Console.print("Measure again once it's done, and ask for the rest.") }
+}
+```
+```text
+Adjust 4 steps down, which moves the measurement by -4.
+The correction was cut short by the limit, which leaves a forecast error of +6.
+The next measurement is then expected to cost 36, against 100 if nothing is done.
+Measurements until it has paid for itself: 0.0781.
+The forecast is +10 from the target, and the band is ±1.33.
+Drift is 0 a measurement, and noise is 0. There's no clear evidence of drift.
+There are no past corrections to judge yet.
+Measure again once it's done, and ask for the rest.
+```
+
+- **A larger correction is cut short** to as many whole steps as fit, and `is_cut_short` is set. One that's over the limit by less than one part in a billion is on it. The error that's left, the expected cost and the payback are those of the shorter correction, which is advised even if it won't pay back within the horizon.
+- **The rest waits for a measurement.** If you confirm a correction that was cut short and ask again at once, the advice is to hold. `is_awaiting_measurement` is set if there's more to correct, and the words say to measure again.
+- **A limit of less than one step allows no correction.** Where one is called for, the advice is to hold, `is_cut_short` is set, and the words say why.
+- **On a slow machine,** the limit is on each correction's full amount. The next may be advised after one measurement, while the first is still on its way, so two can show together.
+- **It changes nothing else:** not the forecast, the band, strays, doubt or reviews. A correction that you confirmed counts in full, however large it was.
+
 ## What to know
 - **A correction has to pay for itself within a horizon.** By default that's as many measurements as the log has, less its strays. If the run ends after 20 more, pass `horizon: 20` to `advise`.
 - **Measurements should be evenly spaced,** and unless you give a response, a correction should take its full effect before the next one. Estimates from fewer than about 30 are rough.
@@ -124,11 +158,11 @@ Being off target cost 208 and adjusting cost 5, against 256 for doing nothing.
 - **One move's verdict may be luck,** since it rests on the measurements until the next move shows, and there may be just one. The overall verdict says more.
 
 ## What's proved
-These hold for every call that returns an answer, with any response. The sums and products in them are those of floats.
+These hold for every call that returns an answer, with any response and any limit. The sums and products in them are those of floats.
 
 **The action**
 - No adjustment is advised while the forecast error is inside the band, or on its edge.
-- An error outside the band, by more than two parts in a billion, is corrected: following the advice leaves at most half a step of it, and a millionth of a step for rounding. The one exception is a measurement in doubt. This is proved for steps from 1e-30 to 1e30 in size, while the untouched level is within a billion steps of the target. How wide the band is, is only tested.
+- An error outside the band, by more than two parts in a billion, is corrected: following the advice leaves at most half a step of it, and a millionth of a step for rounding. The exceptions are a measurement in doubt, and a correction that a limit cuts short or holds until the next measurement. This is proved for steps from 1e-30 to 1e30 in size, while the untouched level is within a billion steps of the target. How wide the band is, is only tested.
 - No adjustment is advised while a measurement is given as in doubt, and a second look is asked for only then.
 - If the last change is more than 2.001 times any before it, corrections and strays aside, and more than a thousandth of a step, the advice is always to hold (for the same steps, and changes up to 1e50).
 - An amount is a whole number of steps, other than 0, times the machine's step.
@@ -136,12 +170,19 @@ These hold for every call that returns an answer, with any response. The sums an
 - The two expected costs are those of the forecast error as it is and as the advice leaves it, each with the cost of the forecast's uncertainty added, and the wait times the cost of one drift.
 - With all else the same, a higher adjustment cost never narrows the band, even by a rounding error, and never turns a hold into an adjustment.
 
+**Limits**
+- No advised correction is over the limit by as much as one part in a billion. A limit that isn't a finite number above 0 never gets advice.
+- With no limit, nothing is cut short or held until the next measurement.
+- A limit changes only the action, the cost of following it, `is_cut_short` and `is_awaiting_measurement`. If the advice without it is to hold, it changes nothing.
+- A correction is held until the next measurement only if another has been confirmed since the last. That it's only after one that was cut short is only tested.
+- Unless it's held so, a correction within the limit gets just the advice that it would with none. A larger one is given as cut short, and never goes the other way. One step more would be further than the limit (for the same steps as above, and a limit of up to a billion of them).
+
 **Corrections**
 - The reconstruction is each measurement less the part of each confirmed correction that had shown in it, and nothing else. With no wait, that's all of each one before it. `reconstruct` refuses a log only for a step of 0, a bad response, a number that isn't finite, or an overflow.
 - Unconfirmed corrections change no part of the advice or of a review, and never decide whether there is one.
 
 **Slow machines**
-- With the same reconstruction, total of confirmed steps and default horizon, a slow machine and a prompt one are both told to hold, both to measure again, or both to move the same steps.
+- With the same reconstruction, total of confirmed steps and default horizon, a slow machine and a prompt one are both told to hold, both to measure again, or both to move the same steps. With a limit, they must have had the same corrections since their last measurements too.
 - A move is judged only on measurements in which some of it had shown, by the response. One that has shown in none has nothing to judge.
 - With a horizon that you give, the band is a prompt machine's for what the wait leaves of it. It's infinite just when nothing is left, and the advice is then a plain hold.
 - A bad response never gets advice, a review, a reconstruction or a band.
@@ -175,6 +216,8 @@ These hold for every call that returns an answer, with any response. The sums an
 - That simulated machines run on the advice cost within 10% of ones whose true drift is known, and less than ones corrected every time.
 - The amount that's on its way, against a slow version in whole numbers, and that shares of 1 change no answer and no words.
 - That simulated slow machines run on the advice cost within 10% of a prompt one plus their drift during the wait, and under half of what they cost if their response isn't given.
-- The wording of reports, including that they mention the strays, the wait and what's on its way.
+- That an ordinary log gets advice with a limit, and that rounding takes no step from it, against a slow version in whole numbers.
+- That simulated machines that take every correction they're offered move no further than the limit between two measurements, and still reach the target.
+- The wording of reports, including that they mention the strays, the wait, what's on its way and a correction that's cut short.
 
 Two assumptions about a float's digits, in formatting a report, are checked at run time.
