@@ -158,51 +158,61 @@ Measure again once it's done, and ask for the rest.
 - **One move's verdict may be luck,** since it rests on the measurements until the next move shows, and there may be just one. The overall verdict says more.
 
 ## What's proved
-These hold for every call that returns an answer, with any response and any limit. The sums and products in them are those of floats.
+These hold for every call that returns an answer, with any response and any limit. They share some gaps:
+- **Your log, step and response are taken on your word.** "Untouched" means the reconstruction. If your step has the wrong sign, corrections that drive the machine away can be reported as paying off.
+- **That the forecast is good and the band is the right width is only tested.** So is that ordinary input gets an answer.
+- **Sums and products are those of floats.** A rule marked † is proved only for ordinary sizes: a step from 1e-30 to 1e30, an untouched error and a limit of up to a billion steps, and other numbers up to 1e50.
+
+Below, a measurement **counts** unless it's listed as a stray.
 
 **The action**
 - No adjustment is advised while the forecast error is inside the band, or on its edge.
-- An error outside the band, by more than two parts in a billion, is corrected: following the advice leaves at most half a step of it, and a millionth of a step for rounding. The exceptions are a measurement in doubt, and a correction that a limit cuts short or holds until the next measurement. This is proved for steps from 1e-30 to 1e30 in size, while the untouched level is within a billion steps of the target. How wide the band is, is only tested.
-- No adjustment is advised while a measurement is given as in doubt, and a second look is asked for only then.
-- If the last change is more than 2.001 times any before it, corrections and strays aside, and more than a thousandth of a step, the advice is always to hold (for the same steps, and changes up to 1e50).
-- An amount is a whole number of steps, other than 0, times the machine's step.
+- An error that's outside the band by more than two parts in a billion is corrected to the nearest step, give or take a millionth of a step.† The exceptions are a measurement in doubt, and a correction that a limit cuts short or holds until the next measurement.
+- An amount is a whole number of the machine's steps, and never 0.
 - An advised correction brings the forecast closer to the target. If you confirm it and ask again, the forecast error is the one that was promised, and the advice is to hold.
-- The two expected costs are those of the forecast error as it is and as the advice leaves it, each with the cost of the forecast's uncertainty added, and the wait times the cost of one drift.
-- With all else the same, a higher adjustment cost never narrows the band, even by a rounding error, and never turns a hold into an adjustment.
+- The two expected costs are those of the forecast error as it is, and as the advice leaves it. Each adds the cost of the forecast's uncertainty, and of drifting during the wait.
+- With all else the same, a higher adjustment cost never narrows the band, and never turns a hold into an adjustment.
 
 **Limits**
-- No advised correction is over the limit by as much as one part in a billion. A limit that isn't a finite number above 0 never gets advice.
-- With no limit, nothing is cut short or held until the next measurement.
+- No advised correction is over the limit by as much as one part in a billion. That's for each correction, and not for their total: if you confirm a different amount than was advised, you may be advised another before the next measurement.
+- A correction within the limit is advised just as with no limit. A larger one is marked as cut short, keeps its direction, and has as many steps as fit.† Either may be held until the next measurement instead.
+- A correction is held like that only if you've confirmed another since the last measurement. That the other was one that was cut short is only tested.
 - A limit changes only the action, the cost of following it, `is_cut_short` and `is_awaiting_measurement`. If the advice without it is to hold, it changes nothing.
-- A correction is held until the next measurement only if another has been confirmed since the last. That it's only after one that was cut short is only tested.
-- Unless it's held so, a correction within the limit gets just the advice that it would with none. A larger one is given as cut short, and never goes the other way. One step more would be further than the limit (for the same steps as above, and a limit of up to a billion of them).
+- With no limit, nothing is cut short or held until the next measurement.
+- A limit that isn't a finite number above 0 never gets advice.
 
 **Corrections**
-- The reconstruction is each measurement less the part of each confirmed correction that had shown in it, and nothing else. With no wait, that's all of each one before it. `reconstruct` refuses a log only for a step of 0, a bad response, a number that isn't finite, or an overflow.
+- The reconstruction is each measurement less the part of each confirmed correction that had shown in it. With no wait, that's all of each one before it.
+- `reconstruct` refuses a log only for a step of 0, a bad response, a number that isn't finite, or an overflow.
 - Unconfirmed corrections change no part of the advice or of a review, and never decide whether there is one.
 
 **Slow machines**
-- With the same reconstruction, total of confirmed steps and default horizon, a slow machine and a prompt one are both told to hold, both to measure again, or both to move the same steps. With a limit, they must have had the same corrections since their last measurements too.
-- A move is judged only on measurements in which some of it had shown, by the response. One that has shown in none has nothing to judge.
-- With a horizon that you give, the band is a prompt machine's for what the wait leaves of it. It's infinite just when nothing is left, and the advice is then a plain hold.
+- You're never told to correct again for what's on its way: with the default horizon, a slow machine gets the same action as a prompt one with the same reconstruction and total of confirmed steps. With a limit, they must also have had the same corrections since their last measurements.
+- A move is judged only on measurements in which some of it had shown. One that has shown in none has nothing to judge.
+- If you give a horizon, the band is a prompt machine's for that horizon less the wait. It's infinite just when nothing is left, and the advice is then a plain hold.
 - A bad response never gets advice, a review, a reconstruction or a band.
 
 **Reviews**
 - Advice includes the same review that `review` gives, with the same strays and the same measurement in doubt.
-- The overall comparison's costs are those of every measurement in the log that isn't listed as a stray, as it was and untouched, and of every confirmed correction that had begun to show by the last measurement.
-- Each confirmed correction, other than of 0 steps, is in just one move. A move's costs are those of its corrections, and of every unlisted measurement from when it begins to show until the next move does, with the move and without the part of it that had shown.
-- A verdict is `:paid_off` only if those costs are lower with the corrections than without, and `:made_worse` only if being off target cost more with them. It's `:not_worth_it` only if any harm, and any net saving, is within two parts in a billion (give or take 1e-50, for costs up to 1e50).
-- If the corrections brought no unlisted measurement closer to the target, the overall verdict is never `:paid_off`, whatever the costs.
+- The overall comparison has the cost of every measurement that counts, as it was and untouched. It charges for every confirmed correction that had begun to show by the last measurement.
+- Each confirmed correction, other than of 0 steps, is in just one move, which is charged for it.
+- A move is compared on every measurement that counts, from when it begins to show until the next move does. Each is costed as it was, and without the part of the move that had shown.
+- A verdict is `:paid_off` only if the corrections saved more than they cost, and `:made_worse` only if being off target cost more with them.
+- It's `:not_worth_it` only if there was no harm and no net saving, give or take two parts in a billion and 1e-50.†
+- If no measurement that counts is closer to the target than it would have been untouched, the overall verdict is never `:paid_off`, whatever the costs.
 
 **Doubt**
-- A measurement that advice or a review gives as in doubt isn't listed as a stray, and meets the rule above.
-- They always give one if, of three or more that count, the last is such a clear jump, or if one of three or four is more than 10.001 spreads from the others (for the same steps, and measurements up to 1e50). That no second measurement can meet the rule is only tested.
-- If a review gives one and has an overall verdict, its words include the warning for that measurement, and the words of advice end with those of its review. What the warning says, and that it's there just once, are only tested.
+- No adjustment is advised while a measurement is given as in doubt, and a second look is asked for only then.
+- A measurement that's given as in doubt isn't a stray, and meets the rule in "What to know".
+- A clear doubt is never missed.† If three or more measurements count, one is given as in doubt in each case below. That no second one can meet the rule is only tested.
+  - In the reconstruction, their last change is more than 2.001 times any before it, and more than a thousandth of a step.
+  - Just three or four count, and one is more than 10.001 spreads from the others.
+- If a review has a measurement in doubt and an overall verdict, its words include the warning, and so do those of the advice. What the warning says, and that it's there just once, are only tested.
 
 **Strays**
-- The forecast, drift and noise are what `separate` gives for all the unlisted measurements of the reconstruction and the machine's step, and the band is what `band` gives for that drift (with the response, if you gave a horizon). What those two compute is only tested. Advice has a level for every measurement.
-- A listed stray is more than ten steps above both its neighbors or below both (the next two, for the first). It's never the last measurement, nor in a log of fewer than five. The rest of the rule for finding strays is only tested.
-- If two logs have the same corrections and the same strays, and differ only in how far out those lie, they get the same review, down to each move's verdict, and the same advice in all but its reconstruction. That a stray's size doesn't change which measurements are strays is only tested, and is false in one corner: a wild first and third measurement, as above.
+- The forecast, drift, noise and band rest on every measurement that counts, and on no other. They come from `separate` on that part of the reconstruction, and from `band` on its drift. Advice still has a level for every measurement.
+- In the reconstruction, a stray is more than ten steps above both its neighbors or below both (the next two, for the first). It's never the last measurement, nor in a log of fewer than five. The rest of the rule for finding strays is only tested.
+- How far out a stray lies changes nothing but the reconstruction, so long as the same measurements are strays. That they stay the same is only tested, and is false in one corner: a wild first and third measurement, as in "What to know".
 
 ## What's only tested
 - That ordinary input gets advice and a review, even with a wild last reading, and which `Problem` bad input gets.
