@@ -1,5 +1,43 @@
 # Reviews
 
+## 2027-01-09: a second look, at long logs and at processes that don't fit the model
+Two bugs. The first sends a machine that's on target off it, and the second is only in the words. Nothing panicked.
+
+The **oven** and the **lathe** are as in the review below, whose bug and gaps are all still open. A **steady run** is the oven reading 199, 201, 199, 201 and so on.
+
+### What I tried
+- The package added to another project with `stet add`. README.md's three examples print just what it shows.
+- Lasting jumps of 5 to 50 times the noise, after 20 to 10,000 steady readings, left alone or corrected by hand.
+- Simulated machines run on the advice, with pure noise, an old jump, cycles, a runaway, and a true step of 0.3 to 10 times the one given.
+- 60,000 random logs against a model in exact fractions, for each move's measurements, costs and verdict, and which is called the worst. I also checked the figures in their words, and that payback is within a given horizon when there's no limit. The only differences were at the tie in bug 2.
+- Long gradual responses, a coarse gauge, a mistyped correction, a change of target, and corrections before the first measurement.
+- A million measurements in 11 shapes. The slowest took 4 s, with a correction after each one and a wait of 5,000.
+
+### Bugs
+1. **After a long steady run, a right correction of a real jump is ordered undone, with no warning.**
+   - Input: a steady run of 1,000 readings, then 220, 220, a confirmed 20 down, 200.
+   - Right answer: hold, or at most measure again. The jump lasted, the operator took out just that much, and the next reading is on target. The reconstruction ends 220, 220, 220, and README.md says that "a jump that lasts is believed". After a steady run of 20, it's a hold. README.md allows that a jump "may be corrected in several stages", but not that the machine is sent back the way it came.
+   - What it did: "Adjust 9 steps up", with a forecast of -9.39, and the next measurement "expected to cost 2.2, against 90.3 if nothing is done". It would really cost about 81, against about 1. There's no stray and no doubt, and the same words say "Past corrections paid off". Asked before the 200, it's 20 steps up, which undoes all of it. After two, three and four readings of 200, it's still 5, 3 and 2 up.
+   - It also happens with random noise of 1. With a jump of 10, the order was to go back up in 23 of 200 runs after 100 steady readings, in 168 after 300, and in all 200 after 1,000 (a median of 8 steps).
+2. **Rounding decides which of two equally harmful moves is called the worst.** Minor, and the same kind as the bug in the review below.
+   - Input: a step of 0.1, the lathe's costs and a target of 1. The log is 1, 1, 1, a confirmed 1 down, 0.9, a confirmed 1 up, 1, a confirmed 1 up, 1.1. The other input is the same with 9 added to the target and to each reading.
+   - Right answer: the same move for both, since README.md says that rounding doesn't decide a tie. Where nothing rounds (a step of 1), it's the first.
+   - What it did: "The worst was 1 step up, after 5 measurements" for a target of 1, and "1 step down, after 3 measurements" for 10.
+
+### For the owner to decide
+These follow the tickets or the documents, but could hurt a user. The worst is first.
+
+1. **One old jump makes the advice chase noise, which is what the package is meant to stop.** The oven has a noise of 3 and no drift. It jumps by 50 after 10 readings, and that's corrected. Over the next 300 it's adjusted 126 times, and costs 5,100, against 2,770 if left alone and 2,930 with a new log (means of 20 runs). The review says "paid off" in every run, on the strength of the first correction. README.md suggests a new log after a tool change, but only because of misreadings. Should a single jump count as drift?
+2. **A runaway is never corrected.** While each change is more than twice the last, every reading is in doubt. The oven's log 201, 202, 205, 212, 230, 270, 360, 560 gets "Hold, and measure again" six times running, and is told each time to check the reading. Should a second jump in the same direction confirm the first?
+3. **A second look that clears the machine can release an order.** The oven's 200, 200, 200, 209 is told to measure again. After a 200 it gets 2 steps down, and after three more it still gets 1. With 211 for the 209 it's a hold. README.md says that small misreadings are believed, but here the package had itself doubted this one.
+4. **The last traces of a gradual response make a correction "come too late".** The oven reads 250, 250, 250. With a response of 0.9, 0.99, 0.999 and a horizon of 3, it's a hold that costs 7,500, where correcting would cost 30. With shares computed as 1 - exp(-k/2) for k from 1 to 100, 95% shows by the sixth measurement, yet the wait is 74, so a horizon of 50 is too late as well. Should a correction be credited with the part that shows in time?
+5. **The advice carries on while its own review says that it's doing harm.**
+   - If a step really moves the oven ten times as far as was given, following the advice from 203 takes it to 173, 443 and -1,987, and on without end.
+   - A slow oven with a cycle of ±5 every 24 measurements and a response of eight 0s costs 13,300 over 300 measurements, against 3,830 untouched.
+   - Both say "made things worse", but only below the next order. Should that verdict bring a warning beside the order, or a hold?
+6. **A fault that keeps coming back is left out of the costs.** If every fifth reading of the oven is really 230 and the rest are 200, all 20 in a log of 101 are strays. The words count them, but give the noise as 0 and the next measurement's expected cost as 0, where it averages 180. A coarse gauge's flicker does the same, as README.md says. Should there be a warning when strays are common?
+7. **A mistyped correction is believed, and credited.** The lathe's 10.1, 10.1, 10.1, a confirmed 100 down (for 10), 10, 10, 10 "paid off" at 48 and 5 spent, against 4,850, where the true figure is 96. And when a correction doesn't show at all, as in the oven's 210, 210, 210, a confirmed 10 down, 210, the words say "The last measurement jumped", though it hasn't moved. Should they ask for the correction to be checked too?
+
 ## 2027-01-09: the whole package, after limits
 One small bug, which costs a user nothing in accuracy. No advice was over its limit, and nothing panicked.
 
