@@ -58,6 +58,41 @@ pub fn doubts_in(values: [Int]) -> List<Size> {
   })
 }
 
+// The rule for lasting jumps, slowly and in whole numbers. It returns the position of the first
+// measurement after each.
+pub fn jumps_in(values: [Int], step: Int = 1) -> List<Size> {
+  changes = values.size - 1
+  var total = 0, found = List<Size>()
+  for at in 1..values.size { total += (values[at] - values[at - 1]).abs() }
+  total = max(total, changes * step)
+
+  for at in 2..values.size - 1 {
+    gaps = values[at..at + 2].flat_map(after => values[at - 2..at].map(before => after - before))
+    is_up = gaps.all(gap => gap * changes > 5 * total)
+    is_down = gaps.all(gap => -gap * changes > 5 * total)
+    if is_up or is_down { found.push(at) }
+  }
+
+  found
+}
+
+// So many readings in a row, after the process has shifted. Some shifts are lasting jumps.
+pub data Run { shift: i8, readings: Readings }
+pub type Readings = Int where 1 <= it <= 12
+
+// Three readings near 0 and then the runs, in whole numbers, with noise of up to 0, 1 or 2.
+pub fn shifting(runs: [Run], seed: u8) -> List<Int> {
+  var rng = random.new(seed), level = 0, values = List.filled(3, 0)
+  for run in runs {
+    level += run.shift
+    values.grow_by(run.readings, level)
+  }
+
+  noise = Int(seed) % 3
+  for edit value in values { value += rng.below(2 * noise + 1) - noise }
+  values
+}
+
 // A line of a log in whole numbers, for a machine whose target is 0 and whose step is 1.
 pub type Line = measured(i8) | confirmed(i8) | unconfirmed(i8)
 

@@ -1,7 +1,7 @@
 // A real jump, such as a tool change, which more than one measurement has shown.
 
 import deadband { Advice, Costs, Event, Machine, advise }
-import ./helpers { wandering }
+import ./helpers { Run, is_within, jumps_in, shifting, strays_in, wandering }
 
 const oven = Machine { target: 200.0, step: 1.0 }
 const costs = Costs { adjustment: 5.0, off_target: 1.0 }
@@ -74,4 +74,55 @@ fn cost_after(jump: F64) -> F64 {
 test "an oven that once jumped then costs within 10% of one that never did" {
   set_time_limit(120s)
   expect cost_after(50.0) < 1.1 * cost_after(0.0)
+}
+
+fn log_of_whole(values: [Int]) -> List<Event> { log_of(values.map(value => F64(value))) }
+
+fn without_strays(values: [Int]) -> List<Int> {
+  var kept = copy values
+  for at in strays_in(values).reversed() { _ = kept.remove(at) }
+  kept
+}
+
+test "however long the run before a lasting jump, the forecast is among the readings since" (
+  runs: List<Run>,
+  seed: u8,
+  steady: u8,
+) {
+  values = zigzag(4 * Int(steady), 1.0).map(value => if value < oven.target { -1 } else { 1 })
+    + shifting(runs, seed)
+  kept = without_strays(values)
+  since = kept[(jumps_in(kept).last() else return)..].sorted()
+
+  // The operator puts the machine right by the last reading.
+  last = kept[kept.size - 1]
+  advice =
+    advise(log_of_whole(values) + [:confirmed(-last)], Machine { ..oven, target: 0.0 }, costs)
+  expect F64(since[0] - last) - 1e-9 <= advice.forecast_error
+  expect advice.forecast_error <= F64(since[since.size - 1] - last) + 1e-9
+}
+
+test "how large a lasting jump is changes neither the drift nor the noise" (
+  runs: List<Run>,
+  seed: u8,
+  place: u8,
+) {
+  values = shifting(runs, seed)
+  jumps = jumps_in(without_strays(values))
+  if jumps.is_empty() { return }
+
+  // The jump is placed among the readings that count.
+  var start = Int(jumps[Int(place) % jumps.size]), other = copy values
+  for stray in strays_in(values) {
+    if stray <= start { start += 1 }
+  }
+
+  extra = each(-300, -1, 7, 1_000_000_000_000)
+  for edit value in other[start..] { value += extra }
+  if strays_in(other) != strays_in(values) or jumps_in(without_strays(other)) != jumps { return }
+
+  process = advise(log_of_whole(values), oven, costs).process
+  changed = advise(log_of_whole(other), oven, costs).process
+  expect is_within(changed.drift, process.drift, 1e-9)
+  expect is_within(changed.noise, process.noise, 1e-9)
 }

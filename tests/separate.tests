@@ -1,5 +1,5 @@
 import deadband { Event, reconstruct, separate }
-import ./helpers { is_within, wandering }
+import ./helpers { Run, is_within, jumps_in, shifting, wandering }
 
 test "the drift and the noise that made a long series are found" {
   (drift, noise) = each((0.05, 1.0), (0.3, 1.0), (2.0, 3.0), (1.0, 0.5))
@@ -168,14 +168,55 @@ test "the gain is the share of a surprise that lasts, given the drift and the no
   expect is_within(process.gain, ratio * ((ratio * ratio + 4.0).sqrt() - ratio) / 2.0, 1e-9)
 }
 
+// Each measurement, less the noise that's expected in it.
+fn levels_of(values: [F64], drift: F64, noise: F64) -> List<F64> {
+  changes = changes_of(values)
+  (weights, _) = solve(covariance(changes.size, drift, noise), changes)
+  List.filled_by(values.size, i => {
+    values[i] - noise * noise * ((weights.get(i - 1) else 0.0) - (weights.get(i) else 0.0))
+  })
+}
+
+fn expect_levels(actual: [F64], expected: [F64]) {
+  expect actual.size == expected.size
+  for i, level in actual { expect level.is_near(expected[i], 1e-9) }
+}
+
 test "each level is its measurement, less the noise that's expected in it" {
   values = wandering(each(0..10), 25, 0.5, 1.0)
   process = separate(values)
-  changes = changes_of(values)
-  (weights, _) = solve(covariance(changes.size, process.drift, process.noise), changes)
-  for i, value in values {
-    noise =
-      process.noise * process.noise * ((weights.get(i - 1) else 0.0) - (weights.get(i) else 0.0))
-    expect process.levels[i].is_near(value - noise, 1e-9)
+  expect_levels(process.levels, levels_of(values, process.drift, process.noise))
+}
+
+test "one drift and noise explain the stretches between lasting jumps, each with its own levels" (
+  runs: List<Run>,
+  seed: u8,
+) {
+  whole = shifting(runs.first_items(4), seed)
+  values = whole.map(count => F64(count))
+  step = each(0, 1, 4)
+  process = if step == 0 { separate(values) } else { separate(values, F64(step)) }
+
+  ends = [0].list() + jumps_in(whole, step).map(at => Int(at)) + [values.size]
+  stretches = List.filled_by(ends.size - 1, i => copy values[ends[i]..ends[i + 1]])
+  if stretches.all(stretch => stretch.min() == stretch.max()) {
+    expect process.drift == 0.0 and process.noise == 0.0 and process.levels == values
+    return
+  }
+
+  (drift, noise) = (process.drift, process.noise)
+  expect_levels(process.levels, stretches.flat_map(stretch => levels_of(stretch, drift, noise)))
+
+  found = stretches.sum(stretch => log_likelihood(stretch, drift, noise))
+  for (other_drift, other_noise) in [
+    (0.99 * drift, noise),
+    (1.01 * drift + 0.01 * noise, noise),
+    (0.0, drift + noise),
+    (drift, 0.99 * noise),
+    (drift, 1.01 * noise + 0.01 * drift),
+    (drift + noise, 0.0),
+  ] {
+    expect stretches.sum(stretch => log_likelihood(stretch, other_drift, other_noise))
+      <= found + 1e-6
   }
 }
