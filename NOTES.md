@@ -19,9 +19,10 @@
 12. No verdict that rests on a measurement in doubt reaches me without a warning.
 13. I'm never told to correct again for what's on its way: with the same reconstruction, confirmed steps and default horizon, a slow machine is told to hold or to move the same steps as a prompt one. With a limit, that takes the same corrections since the last measurement too, because of rule 5.
 14. No move is credited or blamed for a measurement in which none of it had shown.
-15. A machine with no wait gets the answers and words that it got before there were responses, as fast.
+15. A machine with no wait gets the answers and words that it got before there were responses, as fast, unless its log has a lasting jump.
 16. I'm never advised to make a correction that's larger than my limit. One that's over it by less than one part in a billion is on it.
-17. With no limit, I get the answers and words that I got before there were limits, as fast.
+17. With no limit, I get the answers and words that I got before there were limits, as fast, unless my log has a lasting jump.
+18. How large a lasting jump is never changes the drift or the noise, beyond rounding, so long as the jumps and strays are in the same places.
 
 ## Other rules
 - The forecast error is how far from the target the process is forecast to be once every confirmed correction has shown in full, if the machine is left as it is.
@@ -35,7 +36,9 @@
 - A measurement that's over the limit for a stray by less than one part in a billion is on the limit, and isn't a stray.
 - A last change that's over the limit for a lone jump by less than a billionth of that limit, or of a step, is on the limit, and isn't a jump.
 - A measurement in a short log that's over ten spreads from the others by less than one part in a billion is on the limit, and isn't in doubt.
-- A reconstruction that stays within a billionth of a step of its first measurement is level, with no drift and no noise.
+- A gap that's over five average changes by less than one part in a billion is on the limit, and isn't a lasting jump.
+- Two lasting jumps may come in a row. The measurement between them is its own level, and says nothing of drift or noise.
+- A reconstruction has no drift and no noise if each stretch between lasting jumps stays within a billionth of a step of its first measurement.
 - A measurement in doubt that's so wild that its cost doesn't fit in a float, such as 1e300, is refused as an overflow, since it still counts. Once there's another after it, and five in all, it can be a stray.
 - While a measurement is in doubt, words that give a verdict warn that it may change, even if the doubt is too small to change it. Words with no verdict have no warning.
 - A stray's level is that of the last measurement kept before it, or else of the first one kept.

@@ -50,7 +50,7 @@ demo/main.stet runs a simulated filler for two shifts, one corrected after every
 |-|-|
 | `advise(log, machine, costs)` | `:hold` or `:adjust`, with the steps, the forecast error, the band, the amount that's `on_its_way`, and the expected cost, with and without acting, of the next measurement (or the first after a slow machine's `wait`). It includes the next three results too, the `strays` that it left out, and any measurement that's `in_doubt`. It says whether a `limit` cut the correction short. |
 | `reconstruct(log, step)` | What each measurement would have been without any corrections. |
-| `separate(untouched, step)` | The size of the drift and of the noise, and the level under each measurement. It leaves nothing out. The step is optional, and keeps a reconstruction's rounding from being taken for drift. |
+| `separate(untouched, step)` | The size of the drift and of the noise, and the level under each measurement. It leaves nothing out, and starts the level afresh at each lasting jump. The step is optional. It keeps a reconstruction's rounding from being taken for drift, and is the least that an average change can be. |
 | `review(log, machine, costs)` | Past corrections against doing nothing, `overall` and for each of the `moves`. Each comparison's `verdict()` is `:paid_off`, `:not_worth_it`, `:made_worse` or `:nothing_to_judge`. It gives `strays` and `in_doubt` too. |
 | `band(drift, machine, costs, horizon)` | The band alone, to see what another cost or a finer step would change. |
 
@@ -139,8 +139,12 @@ Measure again once it's done, and ask for the rest.
 - **A measurement in doubt gets a second look.** It still counts in every figure and verdict. `in_doubt` gives its position, counted as a stray's is. There's at most one, and none among fewer than three. In the reconstruction, strays aside, a measurement is in doubt if:
   - it's the last, and is a lone jump: its change is more than twice any before it; or
   - there are only three or four, and it's above all the others, or below them all, by more than ten times their spread. The spread is their highest less their lowest, or one step if that's larger.
-- **You're never told to adjust while one is in doubt.** Outside the band, the advice is to hold and `is_awaiting_repeat` is set, and its words say which measurement to check. Inside the band it's a plain hold. Measure again: a jump that lasts is believed, and a wild one that doesn't stays in doubt until the log has five measurements, when it can be a stray. So a real change right after the first reading may wait until the fifth. After a long steady run, a lasting jump may be corrected in several stages.
+- **You're never told to adjust while one is in doubt.** Outside the band, the advice is to hold and `is_awaiting_repeat` is set, and its words say which measurement to check. Inside the band it's a plain hold. Measure again: a jump that lasts is believed, and a wild one that doesn't stays in doubt until the log has five measurements, when it can be a stray. So a real change right after the first reading may wait until the fifth.
 - **A verdict may change while one is in doubt.** The words of a review, and of advice, say so once and name the measurement. If you pass on a `verdict()` in words of your own, look at the review's `in_doubt` too.
+- **The level starts afresh at a lasting jump,** so the forecast rests on the measurements since. The jump itself is neither drift nor noise, which are still estimated from the whole log.
+  - In the reconstruction, strays aside, a lasting jump is where two measurements in a row are both above the two before them, or both below, by more than five average changes.
+  - The average change is the mean size of all changes between successive measurements, or one step if that's larger. Jumps count toward it, so a log of fewer than seven has none, and a very large one can hide another.
+- **A smaller jump is still followed slowly, and correcting it by hand may be partly undone.** It's taken for drift or noise. After a long steady run, the first order may undo all of your correction: after 1,000 readings of 199 and 201, two of 211 are no lasting jump, and 11 down and a 200 get 11 steps up. Begin a new log if you know that the change was real.
 - **One real jump raises the bar for a lone jump for the rest of the log.** After a lasting jump of 0.5, a last reading that's mistyped by 0.9 can be acted on at once, however much later it comes. So begin a new log after a tool change.
 - **Strays, such as mistyped readings, are left out.** They're found once, over the whole reconstruction.
   - The usual change is the median size of the changes between successive measurements (the smaller, of two middle ones), or one step if that's larger. A stray is more than ten usual changes above both its neighbors, or more than ten below both. The first measurement is compared with the next two, and the last is never a stray.
@@ -222,6 +226,8 @@ Below, a measurement **counts** unless it's listed as a stray.
 - That adding one wild reading to an ordinary log of four or more, of any size and anywhere but last, changes no advice and no overall verdict. Anywhere in a log of any length, it brings no adjustment of its own, and no verdict counts it without a warning.
 - Which measurement is in doubt, against a slow version of the rule in whole numbers, and that only one can meet the rule.
 - The drift, noise, levels and uncertainty, and whether drift is clear, against the textbook's matrix formulas and simulated processes.
+- Where the lasting jumps are, against a slow version of the rule in whole numbers, and that a jump's size changes neither the drift nor the noise.
+- That the forecast after a lasting jump is among the measurements since, and that a simulated machine that once jumped then costs within 10% of one that never did.
 - That the band costs within 1% of the best policy found by dynamic programming, for 16 mixes of step and cost, and never holds an error that's sure to repay its correction at the next measurement.
 - That simulated machines run on the advice cost within 10% of ones whose true drift is known, and less than ones corrected every time.
 - The amount that's on its way, against a slow version in whole numbers, and that shares of 1 change no answer and no words.

@@ -6,7 +6,11 @@
 //
 // One number, the gain, sets the mix. It's the share of a surprising measurement that lasts. If
 // surprises have a variance of 1, the drift's variance is gain * gain and the noise's is 1 - gain.
+//
+// At a lasting jump the filter starts again, so the jump is no surprise and adds to neither. One
+// gain and one variance are fitted to all the stretches between jumps.
 
+import ./jumps { Jumps }
 import ./problem { Problem }
 
 // Drift and noise are two unknowns, so they take two differences between measurements.
@@ -21,7 +25,8 @@ const clear_evidence = 2.71
 const tie = 1e-9
 
 pub data Process {
-  // The standard deviation of the lasting change between one measurement and the next.
+  // The standard deviation of the lasting change between one measurement and the next, other than
+  // a lasting jump.
   drift: F64,
   // The standard deviation of the part of a measurement that's gone by the next one.
   noise: F64,
@@ -47,9 +52,12 @@ pub fn Process.fit(measurements: [F64], step: F64) -> Process fails Problem {
 
   if measurements.size < fewest_measurements { fail :too_few_measurements }
 
-  origin = measurements[0]
+  // Each stretch is measured from its own beginning, so the size of a jump never reaches the fit.
+  jumps = Jumps.find(measurements, step)
+  origins = jumps.origins(measurements)
+  offsets = List.filled_by(measurements.size, at => measurements[at] - origins[at])
   var scale = 0.0
-  for value in measurements { scale = max(scale, (value - origin).abs()) }
+  for offset in offsets { scale = max(scale, offset.abs()) }
   if not scale.is_finite() { fail :overflow }
   if scale <= tie * step.abs() {
     return Process {
@@ -63,18 +71,19 @@ pub fn Process.fit(measurements: [F64], step: F64) -> Process fails Problem {
   }
 
   // Values from -1 to 1 can be squared safely, whatever unit they were measured in.
-  values = measurements.map(value => (value - origin) / scale)
-  best = best_fit(values)
+  values = offsets.map(offset => offset / scale)
+  best = best_fit(values, jumps)
   surprise = best.variance.sqrt() * scale
   uncertainty = best.next_variance.sqrt() * scale
-  levels = smoothed_levels(values, best.gain).map(level => origin + level * scale)
+  smoothed = smoothed_levels(values, jumps, best.gain)
+  levels = List.filled_by(values.size, at => origins[at] + smoothed[at] * scale)
   if not uncertainty.is_finite() or levels.any(level => not level.is_finite()) { fail :overflow }
 
   Process {
     drift: best.gain * surprise,
     noise: (1.0 - best.gain).sqrt() * surprise,
     gain: best.gain,
-    has_clear_drift: Fit.of(values, 0.0).deviance - best.deviance > clear_evidence,
+    has_clear_drift: Fit.of(values, jumps, 0.0).deviance - best.deviance > clear_evidence,
     levels,
     uncertainty,
   }
@@ -164,21 +173,28 @@ fn Filter.observe(edit self, value: F64) -> (F64, F64) {
 // `next_variance` is that of the next one, which is larger while the level is still being learned.
 type Fit { gain: F64, variance: F64, next_variance: F64, deviance: F64 }
 
-fn Fit.of(values: [F64], gain: F64) -> Fit {
-  require values.size >= 1
+fn Fit.of(values: [F64], jumps: Jumps, gain: F64) -> Fit {
+  require 1 <= values.size == jumps.marks.size
 
-  // The product is at most the number of values, so it needs just one logarithm, at the end.
-  var filter = Filter.new(gain, values[0]), squares = 0.0, product = 1.0
-  for value in values[1..] {
-    (surprise, forecast_variance) = filter.observe(value)
-    squares += surprise * surprise / forecast_variance
-    product *= forecast_variance
+  // A stretch's product is at most its number of values, so it needs just one logarithm.
+  var filter = Filter.new(gain, values[0]), count = 0.0, squares = 0.0, product = 1.0, logs = 0.0
+  for at in 1..values.size {
+    if jumps.marks[at] {
+      filter = Filter.new(gain, values[at])
+      logs += product.ln()
+      product = 1.0
+    } else {
+      (surprise, forecast_variance) = filter.observe(values[at])
+      count += 1.0
+      squares += surprise * surprise / forecast_variance
+      product *= forecast_variance
+    }
   }
 
-  count = F64(values.size - 1)
+  logs += product.ln()
   variance = squares / count
   next_variance = variance * (filter.level_variance + filter.drift_variance + filter.noise_variance)
-  Fit { gain, variance, next_variance, deviance: count * variance.ln() + product.ln() }
+  Fit { gain, variance, next_variance, deviance: count * variance.ln() + logs }
 }
 
 fn Fit.or_better(self, other: Fit) -> Fit {
@@ -186,16 +202,16 @@ fn Fit.or_better(self, other: Fit) -> Fit {
 }
 
 // The likelihood can have several peaks, so this scans all gains before it closes in on the best.
-fn best_fit(values: [F64]) -> Fit {
-  require values.size >= 1
+fn best_fit(values: [F64], jumps: Jumps) -> Fit {
+  require 1 <= values.size == jumps.marks.size
 
   // A gain far below one over the number of values can't be told from 0. For any list that fits in
   // memory, the scan gets there in fewer than 200 rungs.
-  var best = Fit.of(values, 0.0), spacing = 1.25
+  var best = Fit.of(values, jumps, 0.0), spacing = 1.25
   for rung in 0..200 {
     gain = spacing.powi(-rung)
     if gain * F64(values.size) < 0.1 { break }
-    best = best.or_better(Fit.of(values, gain))
+    best = best.or_better(Fit.of(values, jumps, gain))
   }
 
   if best.gain == 0.0 { return best }
@@ -203,25 +219,31 @@ fn best_fit(values: [F64]) -> Fit {
   // Each round halves the spacing, which leaves the gain within 0.01% of its peak.
   for _ in 0..12 {
     spacing = spacing.sqrt()
-    lower = Fit.of(values, best.gain / spacing)
-    higher = Fit.of(values, min(best.gain * spacing, 1.0))
+    lower = Fit.of(values, jumps, best.gain / spacing)
+    higher = Fit.of(values, jumps, min(best.gain * spacing, 1.0))
     best = best.or_better(lower).or_better(higher)
   }
 
   best
 }
 
-// Estimates each level from the values both before and after it (Rauch, Tung and Striebel).
-fn smoothed_levels(values: [F64], gain: F64) -> List<F64> {
-  require values.size >= 1
+// Estimates each level from its stretch's values, both before and after it (Rauch, Tung and
+// Striebel).
+fn smoothed_levels(values: [F64], jumps: Jumps, gain: F64) -> List<F64> {
+  require 1 <= values.size == jumps.marks.size
 
   claim result.size == values.size
 
   var filter = Filter.new(gain, values[0])
   var levels = List.filled(values.size, filter.level), pulls = List.filled(values.size, 0.0)
   for at in 1..values.size {
-    pulls[at - 1] = filter.level_variance / (filter.level_variance + filter.drift_variance)
-    _ = filter.observe(values[at])
+    if jumps.marks[at] {
+      filter = Filter.new(gain, values[at])
+    } else {
+      pulls[at - 1] = filter.level_variance / (filter.level_variance + filter.drift_variance)
+      _ = filter.observe(values[at])
+    }
+
     levels[at] = filter.level
   }
 

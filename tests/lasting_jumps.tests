@@ -1,6 +1,6 @@
 // A real jump, such as a tool change, which more than one measurement has shown.
 
-import deadband { Advice, Costs, Event, Machine, advise }
+import deadband { Advice, Costs, Event, Machine, advise, separate }
 import ./helpers { Run, is_within, jumps_in, shifting, strays_in, wandering }
 
 const oven = Machine { target: 200.0, step: 1.0 }
@@ -48,6 +48,63 @@ test "an old jump that was corrected is neither drift nor noise" {
   expect_plain_hold(advice)
   expect advice.process.drift == 0.0 and advice.process.noise.is_near(3.1, 0.005)
   expect advice.band.is_near(0.578, 0.0005)
+}
+
+test "a jump of five average changes is drift, and one of more is a lasting jump" {
+  on_the_limit = advise(log_of(List.filled(4, 200.0) + [220.0, 220.0]), oven, costs)
+  expect_steps(on_the_limit, -20)
+  expect on_the_limit.process.drift.is_near(8.94, 0.005)
+
+  over = advise(log_of(List.filled(5, 200.0) + [220.0, 220.0]), oven, costs)
+  expect_steps(over, -20)
+  expect over.process.drift == 0.0 and over.process.noise == 0.0
+  expect over.band.is_near(0.857, 0.0005)
+}
+
+test "the average change is at least a step, and rounding doesn't put a jump over five of them" {
+  lathe = Machine { target: 10.0, step: each(0.01, -0.01) }
+  (level, drift) = each((10.05, 0.0109), (9.95, 0.0109), (10.06, 0.0), (9.94, 0.0))
+  advice = advise(log_of(List.filled(20, 10.0) + [level, level]), lathe, costs)
+  expect is_within(advice.process.drift, drift, 0.005)
+}
+
+test "what's left to rounding is one part in a billion of five average changes" {
+  (level, is_jump) = each((5.000_000_004, false), (5.000_000_006, true))
+  expect (separate(List.filled(20, 0.0) + [level, level], 1.0).drift == 0.0) == is_jump
+}
+
+test "the level starts afresh at each lasting jump, in a log or in a bare list" {
+  values = List.filled(10, 200.0) + List.filled(10, 220.0) + List.filled(10, 190.0)
+  advice = advise(log_of(values), oven, costs)
+  expect_steps(advice, 10)
+  expect advice.process.drift == 0.0 and advice.process.noise == 0.0
+  expect advice.process.levels == values and separate(values) == advice.process
+}
+
+test "two lasting jumps in a row leave a stretch of one measurement" {
+  values = List.filled(20, 200.0) + [220.0, 240.0, 240.0]
+  process = separate(values)
+  expect process.drift == 0.0 and process.noise == 0.0 and process.levels == values
+}
+
+test "a stray on either side of a lasting jump doesn't hide it" {
+  var values = zigzag(100, 1.0) + [220.0, 220.0]
+  values.insert(each(99, 100, 101), 2_200.0)
+  advice = advise(log_of(values), oven, costs)
+  expect advice.strays.size == 1 and advice.forecast_error == 20.0 and advice.process.drift == 0.0
+}
+
+test "the forecast after a lasting jump is only as sure as the readings since make it" {
+  process = separate(zigzag(1_000, 1.0) + [220.0, 220.0])
+  expect is_within(process.uncertainty, 1.5.sqrt(), 1e-9) and not process.has_clear_drift
+}
+
+test "drift and noise are still found among thousands of lasting jumps" {
+  var values = wandering(1, 40_000, 0.3, 1.0)
+  for at, edit value in values { value += 50.0 * F64(at / 20 % 2) }
+  process = separate(values)
+  expect is_within(process.drift, 0.3, 0.1) and is_within(process.noise, 1.0, 0.05)
+  expect process.has_clear_drift
 }
 
 // What 20 ovens with a noise of 3 cost over the 300 readings after their twelfth, if they jump

@@ -163,7 +163,7 @@ test "strays are those that the rule names, and advice is that of the rest" (spo
 
   var rest = copy values
   for at in reverse 0..advice.strays.size { _ = rest.remove(advice.strays[at]) }
-  process = separate(rest)
+  process = separate(rest, machine.step)
   expect advice.process.drift == process.drift and advice.process.noise == process.noise
   expect advice.forecast_error == process.levels[rest.size - 1]
   expect advice.review.overall.measurements == rest.size

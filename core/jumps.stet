@@ -1,0 +1,51 @@
+// Finds the lasting jumps, such as a tool change makes. They cut a log into stretches, and the
+// level starts afresh in each.
+
+// A lasting jump is more than this many average changes.
+const average_changes_allowed = 5.0
+
+// A gap that's over the limit by less than this share is on it. Otherwise rounding would decide
+// whether 10.05 is more than five steps of 0.01 from 10.0.
+const tie = 1e-9
+
+// For each measurement, whether it's the first after a lasting jump.
+pub type Jumps { pub readonly marks: List<Bool> }
+
+pub fn Jumps.find(values: [F64], step: F64) -> Jumps {
+  claim result.marks.size == values.size
+
+  limit = average_changes_allowed * average_change(values, step) * (1.0 + tie)
+  var marks = List.filled(values.size, false)
+  for at in 2..values.size - 1 {
+    rise = min(values[at], values[at + 1]) - max(values[at - 2], values[at - 1])
+    fall = min(values[at - 2], values[at - 1]) - max(values[at], values[at + 1])
+    marks[at] = rise > limit or fall > limit
+  }
+
+  Jumps { marks }
+}
+
+// The mean size of a change, or one step if that's larger.
+fn average_change(values: [F64], step: F64) -> F64 {
+  // Each change is divided first, since their plain sum could overflow.
+  var mean = 0.0
+  for at in 1..values.size {
+    mean += (values[at] - values[at - 1]).abs() / F64(values.size - 1)
+  }
+
+  max(mean, step.abs())
+}
+
+// For each of `values`, the first one of its stretch.
+pub fn Jumps.origins(self, values: [F64]) -> List<F64> {
+  proved require values.size == @marks.size
+
+  claim result.size == values.size
+
+  var origins = copy values
+  for at in 1..values.size {
+    if not @marks[at] { origins[at] = origins[at - 1] }
+  }
+
+  origins
+}
