@@ -168,6 +168,15 @@ test "it waits however that was logged, and whatever corrections came before it"
   expect_to_await_measurement(advise(log, oven, costs, limit: 4.0), 13.0)
 }
 
+test "any other confirmed correction is followed by a measurement too" {
+  (steps, left) = each((-3, 17.0), (-5, 15.0), (2, 22.0))
+  log = steady(220.0) + [:confirmed(steps)]
+  expect_to_await_measurement(advise(log, oven, costs, limit: 4.0), left)
+
+  twice = steady(220.0) + [:confirmed(-4), :confirmed(-1)]
+  expect_to_await_measurement(advise(twice, oven, costs, limit: 4.0), 15.0)
+}
+
 test "if the rest is inside the band, it's a plain hold" {
   expect_as_with_no_limit(steady(205.0) + [:confirmed(-4)], oven, costs, 4.0, 0)
 }
