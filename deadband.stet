@@ -82,6 +82,11 @@ pub fn advise(
     }
   }
 
+  // With a limit, there's a measurement between any confirmed correction and the next one advised.
+  claim if succeeds and limit is not none and result.action is :adjust(_) {
+    every made in history.corrections_in(log) { made.after < result.untouched.size }
+  }
+
   // A correction is held back only if another has been confirmed since the last measurement.
   claim if succeeds and result.is_awaiting_measurement {
     result.action is :hold
