@@ -1,8 +1,7 @@
 # Notes
 
 ## Open questions about the spec
-- **May the rest of a correction that was cut short be advised before the next measurement?** The ticket for limits would advise it as soon as the first part is confirmed, and rule 5 forbids that. Rule 5 is kept, since two corrections in a row would move the machine past its limit in one go. So with a limit of 4, the log 210, 210, 210, a confirmed 4 down gets "Hold, and measure again", though it's outside the band.
-- **Should a limit of less than one step be refused?** It's a finite number above 0, so it's accepted. No correction fits in it, so the advice is always to hold, and says why whenever a correction was called for.
+None.
 
 ## Rules that must always hold
 1. I'm never told to adjust while the forecast error is inside the band.
@@ -14,23 +13,24 @@
 7. How far out a stray lies never changes what I'm told to do, or a verdict, so long as the same measurements are strays.
 8. A log without strays is taken as it stands: every measurement in it counts.
 9. No measurement is left out without my being told.
-10. If the forecast error is outside the band, I'm told to correct it to the nearest step, or else to measure again because a measurement is in doubt. With a limit, the correction may be cut short, or wait for a measurement under rule 5, and I'm told if so.
+10. If the forecast error is outside the band, I'm told to correct it to the nearest step, or else to measure again because a measurement is in doubt. With a limit, the correction may be cut short, or wait for a measurement under rule 19, and I'm told if so.
 11. I'm never told to adjust while a measurement is in doubt.
 12. No verdict that rests on a measurement in doubt reaches me without a warning.
-13. I'm never told to correct again for what's on its way: with the same reconstruction, confirmed steps and default horizon, a slow machine is told to hold or to move the same steps as a prompt one. With a limit, that takes the same corrections since the last measurement too, because of rule 5.
+13. I'm never told to correct again for what's on its way: with the same reconstruction, confirmed steps and default horizon, a slow machine is told to hold or to move the same steps as a prompt one. With a limit, both or neither must have had a correction since the last measurement, because of rule 19.
 14. No move is credited or blamed for a measurement in which none of it had shown.
 15. A machine with no wait gets the answers and words that it got before there were responses, as fast, unless its log has a lasting jump.
 16. I'm never advised to make a correction that's larger than my limit. One that's over it by less than one part in a billion is on it.
 17. With no limit, I get the answers and words that I got before there were limits, as fast, unless my log has a lasting jump.
 18. How large a lasting jump is never changes the drift or the noise, beyond rounding, so long as the jumps and strays are in the same places.
+19. With a limit, I'm never told to adjust if I've confirmed a correction since the last measurement.
 
 ## Other rules
 - The forecast error is how far from the target the process is forecast to be once every confirmed correction has shown in full, if the machine is left as it is.
 - An amount on its way that's within a billionth of a step of 0 is 0, and one that's too large for a float is infinite.
 - Even with no wait, a correction that's confirmed after the last measurement is on its way. The words only give the amount if there's a wait, and then to six digits.
 - A correction that's cut short is rounded down to a whole number of steps, if the limit isn't one.
-- A correction that was cut short counts as confirmed, for rule 5, if the last corrections since the last measurement add up to it. Any other correction of my own gets fresh advice at once, as it does with no limit.
-- If the forecast error is so large that moving by the limit doesn't change it in a float, as with 1e18 and a limit of 4, that's refused as an overflow. So is whatever would overflow with no limit.
+- Corrections that cancel out still count for rule 19. With a limit of less than one step, the hold is put down to the limit, and not to a wait for a measurement.
+- If the forecast error is so large that moving by the limit doesn't change it in a float, as with 1e18 and a limit of 4, that's refused as an overflow, unless it's held under rule 19. So is whatever would overflow with no limit.
 - The cost of being off target grows with the square of the distance, and is the same on both sides. Tolerance limits aren't modeled.
 - A forecast error that's over the band by less than one part in a billion is on its edge, and is left alone.
 - A measurement that's over the limit for a stray by less than one part in a billion is on the limit, and isn't a stray.

@@ -128,7 +128,7 @@ Measure again once it's done, and ask for the rest.
 ```
 
 - **A larger correction is cut short** to as many whole steps as fit, and `is_cut_short` is set. One that's over the limit by less than one part in a billion is on it. The error that's left, the expected cost and the payback are those of the shorter correction, which is advised even if it won't pay back within the horizon.
-- **The rest waits for a measurement.** If you confirm a correction that was cut short and ask again at once, the advice is to hold. `is_awaiting_measurement` is set if there's more to correct, and the words say to measure again.
+- **The next correction waits for a measurement.** Once you've confirmed any correction since the last measurement, whatever its size or direction, advice that would be to adjust is to hold. `is_awaiting_measurement` is set, and the words say to measure again.
 - **A limit of less than one step allows no correction.** Where one is called for, the advice is to hold, `is_cut_short` is set, and the words say why.
 - **On a slow machine,** the limit is on each correction's full amount. The next may be advised after one measurement, while the first is still on its way, so two can show together.
 - **It changes nothing else:** not the forecast, the band, strays, doubt or reviews. A correction that you confirmed counts in full, however large it was.
@@ -178,9 +178,10 @@ Below, a measurement **counts** unless it's listed as a stray.
 - With all else the same, a higher adjustment cost never narrows the band, and never turns a hold into an adjustment.
 
 **Limits**
-- No advised correction is over the limit by as much as one part in a billion. That's for each correction, and not for their total: if you confirm a different amount than was advised, you may be advised another before the next measurement.
+- No advised correction is over the limit by as much as one part in a billion.
+- With a limit, no adjustment is advised if you've confirmed a correction since the last measurement.
 - A correction within the limit is advised just as with no limit. A larger one is marked as cut short, keeps its direction, and has as many steps as fit.† Either may be held until the next measurement instead.
-- A correction is held like that only if you've confirmed another since the last measurement. That the other was one that was cut short is only tested.
+- A correction is held like that only if you've confirmed another since the last measurement.
 - A limit changes only the action, the cost of following it, `is_cut_short` and `is_awaiting_measurement`. If the advice without it is to hold, it changes nothing.
 - With no limit, nothing is cut short or held until the next measurement.
 - A limit that isn't a finite number above 0 never gets advice.
@@ -191,7 +192,7 @@ Below, a measurement **counts** unless it's listed as a stray.
 - Unconfirmed corrections change no part of the advice or of a review, and never decide whether there is one.
 
 **Slow machines**
-- You're never told to correct again for what's on its way: with the default horizon, a slow machine gets the same action as a prompt one with the same reconstruction and total of confirmed steps. With a limit, they must also have had the same corrections since their last measurements.
+- You're never told to correct again for what's on its way: with the default horizon, a slow machine gets the same action as a prompt one with the same reconstruction and total of confirmed steps. With a limit, both or neither must have had a correction since the last measurement.
 - A move is judged only on measurements in which some of it had shown. One that has shown in none has nothing to judge.
 - If you give a horizon, the band is a prompt machine's for that horizon less the wait. It's infinite just when nothing is left, and the advice is then a plain hold.
 - A bad response never gets advice, a review, a reconstruction or a band.

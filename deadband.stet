@@ -9,7 +9,7 @@ import ./core/advice { Forecast, Limited }
 import ./core/band as bands
 import ./core/doubt
 import ./core/drift as drifts
-import ./core/history { History, latest_steps }
+import ./core/history { History, has_unmeasured }
 import ./core/limit { check_limit, is_within_limit }
 import ./core/problem
 import ./core/response { check_response, is_response, shares_below_one, wait_of }
@@ -42,7 +42,7 @@ pub type Verdict = reviews.Verdict
 // `response` is as for `reconstruct`. A horizon that you pass loses its wait.
 //
 // `limit` is the furthest that one correction may move the measurement, up or down. A larger one is
-// cut short, to as many whole steps as fit. Once that's confirmed, the rest waits for a
+// cut short, to as many whole steps as fit. Once any correction is confirmed, the next waits for a
 // measurement.
 pub fn advise(
   log: [Event],
@@ -96,9 +96,9 @@ pub fn advise(
   // With a limit, the action is the forecast's own, as that limit leaves it.
   claim if succeeds and limit is some(furthest) and not result.is_awaiting_repeat {
     forecast = Forecast(result.process, machine, history.confirmed_steps(log), result.wait)
-    latest = latest_steps(history.corrections_in(log), result.untouched.size)
+    has_moved = has_unmeasured(history.corrections_in(log), result.untouched.size)
     forecast.action(result.band, costs) returns wanted
-      and forecast.limited(wanted, furthest, latest, costs) returns allowed
+      and forecast.limited(wanted, furthest, has_moved, costs) returns allowed
       and identical(allowed.action, result.action)
   }
 
@@ -189,8 +189,10 @@ pub fn advise(
   is_awaiting_repeat = forecast.is_outside(half_width) and past_review.in_doubt is not none
   wanted = if is_awaiting_repeat { Action.hold } else { forecast.action(half_width, costs) }
   Limited { action, is_cut_short, is_awaiting_measurement } = match limit {
-    some(furthest) =>
-      forecast.limited(wanted, furthest, latest_steps(past.corrections, past.untouched.size), costs)
+    some(furthest) => {
+      has_moved = has_unmeasured(past.corrections, past.untouched.size)
+      forecast.limited(wanted, furthest, has_moved, costs)
+    }
     none => Limited { action: wanted }
   }
 

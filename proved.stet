@@ -1,10 +1,10 @@
 // Rules that compare two calls of the package. This file is only here for its proofs.
 
-import ./core/advice { Forecast, edge_rises, is_in_reach, made_is_not_repeated }
+import ./core/advice { edge_rises, is_in_reach }
 import ./core/band as bands
 import ./core/history {
   Made, confirmed_steps, corrections_explain_reconstruction, corrections_in, distance_moved,
-  latest_steps, measurements_in, no_wait_shows_all, steps_before, unconfirmed_are_ignored,
+  has_unmeasured, measurements_in, no_wait_shows_all, steps_before, unconfirmed_are_ignored,
   without_corrections, without_unconfirmed,
 }
 import ./core/limit { has_no_room_for_more, is_within_limit }
@@ -88,21 +88,6 @@ pub fn confirmed_advice_is_not_repeated(
   prove next.forecast_error == correction.error_after
   prove if limit is none { next.action is :hold }
 
-  // With a limit, the same forecast is asked again, and this correction is now its latest.
-  if limit is some(furthest) {
-    spec latest = latest_steps(corrections_in(longer), first.untouched.size)
-    prove latest.last() == correction.steps
-    proof made_is_not_repeated(
-      Forecast(first.process, machine, confirmed_steps(log), first.wait),
-      Forecast(first.process, machine, confirmed_steps(longer), first.wait),
-      first.band,
-      furthest,
-      latest_steps(corrections_in(log), first.untouched.size),
-      latest,
-      costs,
-    )
-  }
-
   next.action is :hold and next.forecast_error == correction.error_after
 }
 
@@ -157,7 +142,7 @@ pub proof fn limit_cuts_only_what_is_over_it(
 
 // What's on its way is never corrected again: with the same reconstruction, confirmed steps and
 // default horizon, a slow machine gets the same action as a prompt one. Only its payback is later.
-// With a limit, they must also have had the same corrections since their last measurements.
+// With a limit, both or neither must have had a correction since the last measurement.
 pub proof fn slow_machine_gets_same_action(
   slow_log: [Event],
   prompt_log: [Event],
@@ -172,8 +157,8 @@ pub proof fn slow_machine_gets_same_action(
       and advise(prompt_log, machine, costs, limit: limit) returns prompt
       and identical(slow.untouched, prompt.untouched)
       and (limit is none
-        or latest_steps(corrections_in(slow_log), slow.untouched.size)
-          == latest_steps(corrections_in(prompt_log), slow.untouched.size)) {
+        or has_unmeasured(corrections_in(slow_log), slow.untouched.size)
+          == has_unmeasured(corrections_in(prompt_log), slow.untouched.size)) {
     slow.is_awaiting_repeat == prompt.is_awaiting_repeat
       and slow.is_awaiting_measurement == prompt.is_awaiting_measurement
       and match prompt.action {

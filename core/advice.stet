@@ -1,7 +1,7 @@
 // Turns a forecast and a band into advice.
 
 import ./drift { Process }
-import ./limit { is_rest_of_cut, steps_within }
+import ./limit { steps_within }
 import ./problem { Problem }
 import ./report
 import ./review { Review }
@@ -30,8 +30,8 @@ pub data Advice {
   is_awaiting_repeat: Bool,
   // Whether the limit cut the correction short. If it's less than one step, the action is to hold.
   is_cut_short: Bool = false,
-  // Whether the action is to hold only because a correction that was cut short has just been
-  // confirmed. The rest of it has to wait for the next measurement.
+  // Whether the action is to hold only because there's a limit, and a correction has been confirmed
+  // since the last measurement.
   is_awaiting_measurement: Bool = false,
   // How far above the target the process is forecast to be, if nothing more is done, once every
   // confirmed correction has shown in full.
@@ -120,21 +120,21 @@ pub data Limited {
   is_awaiting_measurement: Bool = false,
 }
 
-// `latest` has the steps of each correction since the last measurement.
-pub fn Forecast.limited(self, action: Action, limit: F64, latest: [Int], costs: Costs) -> Limited
+// `has_moved` is whether a correction has been confirmed since the last measurement.
+pub fn Forecast.limited(self, action: Action, limit: F64, has_moved: Bool, costs: Costs) -> Limited
     fails Problem {
   proved require 0.0 < limit < F64.infinity(), @step.is_finite()
 
   :adjust(wanted) = action else return Limited { action }
+  steps = steps_within(limit, wanted.steps, @step)
+  if steps == 0 { return Limited { action: :hold, is_cut_short: true } }
 
-  // Two corrections with no measurement between them would be one move that's over the limit.
-  if is_rest_of_cut(limit, wanted.steps, @step, latest) {
+  // Two corrections with no measurement between them are one move, which could be over the limit.
+  if has_moved {
     return Limited { action: :hold, is_awaiting_measurement: true }
   }
 
-  steps = steps_within(limit, wanted.steps, @step)
   if steps == wanted.steps { return Limited { action } }
-  if steps == 0 { return Limited { action: :hold, is_cut_short: true } }
 
   // An error can be so much larger than the limit that a float can't show the correction.
   error_after = @error_at(@setting.checked_add(steps) else fail :overflow)
@@ -158,30 +158,6 @@ pub fn Forecast.expected_cost(self, error: F64, costs: Costs) -> F64 fails Probl
   if @wait > 0 { cost += F64(@wait) * costs.of_error(@drift) }
   if not cost.is_finite() { fail :overflow }
   cost
-}
-
-// Once a correction is made, either nothing is left of it, or the rest has to wait.
-pub proof fn made_is_not_repeated(
-  before: Forecast,
-  after: Forecast,
-  band: F64,
-  limit: F64,
-  earlier: [Int],
-  latest: [Int],
-  costs: Costs,
-) {
-  require 0.0 < limit < F64.infinity(), before.step.is_finite()
-  require identical(after, Forecast { ..before, setting: after.setting })
-  require latest.last() is some(last) and after.setting == before.setting + last
-
-  claim if before.action(band, costs) returns wanted
-      and before.limited(wanted, limit, earlier, costs) returns first
-      and first.action is :adjust(made)
-      and latest.last() == made.steps
-      and after.action(band, costs) returns rest
-      and after.limited(rest, limit, latest, costs) returns next {
-    next.action is :hold
-  }
 }
 
 // The allowance for rounding never puts the edges of two bands out of order.

@@ -89,9 +89,9 @@ pub fn History.of(log: [Event], step: F64, response: [F64]) -> History fails Pro
   history
 }
 
-// The steps of each correction that was made after the last of so many measurements.
-pub fn latest_steps(corrections: [Made], measurements: Size) -> List<Int> {
-  corrections.filter(made => made.after == measurements).map(made => made.steps)
+// Whether a correction was made after the last of so many measurements.
+pub fn has_unmeasured(corrections: [Made], measurements: Size) -> Bool {
+  corrections.any(made => made.after == measurements)
 }
 
 // The first `count` corrections of a log, which have shown in full. Their steps are added up as

@@ -42,32 +42,6 @@ pub fn steps_within(limit: F64, steps: Int, step: F64) -> Int fails Problem {
   direction * most
 }
 
-// Whether `steps` are the rest of a correction that was cut short and has just been made. `latest`
-// has the steps of each correction since the last measurement, since it may be logged in parts.
-pub fn is_rest_of_cut(limit: F64, steps: Int, step: F64, latest: [Int]) -> Bool fails Problem {
-  proved require 0.0 < limit < F64.infinity(), step.is_finite()
-
-  spec is_last_a_cut = latest.last() is some(last)
-    and last != 0
-    and Int.min_value() <= last + steps <= Int.max_value()
-    and steps_within(limit, last + steps, step) returns allowed
-    and allowed == last
-
-  claim if succeeds and is_last_a_cut { result }
-  claim if succeeds and result { not latest.is_empty() }
-
-  var made = 0
-  for at, part in reverse latest {
-    invariant if at == latest.size { made == 0 } else { not is_last_a_cut }
-
-    made = made.checked_add(part) else fail :overflow
-    whole = made.checked_add(steps) else fail :overflow
-    if made != 0 and steps_within(limit, whole, step) == made { return true }
-  }
-
-  false
-}
-
 fn allows(limit: F64, steps: Int, step: F64) -> Bool {
   distance = (F64(steps) * step).abs()
   distance <= limit or distance - limit < tie * limit

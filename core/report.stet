@@ -17,8 +17,7 @@ fn describe_action(advice: Advice) -> Text {
   match advice.action {
     :hold if advice.is_awaiting_repeat and advice.in_doubt is some(at) =>
       "Hold, and measure again. {describe_doubt(at, advice.untouched.size)}"
-    :hold if advice.is_awaiting_measurement =>
-      "Hold, and measure again. The last correction went as far as the limit allows."
+    :hold if advice.is_awaiting_measurement => "Hold, and measure again. With a limit, a confirmed correction must be followed by a measurement."
     :hold if advice.is_cut_short => "Hold. The {measurement} is expected to cost {if_left}.\n{describe_cut(advice.forecast_error)} Even one step is over the limit."
     :hold => "Hold. The {measurement} is expected to cost {if_left}."
     :adjust(correction) => {

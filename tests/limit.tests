@@ -177,16 +177,35 @@ test "any other confirmed correction is followed by a measurement too" {
   expect_to_await_measurement(advise(twice, oven, costs, limit: 4.0), 15.0)
 }
 
-test "if the rest is inside the band, it's a plain hold" {
-  expect_as_with_no_limit(steady(205.0) + [:confirmed(-4)], oven, costs, 4.0, 0)
+test "it waits even if the next correction is within the limit, or those confirmed cancel out" {
+  (level, steps, left) = each((210.0, -7, 3.0), (202.0, -4, -2.0))
+  log = steady(level) + [:confirmed(steps)]
+  expect_to_await_measurement(advise(log, oven, costs, limit: 4.0), left)
+
+  undone = steady(220.0) + [:confirmed(-3), :confirmed(3)]
+  expect_to_await_measurement(advise(undone, oven, costs, limit: 4.0), 20.0)
 }
 
-test "a correction that wasn't the advice, or isn't confirmed, is nothing to wait for" {
-  (steps, left) = each((-3, 13.0), (-10, 6.0), (4, 20.0))
-  _ = expect_cut(advise(steady(220.0) + [:confirmed(steps)], oven, costs, limit: 4.0), -4, left)
+test "if the rest is inside the band, it's a plain hold" {
+  expect_as_with_no_limit(steady(205.0) + [:confirmed(-4)], oven, costs, 4.0, 0)
+  expect_as_with_no_limit(steady(203.0) + [:confirmed(-3)], oven, costs, 4.0, 0)
+}
+
+test "a correction that's been measured, isn't confirmed or has no steps is nothing to wait for" {
+  measured = steady(220.0) + [:confirmed(-3), :measured(217.0)]
+  _ = expect_cut(advise(measured, oven, costs, limit: 4.0), -4, 13.0)
   _ = expect_cut(advise(steady(210.0) + [:unconfirmed(-4)], oven, costs, limit: 4.0), -4, 6.0)
-  expect_as_with_no_limit(steady(210.0) + [:confirmed(-7)], oven, costs, 4.0, -3)
-  expect_as_with_no_limit(steady(202.0) + [:confirmed(-4)], oven, costs, 4.0, 2)
+
+  event = each(Event.unconfirmed(-3), Event.confirmed(0))
+  _ = expect_cut(advise(steady(220.0) + [event], oven, costs, limit: 4.0), -4, 16.0)
+}
+
+test "nor is there a wait with no limit, or with one that no step fits in" {
+  log = steady(220.0) + [:confirmed(-3)]
+  expect advise(log, oven, costs).action is :adjust(correction) and correction.steps == -17
+
+  advice = advise(log, oven, costs, limit: 0.5)
+  expect advice.action == :hold and advice.is_cut_short and not advice.is_awaiting_measurement
 }
 
 // The rule for a limit, slowly and in whole numbers: take off a step at a time until it fits.

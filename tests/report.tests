@@ -208,10 +208,11 @@ test "a limit that isn't in the way isn't mentioned" {
   expect "{advise(log, machine, costs, limit: 0.3)}" == "{advise(log, machine, costs)}"
 }
 
-test "advice to wait with the rest of a correction says why" {
-  log = List.filled(3, Event.measured(10.8)) + [:confirmed(-3)]
+test "advice to wait for a measurement says why, in the same words whatever was confirmed" {
+  (steps, error) = each((-3, "+0.5"), (-1, "+0.7"), (-5, "+0.3"), (2, "+1"))
+  log = List.filled(3, Event.measured(10.8)) + [:confirmed(steps)]
   expect "{advise(log, machine, costs, limit: 0.3)}".lines()[..2] == [
-    "Hold, and measure again. The last correction went as far as the limit allows.",
-    "The forecast is +0.5 from the target, and the band is ±0.0667.",
+    "Hold, and measure again. With a limit, a confirmed correction must be followed by a measurement.",
+    "The forecast is {error} from the target, and the band is ±0.0667.",
   ]
 }
