@@ -200,6 +200,12 @@ test "a horizon that's given loses the wait, and the default one doesn't" {
     == advise(log, oven, costs).band
 }
 
+test "a correction isn't too late if nearly all of it would show within the horizon" {
+  advice = advise(log_of([250.0, 250.0, 250.0]), oven, costs, 3, [0.9, 0.99, 0.999])
+  expect expect_correction(advice, -50).payback == 0.002
+  expect advice.band.is_near(1.33, 0.005) and advice.wait == 3
+}
+
 test "if a correction would come too late, it's a plain hold even after a jump" {
   advice = advise(log_of([200.0, 201.0, 290.0]), oven, costs, 2, two_late)
   expect advice.in_doubt == 2 and advice.action == :hold and not advice.is_awaiting_repeat
