@@ -181,6 +181,24 @@ pub proof fn horizon_loses_the_wait(
   }
 }
 
+// The words say that a correction would come too late only if the band is infinite. It never is if
+// half of one that's made now would show in some measurement within the horizon.
+pub proof fn half_in_time_is_not_too_late(
+  log: [Event],
+  machine: Machine,
+  costs: Costs,
+  horizon: Int?,
+  response: [F64],
+  limit: F64?,
+  at: Int,
+) {
+  require if horizon is some(given) { at < given and share_shown(0, at, response) >= 0.5 }
+
+  claim if advise(log, machine, costs, horizon, response, limit) returns advice {
+    advice.band.is_finite()
+  }
+}
+
 // No correction is advised that couldn't show in full within the horizon, and no second look
 // either.
 pub proof fn too_late_is_a_plain_hold(
