@@ -23,10 +23,12 @@ None.
 17. With no limit, I get the answers and words that I got before there were limits, as fast, unless my log has a lasting jump.
 18. How large a lasting jump is never changes the drift or the noise, beyond rounding, so long as the jumps and strays are in the same places.
 19. With a limit, I'm never told to adjust if I've confirmed a correction since the last measurement.
+20. I'm never told that a correction would come too late if half of it would show within my horizon.
 
 ## Other rules
 - The forecast error is how far from the target the process is forecast to be once every confirmed correction has shown in full, if the machine is left as it is.
 - An amount on its way that's within a billionth of a step of 0 is 0, and one that's too large for a float is infinite.
+- Payback adds a measurement for each share below a half, whether or not a horizon is given. A share is taken just as it's given, with no allowance for rounding.
 - Even with no wait, a correction that's confirmed after the last measurement is on its way. The words only give the amount if there's a wait, and then to six digits.
 - A correction that's cut short is rounded down to a whole number of steps, if the limit isn't one.
 - Corrections that cancel out still count for rule 19. With a limit of less than one step, the hold is put down to the limit, and not to a wait for a measurement.

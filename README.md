@@ -95,8 +95,9 @@ Being off target cost 208 and adjusting cost 5, against 256 for doing nothing.
 
 - **The forecast error** is where the process will be once every confirmed correction has shown in full. You may be told to adjust while one is on its way, but only for what it won't put right.
 - **`on_its_way`** is the signed total of the confirmed corrections, less what showed in the last measurement, in the measurement's units. Overlapping corrections add up, and every measurement counts toward the wait, even a stray.
-- **The expected costs** are for the first measurement that would show all of a correction made now. Each adds the wait times the cost of being one drift off target. Payback includes the wait.
-- **A horizon that you give loses the wait.** If nothing is left, the band is infinite, it's a plain hold, and the words say that a correction would come too late. The default horizon loses nothing.
+- **The expected costs** are for the first measurement that would show all of a correction made now. Each adds the wait times the cost of being one drift off target.
+- **A horizon that you give loses a measurement for each share below a half,** and payback adds that many. If nothing is left, the band is infinite, it's a plain hold, and the words say that a correction would come too late. The default horizon loses nothing.
+- **In the horizon and in payback, half a correction counts as all of it, and less as none.** So with shares of 0.5 it may pay back later than you're told, and with shares of 0.49 it may be called too late though it would have paid.
 - **A review** counts a correction, and pays for it, once any of it has shown. A move is placed where you made it, and judged from the first measurement that shows any of it until the next move begins to show. Without the move, each of those lacks just the part of it that had shown.
 
 ## A limit
@@ -194,7 +195,8 @@ Below, a measurement **counts** unless it's listed as a stray.
 **Slow machines**
 - You're never told to correct again for what's on its way: with the default horizon, a slow machine gets the same action as a prompt one with the same reconstruction and total of confirmed steps. With a limit, both or neither must have had a correction since the last measurement.
 - A move is judged only on measurements in which some of it had shown. One that has shown in none has nothing to judge.
-- If you give a horizon, the band is a prompt machine's for that horizon less the wait. It's infinite just when nothing is left, and the advice is then a plain hold.
+- If you give a horizon, the band is a prompt machine's for that horizon less the number of shares below a half. It's infinite just when nothing is left, and the advice is then a plain hold.
+- The band is never infinite if half of a correction would show within your horizon, or if you give none. That the words say "too late" only of an infinite band is only tested.
 - A bad response never gets advice, a review, a reconstruction or a band.
 
 **Reviews**

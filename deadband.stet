@@ -12,7 +12,9 @@ import ./core/drift as drifts
 import ./core/history { History, has_unmeasured }
 import ./core/limit { check_limit, is_within_limit }
 import ./core/problem
-import ./core/response { check_response, is_response, shares_below_one, wait_of }
+import ./core/response {
+  check_response, is_response, lag_of, shares_below_half, shares_below_one, wait_of,
+}
 import ./core/review as reviews
 import ./core/review_spec { is_review_of }
 import ./core/setup
@@ -39,7 +41,8 @@ pub type Verdict = reviews.Verdict
 // the number that are left. By default it's as many as the log has without its strays, since a
 // short log is no evidence about a long future.
 //
-// `response` is as for `reconstruct`. A horizon that you pass loses its wait.
+// `response` is as for `reconstruct`. A horizon that you pass loses a measurement for each share
+// below a half.
 //
 // `limit` is the furthest that one correction may move the measurement, up or down. A larger one is
 // cut short, to as many whole steps as fit. Once any correction is confirmed, the next waits for a
@@ -95,7 +98,7 @@ pub fn advise(
 
   // With a limit, the action is the forecast's own, as that limit leaves it.
   claim if succeeds and limit is some(furthest) and not result.is_awaiting_repeat {
-    forecast = Forecast(result.process, machine, history.confirmed_steps(log), result.wait)
+    forecast = Forecast(result.process, machine, history.confirmed_steps(log), response)
     has_moved = has_unmeasured(history.corrections_in(log), result.untouched.size)
     forecast.action(result.band, costs) returns wanted
       and forecast.limited(wanted, furthest, has_moved, costs) returns allowed
@@ -183,8 +186,7 @@ pub fn advise(
     none => band(process.drift, machine, costs, believed.size)
   }
 
-  wait = wait_of(response)
-  forecast = Forecast(process, machine, past.setting, wait)
+  forecast = Forecast(process, machine, past.setting, response)
   past_review = reviews.review(past, strays, machine, costs, response)
   is_awaiting_repeat = forecast.is_outside(half_width) and past_review.in_doubt is not none
   wanted = if is_awaiting_repeat { Action.hold } else { forecast.action(half_width, costs) }
@@ -208,7 +210,7 @@ pub fn advise(
     is_cut_short,
     is_awaiting_measurement,
     forecast_error,
-    wait,
+    wait: wait_of(response),
     on_its_way: history.on_its_way(past.corrections, past.untouched.size, machine.step, response),
     band: half_width,
     cost_if_left: forecast.expected_cost(forecast_error, costs),
@@ -272,12 +274,17 @@ pub fn review(log: [Event], machine: Machine, costs: Costs, response: [F64] = []
 
 // Returns how far the forecast may be from the target, on either side, before a correction is worth
 // its cost. `drift` is as in a Process, and a correction has `horizon` measurements to pay back.
-// The horizon loses the wait of the `response`, and if none of it is left, the band is infinite.
+// The horizon loses a measurement for each share of the `response` that's below a half, and if none
+// of it is left, the band is infinite.
 pub fn band(drift: F64, machine: Machine, costs: Costs, horizon: Int, response: [F64] = []) -> F64
     fails Problem {
   claim if succeeds { is_response(response) }
   claim if succeeds {
-    if horizon > shares_below_one(response) { result.is_finite() } else { result == F64.infinity() }
+    if horizon > shares_below_half(response) {
+      result.is_finite()
+    } else {
+      result == F64.infinity()
+    }
   }
 
   machine.check()
@@ -286,6 +293,6 @@ pub fn band(drift: F64, machine: Machine, costs: Costs, horizon: Int, response: 
   if horizon < 1 { fail :bad_horizon }
   check_response(response)
 
-  left = horizon - wait_of(response)
+  left = horizon - lag_of(response)
   if left < 1 { F64.infinity() } else { bands.half_width(drift, machine.step, costs, left) }
 }

@@ -8,7 +8,9 @@ import ./core/history {
   without_corrections, without_unconfirmed,
 }
 import ./core/limit { has_no_room_for_more, is_within_limit }
-import ./core/response { counts_mark_showing, share_shown, shares_below_one, wait_of }
+import ./core/response {
+  counts_mark_showing, lag_of, share_shown, shares_below_half, shares_below_one,
+}
 import ./core/review_spec {
   cost_of, first_showing, has_one_move_for_each_place, is_judged, next_place,
   no_closer_is_no_cheaper, none_is_closer, without_move,
@@ -30,7 +32,7 @@ pub fn higher_cost_never_narrows_band(
 
   cheap = band(drift, machine, costs, horizon, response)
   dear = band(drift, machine, Costs { ..costs, adjustment: higher }, horizon, response)
-  proof bands.never_narrows(drift, machine.step, costs, higher, horizon - wait_of(response))
+  proof bands.never_narrows(drift, machine.step, costs, higher, horizon - lag_of(response))
   cheap <= dear
 }
 
@@ -56,7 +58,7 @@ pub fn higher_cost_never_narrows_advice(
     costs,
     higher,
     if horizon is some(given) {
-      given - cheap.wait
+      given - lag_of(response)
     } else {
       cheap.untouched.size - cheap.strays.size
     },
@@ -168,7 +170,7 @@ pub proof fn slow_machine_gets_same_action(
   }
 }
 
-pub proof fn horizon_loses_the_wait(
+pub proof fn horizon_loses_the_lag(
   drift: F64,
   machine: Machine,
   costs: Costs,
@@ -176,8 +178,8 @@ pub proof fn horizon_loses_the_wait(
   response: [F64],
 ) {
   claim if band(drift, machine, costs, horizon, response) returns slow
-      and horizon > wait_of(response) {
-    identical(band(drift, machine, costs, horizon - wait_of(response)), slow)
+      and horizon > lag_of(response) {
+    identical(band(drift, machine, costs, horizon - lag_of(response)), slow)
   }
 }
 
@@ -197,10 +199,13 @@ pub proof fn half_in_time_is_not_too_late(
   claim if advise(log, machine, costs, horizon, response, limit) returns advice {
     advice.band.is_finite()
   }
+
+  if advise(log, machine, costs, horizon, response, limit) returns _ {
+    counts_mark_showing(0, at, response)
+  }
 }
 
-// No correction is advised that couldn't show in full within the horizon, and no second look
-// either.
+// No correction is advised that couldn't half show within the horizon, and no second look either.
 pub proof fn too_late_is_a_plain_hold(
   log: [Event],
   machine: Machine,
@@ -209,7 +214,7 @@ pub proof fn too_late_is_a_plain_hold(
   response: [F64],
   limit: F64?,
 ) {
-  require horizon <= shares_below_one(response)
+  require horizon <= shares_below_half(response)
 
   claim if advise(log, machine, costs, horizon, response, limit) returns advice {
     advice.action is :hold

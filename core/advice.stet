@@ -4,6 +4,7 @@ import ./drift { Process }
 import ./limit { steps_within }
 import ./problem { Problem }
 import ./report
+import ./response { lag_of, wait_of }
 import ./review { Review }
 import ./setup { Costs, Machine }
 
@@ -20,7 +21,8 @@ pub data Correction {
   amount: F64,
   // The forecast error that's left afterward.
   error_after: F64,
-  // How many measurements it's expected to take to earn back the cost of adjusting, with the wait.
+  // How many measurements it's expected to take to earn back the cost of adjusting, with those that
+  // show less than half of it.
   payback: F64,
 }
 
@@ -71,9 +73,10 @@ pub type Forecast {
   step: F64,
   setting: Int,
   wait: Size,
+  lag: Size,
 }
 
-pub fn Forecast.new(process: Process, machine: Machine, setting: Int, wait: Size) -> Forecast {
+pub fn Forecast.new(process: Process, machine: Machine, setting: Int, response: [F64]) -> Forecast {
   proved require process.levels.size >= 1
 
   Forecast {
@@ -82,7 +85,8 @@ pub fn Forecast.new(process: Process, machine: Machine, setting: Int, wait: Size
     drift: process.drift,
     step: machine.step,
     setting,
-    wait,
+    wait: wait_of(response),
+    lag: lag_of(response),
   }
 }
 
@@ -148,7 +152,7 @@ fn Forecast.adjust(self, steps: Int, error_after: F64, costs: Costs) -> Action f
 
   saving = costs.of_error(@error_at(@setting)) - costs.of_error(error_after)
   earning = if costs.adjustment == 0.0 { 0.0 } else { costs.adjustment / saving }
-  :adjust(Correction { steps, amount, error_after, payback: earning + F64(@wait) })
+  :adjust(Correction { steps, amount, error_after, payback: earning + F64(@lag) })
 }
 
 // What being off target is expected to cost at the first measurement after the wait, given its

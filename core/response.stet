@@ -16,6 +16,10 @@ pub fn check_response(response: [F64]) fails Problem {
 // How many measurements after a correction don't show all of it.
 pub fn wait_of(response: [F64]) -> Size { response.count(share => share < 1.0) }
 
+// How many measurements after a correction show less than half of it. It earns nothing in those,
+// and earns in full from then on.
+pub fn lag_of(response: [F64]) -> Size { response.count(share => share < 0.5) }
+
 // How many measurements after a correction show none of it.
 pub fn delay_of(response: [F64]) -> Size { response.count(share => share == 0.0) }
 
@@ -30,6 +34,8 @@ pub spec fn is_response(response: [F64]) -> Bool {
 
 pub spec fn shares_below_one(response: [F64]) -> Int { response.count(share => share < 1.0) }
 
+pub spec fn shares_below_half(response: [F64]) -> Int { response.count(share => share < 0.5) }
+
 pub spec fn shares_of_zero(response: [F64]) -> Int { response.count(share => share == 0.0) }
 
 // The share of a correction, made after so many measurements, that shows in the one at a position.
@@ -37,10 +43,11 @@ pub spec fn share_shown(after: Int, at: Int, response: [F64]) -> F64 {
   if at < after { 0.0 } else if at - after < response.size { response[at - after] } else { 1.0 }
 }
 
-// The counts of shares mark where a correction begins to show, and where all of it does.
+// The counts of shares mark where a correction begins to show, where half does, and where all does.
 pub proof fn counts_mark_showing(after: Int, at: Int, response: [F64]) {
   require is_response(response)
 
   claim (share_shown(after, at, response) > 0.0) == (at >= after + shares_of_zero(response))
+  claim (share_shown(after, at, response) >= 0.5) == (at >= after + shares_below_half(response))
   claim (share_shown(after, at, response) == 1.0) == (at >= after + shares_below_one(response))
 }

@@ -119,16 +119,16 @@ test "a late correction that does harm is blamed once it shows" {
   expect overall.verdict() == :made_worse and figures(overall) == (5, 25.0, 5.0, 0.0)
 }
 
-test "the band's horizon loses the wait, and the band is infinite if nothing is left" {
+test "the band's horizon loses a late machine's wait, and the band is infinite if nothing is left" {
   expect band(0.0, oven, costs, 4, two_late).is_near(1.625, 1e-12)
   expect band(0.0, oven, costs, 3, two_late).is_near(2.25, 1e-12)
   expect band(0.0, oven, costs, each(2, 1), two_late) == F64.infinity()
   expect band(0.0, oven, costs, each(0, Int.min_value()), two_late) fails :bad_horizon
 }
 
-test "every share below 1 takes a measurement from the horizon, and no other does" {
+test "every share below a half takes a measurement from the horizon, and no other does" {
   drift = each(0.0, 0.3)
-  expect band(drift, oven, costs, 5, [0.0, 0.5, 0.99, 1.0, 1.0]) == band(drift, oven, costs, 2)
+  expect band(drift, oven, costs, 5, [0.0, 0.499, 0.5, 0.99, 1.0]) == band(drift, oven, costs, 3)
 }
 
 fn expect_correction(advice: Advice, steps: Int) -> Correction {
@@ -142,7 +142,7 @@ fn expect_plain_hold(advice: Advice, forecast_error: F64) {
   expect advice.forecast_error == forecast_error
 }
 
-test "a slow machine is corrected, and its payback includes the wait" {
+test "a late machine is corrected, and its payback includes the wait" {
   advice = advise(log_of([206.0, 206.0, 206.0]), oven, costs, response: two_late)
   expect expect_correction(advice, -6).payback.is_near(2.14, 0.005)
   expect advice.wait == 2 and advice.cost_if_followed == 0.0 and advice.cost_if_left == 36.0
@@ -185,7 +185,7 @@ test "a wrong correction is undone before it has shown" {
   _ = expect_correction(needless, -5)
 }
 
-test "a horizon that's given loses the wait, and the default one doesn't" {
+test "a horizon that's given loses a late machine's wait, and the default one doesn't" {
   log = log_of([202.0, 202.0, 202.0])
   four = advise(log, oven, costs, 4, two_late)
   expect four.band.is_near(1.625, 1e-12) and expect_correction(four, -2).payback == 3.25
@@ -204,6 +204,23 @@ test "a correction isn't too late if nearly all of it would show within the hori
   advice = advise(log_of([250.0, 250.0, 250.0]), oven, costs, 3, [0.9, 0.99, 0.999])
   expect expect_correction(advice, -50).payback == 0.002
   expect advice.band.is_near(1.33, 0.005) and advice.wait == 3
+  expect advice.band == band(0.0, oven, costs, 3, [0.9, 0.99, 0.999])
+}
+
+test "half a correction counts as all of it, in the band and in its payback" {
+  (response, half_width, payback) = each(([0.5, 0.75], 1.625, 0.002), ([0.25, 0.5], 2.25, 1.002))
+  advice = advise(log_of([250.0, 250.0, 250.0]), oven, costs, 2, response)
+  expect expect_correction(advice, -50).payback == payback and advice.wait == 2
+  expect advice.band.is_near(half_width, 1e-12)
+  expect advice.band == band(0.0, oven, costs, 2, response)
+}
+
+test "less than half counts as none" {
+  (response, horizon) = each(([0.25, 0.5], 1), ([0.0, 0.0], 2), ([0.499, 0.499], 2))
+  advice = advise(log_of([250.0, 250.0, 250.0]), oven, costs, horizon, response)
+  expect_plain_hold(advice, 50.0)
+  expect "{advice}".contains("too late")
+  expect band(0.0, oven, costs, horizon, response) == F64.infinity()
 }
 
 test "if a correction would come too late, it's a plain hold even after a jump" {
@@ -288,10 +305,10 @@ test "a slow machine gets the same action as a prompt one with the same reconstr
   expect slow.is_awaiting_repeat == prompt.is_awaiting_repeat
   expect slow.on_its_way * 8.0 == F64(eighths_shown(lines, lines.size, []) - last_shown)
 
-  wait = F64(eighths.count(share => share < 8))
+  lag = F64(eighths.count(share => share < 4))
   match prompt.action {
     :hold => expect slow.action == :hold
     :adjust(correction) =>
-      expect slow.action == :adjust(Correction { ..correction, payback: correction.payback + wait })
+      expect slow.action == :adjust(Correction { ..correction, payback: correction.payback + lag })
   }
 }
