@@ -35,3 +35,50 @@ test "of two equally harmful moves, the earlier is called the worst" {
     "The worst was 1 step down, after 3 measurements."
   )
 }
+
+// A correction, and then so many readings. Small numbers make ties common.
+type Steps = Int where -3 <= it <= 3
+type Repeats = Int where 1 <= it <= 3
+data Turn { steps: Steps, readings: Repeats }
+
+// A steady machine whose gauge reads in half steps, of which there are `per_unit` in its unit.
+fn advice_in_unit(per_unit: F64, target: Int, offset: Int, turns: [Turn], limit: Int?) -> Advice {
+  var level = target + offset, log = List.filled(3, Event.measured(F64(level) / per_unit))
+  for turn in turns {
+    level += 2 * turn.steps
+    log.push(:confirmed(turn.steps))
+    log.grow_by(turn.readings, :measured(F64(level) / per_unit))
+  }
+
+  advise(
+    log,
+    Machine { target: F64(target) / per_unit, step: 2.0 / per_unit },
+    Costs { adjustment: 4.0, off_target: 1.0, distance: 1.0 / per_unit.abs() },
+    limit: limit.map(halves => F64(halves) / per_unit.abs()),
+  )
+}
+
+// All that the advice decides, as against what it estimates.
+fn decisions_of(advice: Advice) -> List<Text> {
+  verdicts = advice.review.moves.map(move => move.comparison.verdict())
+  [
+    "{steps_of(advice)} {advice.is_cut_short} {advice.is_awaiting_repeat} {advice.strays}",
+    "{advice.review.overall.verdict()} {verdicts}",
+    "{advice}".cut_text("did harm").1 else "",
+  ]
+}
+
+test "every decision in decimals is the same as in whole numbers, which don't round" (
+  target: i16,
+  offset: i8,
+  turns: List<Turn>,
+  room: u8,
+) {
+  // The target may be a million steps from 0.
+  far = each(1, 61) * Int(target)
+  near = Int(offset) % each(4, 128)
+  limit: Int? = if room % 2 == 0 { none } else { Int(room) % 16 }
+  whole = advice_in_unit(1.0, far, near, turns, limit)
+  decimal = advice_in_unit(each(20.0, 2000.0, -200.0), far, near, turns, limit)
+  expect decisions_of(decimal) == decisions_of(whole)
+}
