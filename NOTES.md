@@ -35,6 +35,7 @@ None.
 - If the forecast error is so large that moving by the limit doesn't change it in a float, as with 1e18 and a limit of 4, that's refused as an overflow, unless it's held under rule 19. So is whatever would overflow with no limit.
 - The cost of being off target grows with the square of the distance, and is the same on both sides. Tolerance limits aren't modeled.
 - A forecast error that's over the band by less than one part in a billion is on its edge, and is left alone.
+- Of two settings that are equally near the target, the advice is the one further from where the machine was when its log began. An error within a billionth of a step of halfway is halfway.
 - A measurement that's over the limit for a stray by less than one part in a billion is on the limit, and isn't a stray.
 - A last change that's over the limit for a lone jump by less than a billionth of that limit, or of a step, is on the limit, and isn't a jump.
 - A measurement in a short log that's over ten spreads from the others by less than one part in a billion is on the limit, and isn't in doubt.
@@ -50,3 +51,4 @@ None.
 - A move whose corrections cancel out is judged on the same measurements as any other move made there, and ends the move before it in the same way.
 - A correction that hasn't begun to show is left out of the overall comparison, since it's had no chance to pay. Its move is still listed, with what it cost.
 - In a verdict, costs that differ by less than one part in a billion are a tie, and a tie is `not_worth_it`.
+- Of moves that did equal harm, the earliest is called the worst. Two harms are equal if they differ by no more than a billionth of what being off target cost during the dearer move.

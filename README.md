@@ -158,7 +158,7 @@ Measure again once it's done, and ask for the rest.
   - A log of fewer than five has no strays. In one that's only a little longer, two misreadings can make most of the changes, and then both are believed, as in 9.99, 9.99, 99.7, 10.01, 9.98, 100.1.
 - **Not every stray is a misreading.** One truly wild part is left out just as a typo is, and so is a good reading between two wild ones on the same side.
 - **A coarse gauge's flicker can be left out as strays,** since the rule doesn't know how finely the gauge reads. If it reads in 0.01, a step is 0.0005 and most readings repeat, every lone 10.01 among 10.0s is a stray, and the noise is given as 0. That can happen whenever one unit of the gauge is more than ten steps.
-- **Rounding doesn't decide a tie,** such as an error on the edge of the band, while measurements are within about a million steps of 0. Beyond that, as with 10 MHz trimmed in mHz, give the measurements and the target as offsets from a nominal value.
+- **Rounding doesn't decide a tie,** such as an error on the edge of the band or halfway between two steps, or which move is called the worst, while measurements are within about a million steps of 0. Beyond that, as with 10 MHz trimmed in mHz, give the measurements and the target as offsets from a nominal value.
 - **Drift is modeled as a random walk under noise** (Box and Jenkins's bounded adjustment). Steady wear is followed with some lag, and isn't anticipated. Nor are cycles.
 - **One move's verdict may be luck,** since it rests on the measurements until the next move shows, and there may be just one. The overall verdict says more.
 
@@ -223,7 +223,7 @@ Below, a measurement **counts** unless it's listed as a stray.
 
 ## What's only tested
 - That ordinary input gets advice and a review, even with a wild last reading, and which `Problem` bad input gets.
-- That rounding doesn't decide a tie, or pass for drift.
+- That rounding doesn't decide a tie, or pass for drift, against the same logs in whole numbers.
 - A correction's payback, a last change from 2 to 2.001 times the largest before it, and a measurement from 10 to 10.001 spreads from the others.
 - Which measurements are strays, against a slow version of the rule in whole numbers, and the level that a stray is given.
 - That adding one wild reading to an ordinary log of four or more, of any size and anywhere but last, changes no advice and no overall verdict. Anywhere in a log of any length, it brings no adjustment of its own, and no verdict counts it without a warning.

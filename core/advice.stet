@@ -9,7 +9,8 @@ import ./review { Review }
 import ./setup { Costs, Machine }
 
 // An error that's over the band by less than this share is on its edge. Otherwise rounding would
-// decide whether 10.05 is more than 0.05 from 10.
+// decide whether 10.05 is more than 0.05 from 10. And one that's within this share of a step of
+// halfway between two settings is halfway.
 const tie = 1e-9
 
 pub type Action = hold | adjust(Correction)
@@ -109,12 +110,17 @@ pub fn Forecast.action(self, band: F64, costs: Costs) -> Action fails Problem {
 
   // The best setting doesn't depend on the present one. If the error itself were rounded, a tie
   // could send the machine back and forth between two settings.
-  best = (-@untouched_error / @step).round().to_int() else fail :overflow
+  best = nearest_setting(-@untouched_error / @step) else fail :overflow
   error_after = @error_at(best)
   prove if is_in_reach(@untouched_error, @step) { is_within_half_step(error_after, @step) }
   if not (error_after.abs() < error.abs()) { return :hold }
 
   @adjust(best.checked_sub(@setting) else fail :overflow, error_after, costs)
+}
+
+// Of two that are equally near, it's the one further from 0.
+fn nearest_setting(ideal: F64) -> Int? {
+  (if ideal < 0.0 { ideal - tie } else { ideal + tie }).round().to_int()
 }
 
 // An action, and what the limit did to it.

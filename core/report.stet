@@ -1,7 +1,7 @@
 // Puts advice and reviews into words for an operator.
 
 import ./advice { Advice }
-import ./review { Comparison, Review }
+import ./review { Review, worst_of }
 
 pub fn describe_advice(advice: Advice) -> Text {
   claim result.ends_with(describe_review(advice.review))
@@ -90,7 +90,7 @@ fn describe_corrections(review: Review) -> Text {
   ]
 
   harmful = review.moves.filter(move => move.comparison.verdict() == :made_worse)
-  if harmful.max_by(move => harm(move.comparison)) is some(worst) {
+  if worst_of(harmful) is some(worst) {
     moves = review.moves.size.with_noun("move", "moves")
     lines.push(
       "Of {moves}, {harmful.size.with_commas()} did harm. The worst was {describe_steps(worst.steps)}, after {worst.after.with_noun("measurement")}."
@@ -104,10 +104,6 @@ fn describe_corrections(review: Review) -> Text {
 
 fn warning(in_doubt: Size) -> Text {
   "The verdict may change, since {name_measurement(in_doubt)} is in doubt."
-}
-
-fn harm(comparison: Comparison) -> F64 {
-  comparison.off_target_with - comparison.off_target_without
 }
 
 // An operator counts from 1.

@@ -76,6 +76,21 @@ pub data Move {
   comparison: Comparison,
 }
 
+// The move that added the most to the cost of being off target, or the earliest of a tie.
+pub fn worst_of(moves: [Move]) -> Move? {
+  most = (try moves.max_by(move => harm(move.comparison))).comparison
+  moves.first_where(move => not is_clearly_worse(most, move.comparison))
+}
+
+// A harm is a difference of two costs, so it has their rounding, however small it is.
+fn is_clearly_worse(a: Comparison, b: Comparison) -> Bool {
+  harm(a) - harm(b) > tie * max(a.off_target_with, b.off_target_with)
+}
+
+fn harm(comparison: Comparison) -> F64 {
+  comparison.off_target_with - comparison.off_target_without
+}
+
 pub data Review {
   // The whole log, beside the untouched process. It leaves out any corrections that haven't begun
   // to show, since they've had no chance to pay.

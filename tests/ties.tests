@@ -21,6 +21,27 @@ test "an error of three and a half steps gets four, and no more once they're con
   expect steps_of(limited) == 3 * steps.sign() and limited.is_cut_short
 }
 
+test "what's left to rounding is a billionth of a step, however many steps the error is" {
+  whole = each(3, 3_000, -3)
+  (shortfall, extra) = each((0.5e-9, 1), (2e-9, 0))
+  log = List.filled(3, Event.measured(F64(whole) + F64(whole.sign()) * (0.5 - shortfall)))
+  expect steps_of(advise(log, Machine { target: 0.0, step: 1.0 }, costs))
+    == -whole - extra * whole.sign()
+}
+
+test "a later move is the worst if it did more harm by over a billionth of its cost" {
+  (excess, after) = each((0.4e-9, "0 measurements"), (0.6e-9, "2 measurements"))
+  log: List<Event> = [
+    :confirmed(1),
+    :measured(1.0),
+    :confirmed(-1),
+    :measured(0.0),
+    :confirmed(1),
+    :measured(1.0 + excess),
+  ]
+  expect "{review(log, Machine { target: 0.0, step: 1.0 }, costs)}".contains("up, after {after}.")
+}
+
 test "of two equally harmful moves, the earlier is called the worst" {
   (target, low, high) = each((1.0, 0.9, 1.1), (10.0, 9.9, 10.1))
   log = List.filled(3, Event.measured(target)) + [
