@@ -221,6 +221,9 @@ Below, a measurement **counts** unless it's listed as a stray.
 - In the reconstruction, a stray is more than ten steps above both its neighbors or below both (the next two, for the first). It's never the last measurement, nor in a log of fewer than five. The rest of the rule for finding strays is only tested.
 - How far out a stray lies changes nothing but the reconstruction, so long as the same measurements are strays. That they stay the same is only tested, and is false in one corner: a wild first and third measurement, as in "What to know".
 
+**Lasting jumps**
+- How large they are changes neither the drift nor the noise, so long as they're in the same places, and each measurement that counts is as far from the first of its stretch as it was. Finding them is only tested.
+
 ## What's only tested
 - That ordinary input gets advice and a review, even with a wild last reading, and which `Problem` bad input gets.
 - That rounding doesn't decide a tie, or pass for drift, against the same logs in whole numbers.
@@ -229,7 +232,7 @@ Below, a measurement **counts** unless it's listed as a stray.
 - That adding one wild reading to an ordinary log of four or more, of any size and anywhere but last, changes no advice and no overall verdict. Anywhere in a log of any length, it brings no adjustment of its own, and no verdict counts it without a warning.
 - Which measurement is in doubt, against a slow version of the rule in whole numbers, and that only one can meet the rule.
 - The drift, noise, levels and uncertainty, and whether drift is clear, against the textbook's matrix formulas and simulated processes.
-- Where the lasting jumps are, against a slow version of the rule in whole numbers, and that a jump's size changes neither the drift nor the noise.
+- Where the lasting jumps are, against a slow version of the rule in whole numbers, and that the level starts afresh at each.
 - That the forecast after a lasting jump is among the measurements since, and that a simulated machine that once jumped then costs within 10% of one that never did.
 - That the band costs within 1% of the best policy found by dynamic programming, for 16 mixes of step and cost, and never holds an error that's sure to repay its correction at the next measurement.
 - That simulated machines run on the advice cost within 10% of ones whose true drift is known, and less than ones corrected every time.

@@ -7,6 +7,7 @@ import ./core/history {
   has_unmeasured, measurements_in, no_wait_shows_all, steps_before, unconfirmed_are_ignored,
   without_corrections, without_unconfirmed,
 }
+import ./core/jumps { Jumps, stretch_start }
 import ./core/limit { has_no_room_for_more, is_within_limit }
 import ./core/response {
   counts_mark_showing, lag_of, share_shown, shares_below_half, shares_below_one,
@@ -16,7 +17,9 @@ import ./core/review_spec {
   no_closer_is_no_cheaper, none_is_closer, without_move,
 }
 import ./core/strays { Strays, is_listed, listed_values_are_ignored, unlisted }
-import ./deadband { Advice, Costs, Event, Machine, Move, advise, band, reconstruct, review }
+import ./deadband {
+  Advice, Costs, Event, Machine, Move, advise, band, reconstruct, review, separate,
+}
 
 pub fn higher_cost_never_narrows_band(
   drift: F64,
@@ -367,6 +370,27 @@ pub proof fn unseen_move_has_nothing_to_judge(
   }
 
   moves_are_judged_once_they_show(log, machine, costs, response, last)
+}
+
+// Two lists have the same drift and noise if they have lasting jumps in the same places, and differ
+// only in how large those are. Advice claims to get both from `separate`, without the strays.
+pub proof fn size_of_jumps_changes_no_drift_or_noise(a: [F64], b: [F64], step: F64?) {
+  claim if separate(a, step) returns ours
+      and separate(b, step) returns theirs
+      and Jumps.find(a, step else 0.0) returns jumps
+      and Jumps.find(b, step else 0.0) returns others
+      and jumps.marks == others.marks
+      and differ_only_in_jumps(jumps.marks, a, b) {
+    identical(ours.drift, theirs.drift) and identical(ours.noise, theirs.noise)
+  }
+}
+
+// Whether each measurement is as far from the first of its stretch in one list as in the other.
+spec fn differ_only_in_jumps(marks: [Bool], a: [F64], b: [F64]) -> Bool {
+  a.size == b.size and every at in 0..a.size {
+    start = stretch_start(at, marks)
+    identical(a[at] - a[start], b[at] - b[start])
+  }
 }
 
 // Two logs get the same review, down to each move's verdict, if they have the same corrections and

@@ -41,11 +41,24 @@ pub fn Jumps.origins(self, values: [F64]) -> List<F64> {
   proved require values.size == @marks.size
 
   claim result.size == values.size
+  claim every at in 0..values.size { identical(result[at], values[stretch_start(at, @marks)]) }
 
   var origins = copy values
   for at in 1..values.size {
+    invariant origins.size == values.size and every i in 0..values.size {
+      identical(origins[i], values[if i < at { stretch_start(i, @marks) } else { i }])
+    }
+
     if not @marks[at] { origins[at] = origins[at - 1] }
   }
 
   origins
+}
+
+// The position of the first measurement since the last lasting jump, or 0 if there's been none.
+pub spec fn stretch_start(at: Int, marks: [Bool]) -> Int {
+  claim 0 <= result <= max(at, 0)
+
+  if at <= 0 { return 0 }
+  if at < marks.size and marks[at] { at } else { stretch_start(at - 1, marks) }
 }
