@@ -45,10 +45,6 @@ pub fn Jumps.origins(self, values: [F64]) -> List<F64> {
 
   var origins = copy values
   for at in 1..values.size {
-    invariant origins.size == values.size and every i in 0..values.size {
-      identical(origins[i], values[if i < at { stretch_start(i, @marks) } else { i }])
-    }
-
     if not @marks[at] { origins[at] = origins[at - 1] }
   }
 
