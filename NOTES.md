@@ -18,9 +18,9 @@ None.
 12. No verdict that rests on a measurement in doubt reaches me without a warning.
 13. I'm never told to correct again for what's on its way: with the same reconstruction, confirmed steps and default horizon, a slow machine is told to hold or to move the same steps as a prompt one. With a limit, both or neither must have had a correction since the last measurement, because of rule 19.
 14. No move is credited or blamed for a measurement in which none of it had shown.
-15. A machine with no wait gets the answers and words that it got before there were responses, as fast, unless its log has a lasting jump.
+15. A machine with no wait gets the answers and words that it got before there were responses, as fast, except at a lasting jump, or at a tie that rounding decided.
 16. I'm never advised to make a correction that's larger than my limit. One that's over it by less than one part in a billion is on it.
-17. With no limit, I get the answers and words that I got before there were limits, as fast, unless my log has a lasting jump.
+17. With no limit, I get the answers and words that I got before there were limits, as fast, except at a lasting jump, at a tie that rounding decided, or in the horizon and payback of a response with a share from a half to below 1.
 18. How large a lasting jump is never changes the drift or the noise, beyond rounding, so long as the jumps and strays are in the same places.
 19. With a limit, I'm never told to adjust if I've confirmed a correction since the last measurement.
 20. I'm never told that a correction would come too late if half of it would show within my horizon.

@@ -131,7 +131,8 @@ Measure again once it's done, and ask for the rest.
 - **A larger correction is cut short** to as many whole steps as fit, and `is_cut_short` is set. One that's over the limit by less than one part in a billion is on it. The error that's left, the expected cost and the payback are those of the shorter correction, which is advised even if it won't pay back within the horizon.
 - **The next correction waits for a measurement.** Once you've confirmed any correction since the last measurement, whatever its size or direction, advice that would be to adjust is to hold. `is_awaiting_measurement` is set, and the words say to measure again.
 - **A limit of less than one step allows no correction.** Where one is called for, the advice is to hold, `is_cut_short` is set, and the words say why.
-- **On a slow machine,** the limit is on each correction's full amount. The next may be advised after one measurement, while the first is still on its way, so two can show together.
+- **On a slow machine,** the limit is on each correction's full amount. The next may be advised after one measurement, while others are still on their way, so far more than the limit can be: with a response of four 0s and a limit of 4, an oven that's 20 off is moved all 20 before any of it shows.
+- **With a tight limit and dear adjustments, the advice can cost more than doing nothing.** The band is for a full correction, so short ones are paid for again and again at its edge. With a drift and noise of 1 and adjusting at 5,000, a simulated oven cost 41,100 with a limit of 1, against 25,800 untouched and 15,000 with no limit.
 - **It changes nothing else:** not the forecast, the band, strays, doubt or reviews. A correction that you confirmed counts in full, however large it was.
 
 ## What to know
@@ -161,6 +162,17 @@ Measure again once it's done, and ask for the rest.
 - **Rounding doesn't decide a tie,** such as an error on the edge of the band or halfway between two steps, or which move is called the worst, while measurements are within about a million steps of 0. Beyond that, as with 10 MHz trimmed in mHz, give the measurements and the target as offsets from a nominal value.
 - **Drift is modeled as a random walk under noise** (Box and Jenkins's bounded adjustment). Steady wear is followed with some lag, and isn't anticipated. Nor are cycles.
 - **One move's verdict may be luck,** since it rests on the measurements until the next move shows, and there may be just one. The overall verdict says more.
+
+## Where it can mislead you
+These are limits too, besides those above. The oven and the lathe are those of the examples, with no wait and no limit.
+- **A runaway is never corrected.** While each change is more than twice any before it, the last reading is always in doubt. The oven's 201, 202, 205, 212, 230, 270 is told each time to hold and check the reading.
+- **A second look that clears the machine can release an order.** The oven's 200, 200, 200, 209 is told to measure again, and after a 200 it gets 2 steps down. The 209 is no longer in doubt, and is too small to be a stray.
+- **Two misreadings can bring a huge order, with no warning.** After eight readings near 10, the lathe's 100.1, 100.1 is a lasting jump, and gets 9,010 steps down. And 20.01, 100.1, 10 gets 152 down, though the last reading is on target. A `limit` keeps such an order small.
+- **A fault that keeps coming back is left out of the costs.** If every fifth reading of the oven is really 230 and the rest are 200, those are all strays. The words count them, but give the noise and the next measurement's expected cost as 0.
+- **The advice carries on while its own review says that it's doing harm.** If a step really moves the oven ten times as far as you said, following the advice from 203 takes it to 173, 443, -1,987 and on. A cycle on a slow machine can be made worse too. The verdict comes below the order and never stops it, so read it.
+- **A step with the wrong sign runs away, and is reported as paying off.** The oven's 210, 210, 210, a confirmed 10 down, 220, 220 gets 20 more down. A dial that does nothing gets 10 more, and the same verdict. The log can't tell either from a change in the process.
+- **A mistyped correction is believed, and credited.** If the lathe was moved 10 steps and you log 100, it's credited with saving an error that there never was. And if a correction doesn't show at all, the words say that the last measurement jumped, though only the reconstruction did. So check the correction as well as the reading.
+- **The words' three digits can hide a cut, or show rounding.** With a limit of 4, a forecast of +1,004 is given as "+1000", and so is the error that the cut leaves. A machine that's on target may be "+6.66e-16" from it. The advice's fields have every digit.
 
 ## What's proved
 These hold for every call that returns an answer, with any response and any limit. They share some gaps:
