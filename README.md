@@ -164,7 +164,7 @@ Measure again once it's done, and ask for the rest.
 - **One move's verdict may be luck,** since it rests on the measurements until the next move shows, and there may be just one. The overall verdict says more.
 
 ## Where it can mislead you
-These are limits too, besides those above. The oven and the lathe are those of the examples, with no wait and no limit.
+These are limits too, besides those above. The oven and the lathe are those of the examples, with no wait and no limit unless a line gives one.
 - **A runaway is never corrected.** While each change is more than twice any before it, the last reading is always in doubt. The oven's 201, 202, 205, 212, 230, 270 is told each time to hold and check the reading.
 - **A second look that clears the machine can release an order.** The oven's 200, 200, 200, 209 is told to measure again, and after a 200 it gets 2 steps down. The 209 is no longer in doubt, and is too small to be a stray.
 - **Two misreadings can bring a huge order, with no warning.** After eight readings near 10, the lathe's 100.1, 100.1 is a lasting jump, and gets 9,010 steps down. And 20.01, 100.1, 10 gets 152 down, though the last reading is on target. A `limit` keeps such an order small.

@@ -130,7 +130,7 @@ fn cost_after(jump: F64) -> F64 {
 
 test "an oven that once jumped then costs within 10% of one that never did" {
   set_time_limit(120s)
-  expect cost_after(50.0) < 1.1 * cost_after(0.0)
+  expect is_within(cost_after(50.0), cost_after(0.0), 0.1)
 }
 
 fn log_of_whole(values: [Int]) -> List<Event> { log_of(values.map(value => F64(value))) }
