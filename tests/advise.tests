@@ -1,14 +1,8 @@
-import deadband { Action, Correction, Costs, Event, Machine, advise }
-import ./helpers { is_within, wandering }
+import deadband { Correction, Costs, Event, Machine, advise }
+import ./helpers { Line, is_within, log_of, steady, steps_of, wandering }
 
 const machine = Machine { target: 10.0, step: 0.5 }
 const costs = Costs { adjustment: 2.0, off_target: 1.0 }
-
-fn log_of(values: [F64]) -> List<Event> { values.map(value => Event.measured(value)) }
-
-fn steps_of(action: Action) -> Int {
-  if action is :adjust(correction) { correction.steps } else { 0 }
-}
 
 test "a process that has drifted away is brought back, and the advice says what that saves" {
   advice = advise(log_of([10.0, 11.0, 12.0]), machine, costs)
@@ -22,7 +16,7 @@ test "what's saved allows for the error that a whole number of steps leaves" {
   // Two steps down take the error from 2.5 to -0.5, and so its cost from 75 to 3.
   coarse = Machine { target: 10.0, step: 1.5 }
   quoted = Costs { adjustment: 18.0, off_target: 3.0, distance: 0.5 }
-  log = log_of([12.5, 12.5, 12.5])
+  log = steady(12.5)
   advice = advise(log, coarse, quoted)
   expect advice.action
     == :adjust(Correction { steps: -2, amount: -3.0, error_after: -0.5, payback: 0.25 })
@@ -39,22 +33,22 @@ test "one high measurement among noisy ones is no reason to adjust" {
 
 test "the amount is rounded to the nearest step, whichever way a step moves the measurement" {
   (level, steps) = each((12.2, -4), (12.3, -5), (7.8, 4), (7.7, 5))
-  log = log_of([level, level, level])
-  expect steps_of(advise(log, machine, costs).action) == steps
-  expect steps_of(advise(log, Machine { ..machine, step: -0.5 }, costs).action) == -steps
+  log = steady(level)
+  expect steps_of(advise(log, machine, costs)) == steps
+  expect steps_of(advise(log, Machine { ..machine, step: -0.5 }, costs)) == -steps
 }
 
 test "an error on the edge of the band is left alone" {
   free = Costs { ..costs, adjustment: 0.0 }
-  expect advise(log_of([10.25, 10.25, 10.25]), machine, free).action == :hold
-  expect steps_of(advise(log_of([10.26, 10.26, 10.26]), machine, free).action) == -1
+  expect advise(steady(10.25), machine, free).action == :hold
+  expect steps_of(advise(steady(10.26), machine, free)) == -1
 }
 
 // In floats, 10.05 is a little more than 0.05 above 10.
 test "an error on the edge of the band is left alone in decimals too" {
   (step, adjustment) = each((0.1, 0.0), (0.01, 12.0))
   quoted = Costs { adjustment, off_target: 4.0, distance: 0.05 }
-  advice = advise(log_of([10.05, 10.05, 10.05]), Machine { ..machine, step }, quoted)
+  advice = advise(steady(10.05), Machine { ..machine, step }, quoted)
   expect advice.band.is_near(0.05, 1e-15) and advice.action == :hold
 }
 
@@ -82,20 +76,20 @@ test "a steady offset is corrected just when that saves more than it costs, howe
 
 test "advice stands until it's confirmed, and then it isn't repeated" {
   log = log_of([10.0, 11.0, 12.0])
-  expect steps_of(advise(log + [:unconfirmed(-4)], machine, costs).action) == -4
+  expect steps_of(advise(log + [:unconfirmed(-4)], machine, costs)) == -4
   expect advise(log + [:confirmed(-4)], machine, costs).action == :hold
 }
 
 test "a correction that was made the wrong way is undone" {
   log = log_of([10.0, 11.0, 12.0]) + [:confirmed(4)]
-  expect steps_of(advise(log, machine, costs).action) == -8
+  expect steps_of(advise(log, machine, costs)) == -8
 }
 
 test "a steady offset is corrected once the log or the horizon is long enough for that to pay" {
   dear = Costs { ..costs, adjustment: 20.5 }
   expect advise(log_of(List.filled(20, 11.0)), machine, dear).action == :hold
-  expect steps_of(advise(log_of(List.filled(21, 11.0)), machine, dear).action) == -2
-  expect steps_of(advise(log_of(List.filled(3, 11.0)), machine, dear, horizon: 21).action) == -2
+  expect steps_of(advise(log_of(List.filled(21, 11.0)), machine, dear)) == -2
+  expect steps_of(advise(log_of(List.filled(3, 11.0)), machine, dear, horizon: 21)) == -2
   expect advise(log_of(List.filled(99, 11.0)), machine, dear, horizon: 20).action == :hold
 }
 
@@ -111,20 +105,15 @@ test "advice that can't be given is refused" {
 test "an expected cost that's too large for a float is refused" {
   // The measurements cost nothing, and only the next one is out of range.
   expect advise(
-    log_of([10.0, 10.0, 10.0]) + [:confirmed(1)],
+    steady(10.0) + [:confirmed(1)],
     Machine { ..machine, step: 1e200 },
     costs,
   ) fails :overflow
 }
 
-type Line = measured(i8) | confirmed(i8) | unconfirmed(i8)
-
-fn Line.event(self) -> Event {
-  match self {
-    :measured(tenths) => :measured(10.0 + F64(tenths) / 10.0)
-    :confirmed(steps) => :confirmed(steps)
-    :unconfirmed(steps) => :unconfirmed(steps)
-  }
+// Takes a line's measurement as so many tenths above 10.
+fn in_tenths(line: Line) -> Event {
+  if line is :measured(tenths) { :measured(10.0 + F64(tenths) / 10.0) } else { line.event() }
 }
 
 test "an ordinary log always gets sound advice" (
@@ -133,7 +122,7 @@ test "an ordinary log always gets sound advice" (
   tenths: u8,
   horizon: u8,
 ) {
-  log = log_of([10.0, 10.1, 9.9]) + lines.map(line => line.event())
+  log = log_of([10.0, 10.1, 9.9]) + lines.map(line => in_tenths(line))
   step = (F64(tenths) + 1.0) / 10.0
   geared = Machine { ..machine, step }
   priced = Costs { ..costs, adjustment: F64(price) / 8.0 }
@@ -221,12 +210,12 @@ test "the machine isn't moved on the word of one wild measurement, such as a mis
 test "a jump is corrected once a second measurement shows it too" {
   advice = advise(steady_then([30.0, 30.0]), machine, costs)
   expect not advice.is_awaiting_repeat
-  expect -40 <= steps_of(advice.action) <= -36
+  expect -40 <= steps_of(advice) <= -36
 }
 
 test "a jump that a confirmed correction explains isn't wild" {
   advice = advise(steady_then([]) + [:confirmed(40), :measured(30.0)], machine, costs)
-  expect steps_of(advice.action) == -40
+  expect steps_of(advice) == -40
 }
 
 test "every measurement has a say in the fit, even the first of thousands" {

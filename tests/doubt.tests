@@ -1,19 +1,8 @@
-import deadband { Advice, Costs, Event, Machine, advise, review }
-import ./helpers { doubts_in }
+import deadband { Costs, Machine, advise, review }
+import ./helpers { doubts_in, expect_correction, expect_second_look, log_of }
 
 const lathe = Machine { target: 10.0, step: 0.01 }
 const costs = Costs { adjustment: 5.0, off_target: 4.0, distance: 0.05 }
-
-fn log_of(values: [F64]) -> List<Event> { values.map(value => Event.measured(value)) }
-
-fn expect_second_look(advice: Advice, at: Size) {
-  expect advice.in_doubt == at and advice.action == :hold and advice.is_awaiting_repeat
-}
-
-fn expect_correction(advice: Advice, steps: Int) {
-  expect advice.in_doubt is none and not advice.is_awaiting_repeat
-  expect advice.action is :adjust(correction) and correction.steps == steps
-}
 
 test "measuring again after a mistyped third reading doesn't move a good machine" {
   advice = advise(log_of([10.0, 10.01, 100.1, 10.0]), lathe, costs)
@@ -37,21 +26,21 @@ test "inside the band it's a plain hold, though a measurement is in doubt" {
 }
 
 test "a short log in which no measurement stands apart is corrected" {
-  expect_correction(advise(log_of([10.0, 10.01, 10.5, 10.5]), lathe, costs), -50)
-  expect_correction(advise(log_of([10.3, 10.31, 10.3]), lathe, costs), -30)
+  _ = expect_correction(advise(log_of([10.0, 10.01, 10.5, 10.5]), lathe, costs), -50)
+  _ = expect_correction(advise(log_of([10.3, 10.31, 10.3]), lathe, costs), -30)
 }
 
 test "a real change right after the first reading waits until the fifth" {
   expect_second_look(advise(log_of([10.0, 10.5, 10.5, 10.51]), lathe, costs), 0)
-  expect_correction(advise(log_of([10.0, 10.5, 10.5, 10.51, 10.5]), lathe, costs), -50)
+  _ = expect_correction(advise(log_of([10.0, 10.5, 10.5, 10.51, 10.5]), lathe, costs), -50)
 }
 
 const whole = Machine { target: 0.0, step: 1.0 }
 const plain = Costs { adjustment: 5.0, off_target: 1.0 }
 
 test "ten spreads are believed, and more are in doubt" {
-  expect_correction(advise(log_of([0.0, 22.0, 2.0]), whole, plain), -8)
-  expect_correction(advise(log_of([0.0, 0.0, 10.0, 0.0]), whole, plain), -3)
+  _ = expect_correction(advise(log_of([0.0, 22.0, 2.0]), whole, plain), -8)
+  _ = expect_correction(advise(log_of([0.0, 0.0, 10.0, 0.0]), whole, plain), -3)
   expect_second_look(advise(log_of([0.0, 23.0, 2.0]), whole, plain), 1)
   expect_second_look(advise(log_of([0.0, 0.0, 11.0, 0.0]), whole, plain), 2)
 }

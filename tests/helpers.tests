@@ -1,5 +1,38 @@
-import deadband { Event }
+import deadband { Advice, Correction, Event }
 import random
+
+pub fn log_of(values: [F64]) -> List<Event> { values.map(value => Event.measured(value)) }
+
+// Three measurements at one level, which is the shortest log that gets advice.
+pub fn steady(level: F64) -> List<Event> { log_of([level, level, level]) }
+
+// Three measurements at one level, a confirmed correction, and the measurements since.
+pub fn corrected(level: F64, steps: Int, since: [F64]) -> List<Event> {
+  steady(level) + [:confirmed(steps)] + log_of(since)
+}
+
+// The steps that are advised, or 0 for a hold.
+pub fn steps_of(advice: Advice) -> Int {
+  if advice.action is :adjust(correction) { correction.steps } else { 0 }
+}
+
+pub fn expect_correction(advice: Advice, steps: Int) -> Correction {
+  :adjust(correction) = advice.action else panic("the advice is to hold")
+  expect correction.steps == steps
+  expect advice.in_doubt is none and not advice.is_awaiting_repeat
+  correction
+}
+
+// A hold with nothing in doubt, and none of the three flags.
+pub fn expect_plain_hold(advice: Advice, forecast_error: F64, tolerance: F64 = 0.0) {
+  expect advice.action == :hold and advice.in_doubt is none
+  expect not (advice.is_awaiting_repeat or advice.is_cut_short or advice.is_awaiting_measurement)
+  expect (advice.forecast_error - forecast_error).abs() <= tolerance
+}
+
+pub fn expect_second_look(advice: Advice, at: Size) {
+  expect advice.in_doubt == at and advice.action == :hold and advice.is_awaiting_repeat
+}
 
 // Measurements of a process that starts at 0 and is never corrected.
 pub fn wandering(seed: Int, count: Size, drift: F64, noise: F64) -> List<F64> {

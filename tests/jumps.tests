@@ -1,10 +1,9 @@
 import deadband { Costs, Event, Machine, advise }
+import ./helpers { log_of }
 
 // Every log here is far from this target, so only a jump can make its advice a hold.
 const machine = Machine { target: -1000.0, step: 1.0 }
 const costs = Costs { adjustment: 1.0, off_target: 1.0 }
-
-fn log_of(values: [F64]) -> List<Event> { values.map(value => Event.measured(value)) }
 
 fn is_held(log: [Event], step: F64 = machine.step) -> Bool {
   advice = advise(log, Machine { ..machine, step }, costs)
@@ -33,9 +32,9 @@ test "the edge of a jump isn't moved by corrections or strays" {
 }
 
 test "one real jump raises the bar for the rest of the log" {
-  steady = List.filled(120, 10.5) + [11.4]
-  expect is_held(log_of([10.5] + steady), 0.01)
-  expect not is_held(log_of([10.0, 10.0, 10.0] + steady), 0.01)
+  since = List.filled(120, 10.5) + [11.4]
+  expect is_held(log_of([10.5] + since), 0.01)
+  expect not is_held(log_of([10.0, 10.0, 10.0] + since), 0.01)
 }
 
 test "a jump inside the band isn't waited for, since there's nothing to hold back" {
@@ -56,9 +55,9 @@ test "a steady machine that moves just as it was corrected hasn't jumped" {
   tenths = each(0..200)
   steps = each(-1, 3)
   gearing = each(1, -1)
-  steady = log_of(List.filled(3, F64(tenths) / 10.0)) + [:confirmed(steps)]
+  earlier = log_of(List.filled(3, F64(tenths) / 10.0)) + [:confirmed(steps)]
   expect not is_held(
-    steady + [:measured(F64(tenths + gearing * steps) / 10.0)],
+    earlier + [:measured(F64(tenths + gearing * steps) / 10.0)],
     F64(gearing) / 10.0,
   )
 }

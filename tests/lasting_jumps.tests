@@ -1,40 +1,32 @@
 // A real jump, such as a tool change, which more than one measurement has shown.
 
-import deadband { Advice, Costs, Event, Machine, advise, separate }
-import ./helpers { Run, is_within, jumps_in, shifting, strays_in, wandering }
+import deadband { Costs, Event, Machine, advise, separate }
+import ./helpers {
+  Run, expect_correction, expect_plain_hold, is_within, jumps_in, log_of, shifting, strays_in,
+  wandering,
+}
 
 const oven = Machine { target: 200.0, step: 1.0 }
 const costs = Costs { adjustment: 5.0, off_target: 1.0 }
-
-fn log_of(values: [F64]) -> List<Event> { values.map(value => Event.measured(value)) }
 
 // Readings that are below the oven's target by `swing`, then above it, and so on.
 fn zigzag(count: Size, swing: F64) -> List<F64> {
   List.filled_by(count, at => if at % 2 == 0 { oven.target - swing } else { oven.target + swing })
 }
 
-fn expect_steps(advice: Advice, steps: Int) {
-  expect advice.action is :adjust(correction) and correction.steps == steps
-}
-
-fn expect_plain_hold(advice: Advice) {
-  expect advice.action == :hold and not advice.is_awaiting_repeat
-  expect advice.forecast_error.is_near(0.0, 1e-9)
-}
-
 test "a lasting jump after a long steady run is corrected in full" {
   advice = advise(log_of(zigzag(1_000, 1.0) + [220.0, 220.0]), oven, costs)
-  expect_steps(advice, -20)
+  _ = expect_correction(advice, -20)
   expect advice.forecast_error == 20.0
   expect advice.process.drift == 0.0 and advice.process.noise.is_near(1.0, 1e-9)
 }
 
 test "a right correction of a lasting jump isn't ordered undone" {
   log = log_of(zigzag(1_000, 1.0) + [220.0, 220.0]) + [:confirmed(-20)]
-  expect_plain_hold(advise(log, oven, costs))
+  expect_plain_hold(advise(log, oven, costs), 0.0, tolerance: 1e-9)
 
   advice = advise(log + [:measured(200.0)], oven, costs)
-  expect_plain_hold(advice)
+  expect_plain_hold(advice, 0.0, tolerance: 1e-9)
   overall = advice.review.overall
   expect (overall.off_target_with, overall.spent, overall.off_target_without)
     == (1800.0, 5.0, 2200.0)
@@ -45,18 +37,18 @@ test "an old jump that was corrected is neither drift nor noise" {
   jumped = zigzag(2, 3.0).map(value => value + F64(jump))
   log = log_of(zigzag(10, 3.0) + jumped) + [:confirmed(-jump)] + log_of(zigzag(20, 3.0))
   advice = advise(log, oven, costs)
-  expect_plain_hold(advice)
+  expect_plain_hold(advice, 0.0, tolerance: 1e-9)
   expect advice.process.drift == 0.0 and advice.process.noise.is_near(3.1, 0.005)
   expect advice.band.is_near(0.578, 0.0005)
 }
 
 test "a jump of five average changes is drift, and one of more is a lasting jump" {
   on_the_limit = advise(log_of(List.filled(4, 200.0) + [220.0, 220.0]), oven, costs)
-  expect_steps(on_the_limit, -20)
+  _ = expect_correction(on_the_limit, -20)
   expect on_the_limit.process.drift.is_near(8.94, 0.005)
 
   over = advise(log_of(List.filled(5, 200.0) + [220.0, 220.0]), oven, costs)
-  expect_steps(over, -20)
+  _ = expect_correction(over, -20)
   expect over.process.drift == 0.0 and over.process.noise == 0.0
   expect over.band.is_near(0.857, 0.0005)
 }
@@ -76,7 +68,7 @@ test "what's left to rounding is one part in a billion of five average changes" 
 test "the level starts afresh at each lasting jump, in a log or in a bare list" {
   values = List.filled(10, 200.0) + List.filled(10, 220.0) + List.filled(10, 190.0)
   advice = advise(log_of(values), oven, costs)
-  expect_steps(advice, 10)
+  _ = expect_correction(advice, 10)
   expect advice.process.drift == 0.0 and advice.process.noise == 0.0
   expect advice.process.levels == values and separate(values) == advice.process
 }
@@ -144,9 +136,9 @@ fn without_strays(values: [Int]) -> List<Int> {
 test "however long the run before a lasting jump, the forecast is among the readings since" (
   runs: List<Run>,
   seed: u8,
-  steady: u8,
+  length: u8,
 ) {
-  values = zigzag(4 * Int(steady), 1.0).map(value => if value < oven.target { -1 } else { 1 })
+  values = zigzag(4 * Int(length), 1.0).map(value => if value < oven.target { -1 } else { 1 })
     + shifting(runs, seed)
   kept = without_strays(values)
   since = kept[(jumps_in(kept).last() else return)..].sorted()

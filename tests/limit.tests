@@ -1,21 +1,18 @@
 // A limit on how far one correction may move the machine.
 
 import deadband { Advice, Correction, Costs, Event, Machine, Problem, advise }
-import ./helpers { Line, response_in_eighths, wandering }
+import ./helpers {
+  Line, expect_correction, log_of, response_in_eighths, steady, steps_of, wandering,
+}
 
 const oven = Machine { target: 200.0, step: 1.0 }
 const costs = Costs { adjustment: 5.0, off_target: 1.0 }
 const shaft_costs = Costs { adjustment: 5.0, off_target: 4.0, distance: 0.05 }
 const two_late: List<F64> = [0.0, 0.0]
 
-fn log_of(values: [F64]) -> List<Event> { values.map(value => Event.measured(value)) }
-
-fn steady(level: F64) -> List<Event> { log_of([level, level, level]) }
-
 fn expect_cut(advice: Advice, steps: Int, left: F64) -> Correction {
-  :adjust(correction) = advice.action else panic("the advice is to hold")
-  expect advice.is_cut_short
-  expect correction.steps == steps and correction.error_after.is_near(left, 1e-9)
+  correction = expect_correction(advice, steps)
+  expect advice.is_cut_short and correction.error_after.is_near(left, 1e-9)
   correction
 }
 
@@ -202,7 +199,7 @@ test "a correction that's been measured, isn't confirmed or has no steps is noth
 
 test "nor is there a wait with no limit, or with one that no step fits in" {
   log = steady(220.0) + [:confirmed(-3)]
-  expect advise(log, oven, costs).action is :adjust(correction) and correction.steps == -17
+  _ = expect_correction(advise(log, oven, costs), -17)
 
   advice = advise(log, oven, costs, limit: 0.5)
   expect advice.action == :hold and advice.is_cut_short and not advice.is_awaiting_measurement
@@ -231,7 +228,7 @@ test "a limit in decimals cuts a correction as it would in whole numbers, and ch
 
   free = advise(log, machine, costs, response: response)
   advice = advise(log, machine, costs, response: response, limit: F64(limit) / 10.0)
-  wanted = if free.action is :adjust(correction) { correction.steps } else { 0 }
+  wanted = steps_of(free)
   steps = steps_that_fit(wanted, step, limit)
   if steps == wanted {
     expect advice == free

@@ -1,4 +1,5 @@
-import deadband { Costs, Event, Machine, Problem, advise, review }
+import deadband { Costs, Event, Machine, Problem, advise, band, review }
+import ./helpers { log_of, steady }
 
 const machine = Machine { target: 10.0, step: 0.1 }
 const costs = Costs { adjustment: 1.0, off_target: 100.0 }
@@ -68,7 +69,7 @@ test "advice and reviews say once how many strays were left out, and which was t
     (10.0, "Left out 1 stray measurement. The latest was measurement 7."),
     (1.0, "Left out 2 stray measurements. The latest was measurement 7."),
   )
-  var log = [first, 10.0, 10.1, 10.0, 9.9, 10.0, 100.0, 10.0].map(value => Event.measured(value))
+  var log = log_of([first, 10.0, 10.1, 10.0, 9.9, 10.0, 100.0, 10.0])
   log.insert(3, :confirmed(each(0, 1)))  // With 0, there are no corrections to judge.
   for text in ["{advise(log, machine, costs)}", "{review(log, machine, costs)}"] {
     expect text.ends_with(".\n{words}") and text.count("stray") == 1
@@ -76,7 +77,7 @@ test "advice and reviews say once how many strays were left out, and which was t
 }
 
 test "a warning comes after the verdicts that it's about, and counts strays in its position" {
-  var log = [1.0, 10.0, 10.1, 10.0, 9.9, 10.0, 12.0].map(value => Event.measured(value))
+  var log = log_of([1.0, 10.0, 10.1, 10.0, 9.9, 10.0, 12.0])
   log.insert(6, :confirmed(1))
   expect "{review(log, machine, costs)}".lines()[2..] == [
     "Of 1 move, 1 did harm. The worst was 1 step up, after 6 measurements.",
@@ -87,19 +88,19 @@ test "a warning comes after the verdicts that it's about, and counts strays in i
 
 test "an amount is given in full, though the estimates around it are rounded" {
   fine = Machine { target: 10.0, step: 0.000_125 }
-  advice = advise(List.filled(3, Event.measured(11.234_5)), fine, costs)
+  advice = advise(steady(11.234_5), fine, costs)
   expect "{advice}".starts_with(
     "Adjust 9,876 steps down, which moves the measurement by -1.2345.\n"
   )
 }
 
 test "one step down is singular too" {
-  advice = advise(List.filled(3, Event.measured(10.1)), machine, costs)
+  advice = advise(steady(10.1), machine, costs)
   expect "{advice}".starts_with("Adjust 1 step down, which moves the measurement by -0.1.\n")
 }
 
 test "advice to hold below the target gives its cost and its sign" {
-  advice = advise(List.filled(3, Event.measured(9.96)), machine, costs)
+  advice = advise(steady(9.96), machine, costs)
   expect "{advice}".starts_with(
     "Hold. The next measurement is expected to cost 0.16.\nThe forecast is -0.04 from the target"
   )
@@ -149,7 +150,7 @@ test "with a wait, advice says which measurement its costs are for, and that it 
 
 test "with a wait, advice says how much is on its way" {
   (level, steps, amount) = each((10.5, -5, "-0.5"), (-113.5, 1235, "+123.5"))
-  log = List.filled(3, Event.measured(level)) + [:confirmed(steps)]
+  log = steady(level) + [:confirmed(steps)]
   lines = "{advise(log, machine, costs, response: [0.0])}"
   expect lines.starts_with("Hold. The 2nd measurement from now is expected to cost 0.\n")
   expect lines.lines()[2]
@@ -157,14 +158,14 @@ test "with a wait, advice says how much is on its way" {
 }
 
 test "with no wait, the words are the same as with no response, and nothing is said to be on its way" {
-  log = List.filled(3, Event.measured(10.5)) + [:confirmed(each(-5, -1))]
+  log = steady(10.5) + [:confirmed(each(-5, -1))]
   advice = advise(log, machine, costs, response: [1.0, 1.0])
   expect "{advice}" == "{advise(log, machine, costs)}"
   expect advice.on_its_way < 0.0 and not "{advice}".contains("way")
 }
 
 test "if a correction would come too late, the words say so in place of the band" {
-  advice = advise(List.filled(3, Event.measured(10.5)), machine, costs, each(1, 2), two_late)
+  advice = advise(steady(10.5), machine, costs, each(1, 2), two_late)
   expect "{advice}".lines()[..2] == [
     "Hold. The 3rd measurement from now is expected to cost 25.",
     "The forecast is +0.5 from the target, and a correction would come too late.",
@@ -174,13 +175,12 @@ test "if a correction would come too late, the words say so in place of the band
 test "the measurement after any wait has its English ending" {
   (wait, name) =
     each((3, "4th"), (10, "11th"), (12, "13th"), (20, "21st"), (111, "112th"), (1001, "1,002nd"))
-  advice =
-    advise(List.filled(3, Event.measured(10.0)), machine, costs, response: List.filled(wait, 0.0))
+  advice = advise(steady(10.0), machine, costs, response: List.filled(wait, 0.0))
   expect "{advice}".starts_with("Hold. The {name} measurement from now is")
 }
 
 test "advice that's cut short says so, and gives the forecast error that will be left" {
-  advice = advise(List.filled(3, Event.measured(10.8)), machine, costs, limit: 0.3)
+  advice = advise(steady(10.8), machine, costs, limit: 0.3)
   expect "{advice}".lines() == [
     "Adjust 3 steps down, which moves the measurement by -0.3.",
     "The correction was cut short by the limit, which leaves a forecast error of +0.5.",
@@ -191,12 +191,12 @@ test "advice that's cut short says so, and gives the forecast error that will be
     "There are no past corrections to judge yet.",
   ]
 
-  below = advise(List.filled(3, Event.measured(9.2)), machine, costs, limit: 0.3)
+  below = advise(steady(9.2), machine, costs, limit: 0.3)
   expect "{below}".lines()[1].ends_with(" leaves a forecast error of -0.5.")
 }
 
 test "if a limit leaves no room for a step, the words say why it's a hold" {
-  advice = advise(List.filled(3, Event.measured(10.8)), machine, costs, limit: 0.05)
+  advice = advise(steady(10.8), machine, costs, limit: 0.05)
   expect "{advice}".lines()[..2] == [
     "Hold. The next measurement is expected to cost 64.",
     "The correction was cut short by the limit, which leaves a forecast error of +0.8. Even one step is over the limit.",
@@ -204,13 +204,13 @@ test "if a limit leaves no room for a step, the words say why it's a hold" {
 }
 
 test "a limit that isn't in the way isn't mentioned" {
-  log = List.filled(3, Event.measured(each(10.0, 10.1, 10.3)))
+  log = steady(each(10.0, 10.1, 10.3))
   expect "{advise(log, machine, costs, limit: 0.3)}" == "{advise(log, machine, costs)}"
 }
 
 test "advice to wait for a measurement says why, in the same words whatever was confirmed" {
   (steps, error) = each((-3, "+0.5"), (-1, "+0.7"), (-5, "+0.3"), (2, "+1"))
-  log = List.filled(3, Event.measured(10.8)) + [:confirmed(steps)]
+  log = steady(10.8) + [:confirmed(steps)]
   expect "{advise(log, machine, costs, limit: 0.3)}".lines()[..2] == [
     "Hold, and measure again. With a limit, a confirmed correction must be followed by a measurement.",
     "The forecast is {error} from the target, and the band is ±0.0667.",

@@ -1,20 +1,16 @@
 // Machines whose corrections take time to show.
 
 import deadband {
-  Advice, Comparison, Correction, Costs, Event, Machine, Problem, advise, band, reconstruct, review,
+  Comparison, Correction, Costs, Event, Machine, Problem, advise, band, reconstruct, review,
 }
-import ./helpers { Line, eighths_shown, response_in_eighths }
+import ./helpers {
+  Line, corrected, eighths_shown, expect_correction, expect_plain_hold, log_of, response_in_eighths,
+  steady,
+}
 
 const oven = Machine { target: 200.0, step: 1.0 }
 const costs = Costs { adjustment: 5.0, off_target: 1.0 }
 const two_late: List<F64> = [0.0, 0.0]
-
-fn log_of(values: [F64]) -> List<Event> { values.map(value => Event.measured(value)) }
-
-// Three measurements at one level, a confirmed correction, and the measurements since.
-fn corrected(level: F64, steps: Int, since: [F64]) -> List<Event> {
-  log_of([level, level, level]) + [:confirmed(steps)] + log_of(since)
-}
 
 fn bad_response() -> List<F64> {
   responses: List<List<F64>> = [
@@ -51,7 +47,7 @@ test "a response is refused unless its shares rise from 0 to 1" {
   expect reconstruct([], 1.0, response) fails :bad_response
   expect review([], oven, costs, response) fails :bad_response
   expect band(0.0, oven, costs, 9, response) fails :bad_response
-  expect advise(log_of([200.0, 200.0, 200.0]), oven, costs, response: response) fails :bad_response
+  expect advise(steady(200.0), oven, costs, response: response) fails :bad_response
   expect "{Problem.bad_response}"
     == "each share of a response must be from 0 to 1, and no less than the one before"
 }
@@ -131,27 +127,13 @@ test "every share below a half takes a measurement from the horizon, and no othe
   expect band(drift, oven, costs, 5, [0.0, 0.499, 0.5, 0.99, 1.0]) == band(drift, oven, costs, 3)
 }
 
-fn expect_correction(advice: Advice, steps: Int) -> Correction {
-  :adjust(correction) = advice.action else panic("the advice is to hold")
-  expect correction.steps == steps
-  correction
-}
-
-fn expect_plain_hold(advice: Advice, forecast_error: F64) {
-  expect advice.action == :hold and not advice.is_awaiting_repeat and advice.in_doubt is none
-  expect advice.forecast_error == forecast_error
-}
-
 test "a late machine is corrected, and its payback includes the wait" {
-  advice = advise(log_of([206.0, 206.0, 206.0]), oven, costs, response: two_late)
+  advice = advise(steady(206.0), oven, costs, response: two_late)
   expect expect_correction(advice, -6).payback.is_near(2.14, 0.005)
   expect advice.wait == 2 and advice.cost_if_followed == 0.0 and advice.cost_if_left == 36.0
 
   free = Costs { ..costs, adjustment: 0.0 }
-  expect expect_correction(
-    advise(log_of([206.0, 206.0, 206.0]), oven, free, response: two_late),
-    -6,
-  ).payback == 2.0
+  expect expect_correction(advise(steady(206.0), oven, free, response: two_late), -6).payback == 2.0
 }
 
 test "a late correction isn't made again while it's on its way" {
@@ -186,7 +168,7 @@ test "a wrong correction is undone before it has shown" {
 }
 
 test "a horizon that's given loses a late machine's wait, and the default one doesn't" {
-  log = log_of([202.0, 202.0, 202.0])
+  log = steady(202.0)
   four = advise(log, oven, costs, 4, two_late)
   expect four.band.is_near(1.625, 1e-12) and expect_correction(four, -2).payback == 3.25
 
@@ -201,7 +183,7 @@ test "a horizon that's given loses a late machine's wait, and the default one do
 }
 
 test "a correction isn't too late if nearly all of it would show within the horizon" {
-  advice = advise(log_of([250.0, 250.0, 250.0]), oven, costs, 3, [0.9, 0.99, 0.999])
+  advice = advise(steady(250.0), oven, costs, 3, [0.9, 0.99, 0.999])
   expect expect_correction(advice, -50).payback == 0.002
   expect advice.band.is_near(1.33, 0.005) and advice.wait == 3
   expect advice.band == band(0.0, oven, costs, 3, [0.9, 0.99, 0.999])
@@ -209,7 +191,7 @@ test "a correction isn't too late if nearly all of it would show within the hori
 
 test "half a correction counts as all of it, in the band and in its payback" {
   (response, half_width, payback) = each(([0.5, 0.75], 1.625, 0.002), ([0.25, 0.5], 2.25, 1.002))
-  advice = advise(log_of([250.0, 250.0, 250.0]), oven, costs, 2, response)
+  advice = advise(steady(250.0), oven, costs, 2, response)
   expect expect_correction(advice, -50).payback == payback and advice.wait == 2
   expect advice.band.is_near(half_width, 1e-12)
   expect advice.band == band(0.0, oven, costs, 2, response)
@@ -217,7 +199,7 @@ test "half a correction counts as all of it, in the band and in its payback" {
 
 test "less than half counts as none" {
   (response, horizon) = each(([0.25, 0.5], 1), ([0.0, 0.0], 2), ([0.499, 0.499], 2))
-  advice = advise(log_of([250.0, 250.0, 250.0]), oven, costs, horizon, response)
+  advice = advise(steady(250.0), oven, costs, horizon, response)
   expect_plain_hold(advice, 50.0)
   expect "{advice}".contains("too late")
   expect band(0.0, oven, costs, horizon, response) == F64.infinity()
@@ -266,7 +248,7 @@ test "the amount on its way is signed, and in the measurement's units" {
 }
 
 test "an unconfirmed correction isn't on its way" {
-  log = log_of([206.0, 206.0, 206.0]) + [:unconfirmed(-6)] + log_of([206.0, 206.0])
+  log = steady(206.0) + [:unconfirmed(-6)] + log_of([206.0, 206.0])
   advice = advise(log, oven, costs, response: two_late)
   _ = expect_correction(advice, -6)
   expect advice.on_its_way == 0.0

@@ -1,13 +1,11 @@
 import deadband { Action, Costs, Event, Machine, advise, review, separate }
-import ./helpers { strays_in }
+import ./helpers { expect_correction, log_of, strays_in }
 
 const lathe = Machine { target: 10.0, step: 0.01 }
 const costs = Costs { adjustment: 5.0, off_target: 4.0, distance: 0.05 }
 
 // Shafts from a machine that's best left alone.
 const good: List<F64> = [10.01, 9.99, 10.02, 10.0, 9.98, 10.01]
-
-fn log_of(values: [F64]) -> List<Event> { values.map(value => Event.measured(value)) }
 
 test "one mistyped reading doesn't move a good machine" {
   advice = advise(log_of(good + [100.1, 10.0]), lathe, costs)
@@ -27,7 +25,7 @@ test "one mistyped reading doesn't make a harmful correction look as if it paid 
   expect found.overall.off_target_without.is_near(0.48, 1e-9)
 
   advice = advise(log, lathe, costs)
-  expect advice.action is :adjust(correction) and correction.steps == 5
+  _ = expect_correction(advice, 5)
   expect advice.review == found
 }
 
@@ -40,7 +38,7 @@ test "a jump at the end still gets a second look, though an earlier stray was la
 test "a drifting machine is corrected in spite of a stray" {
   advice = advise(log_of([10.0, 10.01, 10.03, 10.04, 1.005, 10.07, 10.08, 10.10]), lathe, costs)
   expect advice.strays == [4]
-  expect advice.action is :adjust(correction) and correction.steps == -10
+  _ = expect_correction(advice, -10)
 }
 
 test "the first measurement is compared with the next two" {
@@ -74,7 +72,7 @@ test "the flicker of a gauge that's much coarser than a step is left out" {
 test "a jump that lasts isn't a stray" {
   advice = advise(log_of(good + [10.5, 10.5]), lathe, costs)
   expect advice.strays.is_empty()
-  expect advice.action is :adjust(correction) and correction.steps == -50
+  _ = expect_correction(advice, -50)
 }
 
 test "a jump that corrections explain isn't a stray" {
@@ -89,7 +87,7 @@ test "ten usual changes are believed, and eleven aren't" {
   plain = Costs { adjustment: 5.0, off_target: 1.0 }
   ten = advise(log_of([0.0, 0.0, 0.0, 10.0, 0.0, 0.0]), machine, plain)
   expect ten.strays.is_empty()
-  expect ten.action is :adjust(correction) and correction.steps == -2
+  _ = expect_correction(ten, -2)
 
   eleven = advise(log_of([0.0, 0.0, 0.0, 11.0, 0.0, 0.0]), machine, plain)
   expect eleven.strays == [3] and eleven.action == :hold and eleven.forecast_error == 0.0

@@ -1,17 +1,14 @@
 // Decimals round in floats, and that mustn't decide a tie.
 
 import deadband { Advice, Costs, Event, Machine, advise, review }
+import ./helpers { steady, steps_of }
 
 const costs = Costs { adjustment: 5.0, off_target: 4.0, distance: 0.05 }
-
-fn steps_of(advice: Advice) -> Int {
-  if advice.action is :adjust(correction) { correction.steps } else { 0 }
-}
 
 test "an error of three and a half steps gets four, and no more once they're confirmed" {
   (target, level, steps) = each((10.0, 10.35, -4), (1.0, 1.35, -4), (10.0, 9.65, 4), (1.0, 0.65, 4))
   machine = Machine { target, step: 0.1 }
-  log = List.filled(3, Event.measured(level))
+  log = steady(level)
   expect steps_of(advise(log, machine, costs)) == steps
 
   next = advise(log + [:confirmed(steps)], machine, costs)
@@ -44,7 +41,7 @@ test "a later move is the worst if it did more harm by over a billionth of its c
 
 test "of two equally harmful moves, the earlier is called the worst" {
   (target, low, high) = each((1.0, 0.9, 1.1), (10.0, 9.9, 10.1))
-  log = List.filled(3, Event.measured(target)) + [
+  log = steady(target) + [
     :confirmed(-1),
     :measured(low),
     :confirmed(1),
