@@ -1,11 +1,9 @@
 import deadband { Correction, Costs, Event, Machine, advise }
 import ./helpers { Line, is_within, log_of, steady, steps_of, wandering }
-
-const machine = Machine { target: 10.0, step: 0.5 }
-const costs = Costs { adjustment: 2.0, off_target: 1.0 }
+import ./machines { press, press_costs }
 
 test "a process that has drifted away is brought back, and the advice says what that saves" {
-  advice = advise(log_of([10.0, 11.0, 12.0]), machine, costs)
+  advice = advise(log_of([10.0, 11.0, 12.0]), press, press_costs)
   expect advice.forecast_error == 2.0
   expect advice.action
     == :adjust(Correction { steps: -4, amount: -2.0, error_after: 0.0, payback: 0.5 })
@@ -27,28 +25,28 @@ test "what's saved allows for the error that a whole number of steps leaves" {
 }
 
 test "one high measurement among noisy ones is no reason to adjust" {
-  advice = advise(log_of([9.0, 11.0, 9.5, 10.5, 8.5, 10.0, 9.0, 12.0]), machine, costs)
+  advice = advise(log_of([9.0, 11.0, 9.5, 10.5, 8.5, 10.0, 9.0, 12.0]), press, press_costs)
   expect advice.action == :hold and advice.cost_if_followed == advice.cost_if_left
 }
 
 test "the amount is rounded to the nearest step, whichever way a step moves the measurement" {
   (level, steps) = each((12.2, -4), (12.3, -5), (7.8, 4), (7.7, 5))
   log = steady(level)
-  expect steps_of(advise(log, machine, costs)) == steps
-  expect steps_of(advise(log, Machine { ..machine, step: -0.5 }, costs)) == -steps
+  expect steps_of(advise(log, press, press_costs)) == steps
+  expect steps_of(advise(log, Machine { ..press, step: -0.5 }, press_costs)) == -steps
 }
 
 test "an error on the edge of the band is left alone" {
-  free = Costs { ..costs, adjustment: 0.0 }
-  expect advise(steady(10.25), machine, free).action == :hold
-  expect steps_of(advise(steady(10.26), machine, free)) == -1
+  free = Costs { ..press_costs, adjustment: 0.0 }
+  expect advise(steady(10.25), press, free).action == :hold
+  expect steps_of(advise(steady(10.26), press, free)) == -1
 }
 
 // In floats, 10.05 is a little more than 0.05 above 10.
 test "an error on the edge of the band is left alone in decimals too" {
   (step, adjustment) = each((0.1, 0.0), (0.01, 12.0))
   quoted = Costs { adjustment, off_target: 4.0, distance: 0.05 }
-  advice = advise(steady(10.05), Machine { ..machine, step }, quoted)
+  advice = advise(steady(10.05), Machine { ..press, step }, quoted)
   expect advice.band.is_near(0.05, 1e-15) and advice.action == :hold
 }
 
@@ -76,38 +74,38 @@ test "a steady offset is corrected just when that saves more than it costs, howe
 
 test "advice stands until it's confirmed, and then it isn't repeated" {
   log = log_of([10.0, 11.0, 12.0])
-  expect steps_of(advise(log + [:unconfirmed(-4)], machine, costs)) == -4
-  expect advise(log + [:confirmed(-4)], machine, costs).action == :hold
+  expect steps_of(advise(log + [:unconfirmed(-4)], press, press_costs)) == -4
+  expect advise(log + [:confirmed(-4)], press, press_costs).action == :hold
 }
 
 test "a correction that was made the wrong way is undone" {
   log = log_of([10.0, 11.0, 12.0]) + [:confirmed(4)]
-  expect steps_of(advise(log, machine, costs)) == -8
+  expect steps_of(advise(log, press, press_costs)) == -8
 }
 
 test "a steady offset is corrected once the log or the horizon is long enough for that to pay" {
-  dear = Costs { ..costs, adjustment: 20.5 }
-  expect advise(log_of(List.filled(20, 11.0)), machine, dear).action == :hold
-  expect steps_of(advise(log_of(List.filled(21, 11.0)), machine, dear)) == -2
-  expect steps_of(advise(log_of(List.filled(3, 11.0)), machine, dear, horizon: 21)) == -2
-  expect advise(log_of(List.filled(99, 11.0)), machine, dear, horizon: 20).action == :hold
+  dear = Costs { ..press_costs, adjustment: 20.5 }
+  expect advise(log_of(List.filled(20, 11.0)), press, dear).action == :hold
+  expect steps_of(advise(log_of(List.filled(21, 11.0)), press, dear)) == -2
+  expect steps_of(advise(log_of(List.filled(3, 11.0)), press, dear, horizon: 21)) == -2
+  expect advise(log_of(List.filled(99, 11.0)), press, dear, horizon: 20).action == :hold
 }
 
 test "advice that can't be given is refused" {
   log = log_of([10.0, 11.0, 12.0])
-  expect advise(log[..each(0..3)], machine, costs) fails :too_few_measurements
-  expect advise(log, machine, costs, horizon: 0) fails :bad_horizon
-  expect advise(log, Machine { ..machine, target: F64.nan() }, costs) fails :bad_target
-  expect advise(log, machine, Costs { ..costs, adjustment: -1.0 }) fails :bad_adjustment_cost
-  expect advise(log, Machine { ..machine, step: 1e-30 }, costs) fails :overflow
+  expect advise(log[..each(0..3)], press, press_costs) fails :too_few_measurements
+  expect advise(log, press, press_costs, horizon: 0) fails :bad_horizon
+  expect advise(log, Machine { ..press, target: F64.nan() }, press_costs) fails :bad_target
+  expect advise(log, press, Costs { ..press_costs, adjustment: -1.0 }) fails :bad_adjustment_cost
+  expect advise(log, Machine { ..press, step: 1e-30 }, press_costs) fails :overflow
 }
 
 test "an expected cost that's too large for a float is refused" {
   // The measurements cost nothing, and only the next one is out of range.
   expect advise(
     steady(10.0) + [:confirmed(1)],
-    Machine { ..machine, step: 1e200 },
-    costs,
+    Machine { ..press, step: 1e200 },
+    press_costs,
   ) fails :overflow
 }
 
@@ -124,8 +122,8 @@ test "an ordinary log always gets sound advice" (
 ) {
   log = log_of([10.0, 10.1, 9.9]) + lines.map(line => in_tenths(line))
   step = (F64(tenths) + 1.0) / 10.0
-  geared = Machine { ..machine, step }
-  priced = Costs { ..costs, adjustment: F64(price) / 8.0 }
+  geared = Machine { ..press, step }
+  priced = Costs { ..press_costs, adjustment: F64(price) / 8.0 }
   advice = advise(log, geared, priced, Int(horizon) + 1)
   expect advice
     == advise(log.filter(event => event is not :unconfirmed(_)), geared, priced, Int(horizon) + 1)
@@ -150,7 +148,7 @@ test "any input at all gets finite advice, or is refused" (
   wild: Machine,
   any_costs: Costs,
 ) {
-  advice = advise(log, each(machine, wild), each(costs, any_costs)) catch _ { return }
+  advice = advise(log, each(press, wild), each(press_costs, any_costs)) catch _ { return }
   expect [advice.forecast_error, advice.band, advice.cost_if_left, advice.cost_if_followed].all(
     number => number.is_finite()
   )
@@ -162,7 +160,7 @@ test "any log and response at all get finite advice, or are refused" (
   shares: List<F64>,
 ) {
   response = each(copy shares, shares.filter(share => 0.0 <= share <= 1.0).sorted())
-  advice = advise(log, machine, costs, response: response) catch _ { return }
+  advice = advise(log, press, press_costs, response: response) catch _ { return }
   expect [advice.forecast_error, advice.band, advice.on_its_way, advice.cost_if_left].all(
     number => number.is_finite()
   )
@@ -173,7 +171,11 @@ test "the expected cost of the next measurement is what it costs on average" {
   var expected = 0.0, actual = 0.0
   for seed in 0..1000 {
     values = wandering(seed, 61, 0.3, 1.0)
-    expected += advise(log_of(values[..60]), Machine { target: 0.0, step: 0.1 }, costs).cost_if_left
+    expected += advise(
+      log_of(values[..60]),
+      Machine { target: 0.0, step: 0.1 },
+      press_costs,
+    ).cost_if_left
     actual += values[60] * values[60]
   }
 
@@ -188,7 +190,7 @@ test "the expected cost of the first measurement after a wait is what it costs o
     expected += advise(
       log_of(values[..60]),
       on_target,
-      costs,
+      press_costs,
       response: List.filled(10, 0.5),
     ).cost_if_left
     actual += (values[70] - on_target.target).powi(2)
@@ -198,23 +200,23 @@ test "the expected cost of the first measurement after a wait is what it costs o
 }
 
 fn steady_then(latest: [F64]) -> List<Event> {
-  log_of(wandering(1, 100, 0.0, 0.2).map(noise => machine.target + noise) + latest)
+  log_of(wandering(1, 100, 0.0, 0.2).map(noise => press.target + noise) + latest)
 }
 
 test "the machine isn't moved on the word of one wild measurement, such as a misplaced point" {
-  advice = advise(steady_then([each(100.5, 1.005)]), machine, costs)
+  advice = advise(steady_then([each(100.5, 1.005)]), press, press_costs)
   expect advice.action == :hold
   expect advice.is_awaiting_repeat and advice.cost_if_followed == advice.cost_if_left
 }
 
 test "a jump is corrected once a second measurement shows it too" {
-  advice = advise(steady_then([30.0, 30.0]), machine, costs)
+  advice = advise(steady_then([30.0, 30.0]), press, press_costs)
   expect not advice.is_awaiting_repeat
   expect -40 <= steps_of(advice) <= -36
 }
 
 test "a jump that a confirmed correction explains isn't wild" {
-  advice = advise(steady_then([]) + [:confirmed(40), :measured(30.0)], machine, costs)
+  advice = advise(steady_then([]) + [:confirmed(40), :measured(30.0)], press, press_costs)
   expect steps_of(advice) == -40
 }
 
@@ -223,8 +225,8 @@ test "every measurement has a say in the fit, even the first of thousands" {
   var nudged = copy values
   nudged[each(0, 1, 2_500, 4_998, 4_999)] += 0.5
 
-  advice = advise(log_of(values), machine, costs)
-  other = advise(log_of(nudged), machine, costs)
+  advice = advise(log_of(values), press, press_costs)
+  other = advise(log_of(nudged), press, press_costs)
   expect advice.strays.is_empty() and other.strays.is_empty()
   expect not advice.process.noise.is_near(other.process.noise, 1e-7)
 }
@@ -232,7 +234,7 @@ test "every measurement has a say in the fit, even the first of thousands" {
 // In floats, 10.2 + 0.1 isn't 10.3, so the reconstruction of this log isn't quite level.
 test "a steady machine that moves just as it was corrected has no drift" {
   log = log_of(List.filled(10, 10.3)) + [:confirmed(-1)] + log_of(List.filled(10, 10.2))
-  process = advise(log, Machine { target: 10.2, step: 0.1 }, costs).process
+  process = advise(log, Machine { target: 10.2, step: 0.1 }, press_costs).process
   expect not process.has_clear_drift
   expect process.drift == 0.0 and process.noise == 0.0 and process.gain == 0.0
 }
@@ -261,11 +263,11 @@ test "a log in decimals has the same drift and noise as in whole steps, which do
   steps_per_unit = each(10.0, 1000.0, -100.0)
   step = 1.0 / steps_per_unit
   whole =
-    advise(log_in_unit(start, stretches, 1.0), Machine { ..machine, step: 1.0 }, costs).process
+    advise(log_in_unit(start, stretches, 1.0), Machine { ..press, step: 1.0 }, press_costs).process
   decimal = advise(
     log_in_unit(start, stretches, steps_per_unit),
-    Machine { ..machine, step },
-    costs,
+    Machine { ..press, step },
+    press_costs,
   ).process
 
   expect decimal.has_clear_drift == whole.has_clear_drift

@@ -3,6 +3,7 @@
 
 import deadband { Costs, Event, Machine, advise, band }
 import ./helpers { wandering }
+import ./machines { oven_costs }
 
 const machine = Machine { target: 0.0, step: 0.25 }
 const run_length = 300
@@ -83,16 +84,16 @@ test "the advice also keeps up with steady wear, which its model doesn't have" {
 
 // The average cost of a measurement on a machine with one response, whose advice assumes another.
 fn cost_when_slow(real: [F64], assumed: [F64]) -> F64 {
-  costs = Costs { adjustment: 5.0, off_target: 1.0 }
   var total = 0.0
   for seed in 0..runs {
     var log = List<Event>(), values = wandering(seed, 100, 0.5, 1.0)
     for at in 0..values.size {
       log.push(:measured(values[at]))
       total += values[at] * values[at]
-      if at >= 2 and advise(log, machine, costs, response: assumed).action is :adjust(correction) {
+      if at >= 2
+          and advise(log, machine, oven_costs, response: assumed).action is :adjust(correction) {
         log.push(:confirmed(correction.steps))
-        total += costs.adjustment
+        total += oven_costs.adjustment
         for age, edit value in values[at + 1..] {
           value += (real.get(age) else 1.0) * correction.amount
         }

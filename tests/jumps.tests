@@ -2,11 +2,11 @@ import deadband { Costs, Event, Machine, advise }
 import ./helpers { log_of }
 
 // Every log here is far from this target, so only a jump can make its advice a hold.
-const machine = Machine { target: -1000.0, step: 1.0 }
-const costs = Costs { adjustment: 1.0, off_target: 1.0 }
+const far_off = Machine { target: -1000.0, step: 1.0 }
+const cheap_costs = Costs { adjustment: 1.0, off_target: 1.0 }
 
-fn is_held(log: [Event], step: F64 = machine.step) -> Bool {
-  advice = advise(log, Machine { ..machine, step }, costs)
+fn is_held(log: [Event], step: F64 = far_off.step) -> Bool {
+  advice = advise(log, Machine { ..far_off, step }, cheap_costs)
   expect advice.is_awaiting_repeat == (advice.action == :hold)
   advice.is_awaiting_repeat
 }
@@ -39,7 +39,7 @@ test "one real jump raises the bar for the rest of the log" {
 
 test "a jump inside the band isn't waited for, since there's nothing to hold back" {
   near = Machine { target: 0.0, step: 100.0 }
-  advice = advise(log_of([0.0, 1.0, 9.0]), near, costs)
+  advice = advise(log_of([0.0, 1.0, 9.0]), near, cheap_costs)
   expect advice.action == :hold and not advice.is_awaiting_repeat
 }
 

@@ -1,13 +1,11 @@
 // A real jump, such as a tool change, which more than one measurement has shown.
 
-import deadband { Costs, Event, Machine, advise, separate }
+import deadband { Event, Machine, advise, separate }
 import ./helpers {
   Run, expect_correction, expect_plain_hold, is_within, jumps_in, log_of, shifting, strays_in,
   wandering,
 }
-
-const oven = Machine { target: 200.0, step: 1.0 }
-const costs = Costs { adjustment: 5.0, off_target: 1.0 }
+import ./machines { lathe, oven, oven_at_zero, oven_costs }
 
 // Readings that are below the oven's target by `swing`, then above it, and so on.
 fn zigzag(count: Size, swing: F64) -> List<F64> {
@@ -15,7 +13,7 @@ fn zigzag(count: Size, swing: F64) -> List<F64> {
 }
 
 test "a lasting jump after a long steady run is corrected in full" {
-  advice = advise(log_of(zigzag(1_000, 1.0) + [220.0, 220.0]), oven, costs)
+  advice = advise(log_of(zigzag(1_000, 1.0) + [220.0, 220.0]), oven, oven_costs)
   _ = expect_correction(advice, -20)
   expect advice.forecast_error == 20.0
   expect advice.process.drift == 0.0 and advice.process.noise.is_near(1.0, 1e-9)
@@ -23,9 +21,9 @@ test "a lasting jump after a long steady run is corrected in full" {
 
 test "a right correction of a lasting jump isn't ordered undone" {
   log = log_of(zigzag(1_000, 1.0) + [220.0, 220.0]) + [:confirmed(-20)]
-  expect_plain_hold(advise(log, oven, costs), 0.0, tolerance: 1e-9)
+  expect_plain_hold(advise(log, oven, oven_costs), 0.0, tolerance: 1e-9)
 
-  advice = advise(log + [:measured(200.0)], oven, costs)
+  advice = advise(log + [:measured(200.0)], oven, oven_costs)
   expect_plain_hold(advice, 0.0, tolerance: 1e-9)
   overall = advice.review.overall
   expect (overall.off_target_with, overall.spent, overall.off_target_without)
@@ -36,27 +34,27 @@ test "an old jump that was corrected is neither drift nor noise" {
   jump = each(50, 100)
   jumped = zigzag(2, 3.0).map(value => value + F64(jump))
   log = log_of(zigzag(10, 3.0) + jumped) + [:confirmed(-jump)] + log_of(zigzag(20, 3.0))
-  advice = advise(log, oven, costs)
+  advice = advise(log, oven, oven_costs)
   expect_plain_hold(advice, 0.0, tolerance: 1e-9)
   expect advice.process.drift == 0.0 and advice.process.noise.is_near(3.1, 0.005)
   expect advice.band.is_near(0.578, 0.0005)
 }
 
 test "a jump of five average changes is drift, and one of more is a lasting jump" {
-  on_the_limit = advise(log_of(List.filled(4, 200.0) + [220.0, 220.0]), oven, costs)
+  on_the_limit = advise(log_of(List.filled(4, 200.0) + [220.0, 220.0]), oven, oven_costs)
   _ = expect_correction(on_the_limit, -20)
   expect on_the_limit.process.drift.is_near(8.94, 0.005)
 
-  over = advise(log_of(List.filled(5, 200.0) + [220.0, 220.0]), oven, costs)
+  over = advise(log_of(List.filled(5, 200.0) + [220.0, 220.0]), oven, oven_costs)
   _ = expect_correction(over, -20)
   expect over.process.drift == 0.0 and over.process.noise == 0.0
   expect over.band.is_near(0.857, 0.0005)
 }
 
 test "the average change is at least a step, and rounding doesn't put a jump over five of them" {
-  lathe = Machine { target: 10.0, step: each(0.01, -0.01) }
+  machine = Machine { ..lathe, step: each(0.01, -0.01) }
   (level, drift) = each((10.05, 0.0109), (9.95, 0.0109), (10.06, 0.0), (9.94, 0.0))
-  advice = advise(log_of(List.filled(20, 10.0) + [level, level]), lathe, costs)
+  advice = advise(log_of(List.filled(20, 10.0) + [level, level]), machine, oven_costs)
   expect is_within(advice.process.drift, drift, 0.005)
 }
 
@@ -67,7 +65,7 @@ test "what's left to rounding is one part in a billion of five average changes" 
 
 test "the level starts afresh at each lasting jump, in a log or in a bare list" {
   values = List.filled(10, 200.0) + List.filled(10, 220.0) + List.filled(10, 190.0)
-  advice = advise(log_of(values), oven, costs)
+  advice = advise(log_of(values), oven, oven_costs)
   _ = expect_correction(advice, 10)
   expect advice.process.drift == 0.0 and advice.process.noise == 0.0
   expect advice.process.levels == values and separate(values) == advice.process
@@ -82,7 +80,7 @@ test "two lasting jumps in a row leave a stretch of one measurement" {
 test "a stray on either side of a lasting jump doesn't hide it" {
   var values = zigzag(100, 1.0) + [220.0, 220.0]
   values.insert(each(99, 100, 101), 2_200.0)
-  advice = advise(log_of(values), oven, costs)
+  advice = advise(log_of(values), oven, oven_costs)
   expect advice.strays.size == 1 and advice.forecast_error == 20.0 and advice.process.drift == 0.0
 }
 
@@ -109,10 +107,10 @@ fn cost_after(jump: F64) -> F64 {
       error = noise + moved + if at >= 10 { jump } else { 0.0 }
       log.push(:measured(oven.target + error))
       if at >= 12 { total += error * error }
-      if at >= 2 and advise(log, oven, costs).action is :adjust(correction) {
+      if at >= 2 and advise(log, oven, oven_costs).action is :adjust(correction) {
         log.push(:confirmed(correction.steps))
         moved += correction.amount
-        if at >= 12 { total += costs.adjustment }
+        if at >= 12 { total += oven_costs.adjustment }
       }
     }
   }
@@ -145,8 +143,7 @@ test "however long the run before a lasting jump, the forecast is among the read
 
   // The operator puts the machine right by the last reading.
   last = kept[kept.size - 1]
-  advice =
-    advise(log_of_whole(values) + [:confirmed(-last)], Machine { ..oven, target: 0.0 }, costs)
+  advice = advise(log_of_whole(values) + [:confirmed(-last)], oven_at_zero, oven_costs)
   expect F64(since[0] - last) - 1e-9 <= advice.forecast_error
   expect advice.forecast_error <= F64(since[since.size - 1] - last) + 1e-9
 }
@@ -170,8 +167,8 @@ test "how large a lasting jump is changes neither the drift nor the noise" (
   for edit value in other[start..] { value += extra }
   if strays_in(other) != strays_in(values) or jumps_in(without_strays(other)) != jumps { return }
 
-  process = advise(log_of_whole(values), oven, costs).process
-  changed = advise(log_of_whole(other), oven, costs).process
+  process = advise(log_of_whole(values), oven, oven_costs).process
+  changed = advise(log_of_whole(other), oven, oven_costs).process
   expect is_within(changed.drift, process.drift, 1e-9)
   expect is_within(changed.noise, process.noise, 1e-9)
 }

@@ -4,11 +4,7 @@ import deadband { Advice, Correction, Costs, Event, Machine, Problem, advise }
 import ./helpers {
   Line, expect_correction, log_of, response_in_eighths, steady, steps_of, wandering,
 }
-
-const oven = Machine { target: 200.0, step: 1.0 }
-const costs = Costs { adjustment: 5.0, off_target: 1.0 }
-const shaft_costs = Costs { adjustment: 5.0, off_target: 4.0, distance: 0.05 }
-const two_late: List<F64> = [0.0, 0.0]
+import ./machines { coarse_lathe, lathe, lathe_costs, oven, oven_costs, two_late }
 
 fn expect_cut(advice: Advice, steps: Int, left: F64) -> Correction {
   correction = expect_correction(advice, steps)
@@ -17,9 +13,9 @@ fn expect_cut(advice: Advice, steps: Int, left: F64) -> Correction {
 }
 
 // The limit changes nothing, and the advice is to move these steps, or to hold if they're 0.
-fn expect_as_with_no_limit(log: [Event], machine: Machine, prices: Costs, limit: F64, steps: Int) {
-  advice = advise(log, machine, prices, limit: limit)
-  expect advice == advise(log, machine, prices) and not advice.is_cut_short
+fn expect_as_with_no_limit(log: [Event], machine: Machine, costs: Costs, limit: F64, steps: Int) {
+  advice = advise(log, machine, costs, limit: limit)
+  expect advice == advise(log, machine, costs) and not advice.is_cut_short
   match advice.action {
     :hold => expect steps == 0
     :adjust(correction) => expect correction.steps == steps
@@ -28,30 +24,31 @@ fn expect_as_with_no_limit(log: [Event], machine: Machine, prices: Costs, limit:
 
 test "a correction that's over the limit is cut short, with the figures of what's really advised" {
   (level, steps, left) = each((210.0, -4, 6.0), (190.0, 4, -6.0))
-  advice = advise(steady(level), oven, costs, limit: 4.0)
+  advice = advise(steady(level), oven, oven_costs, limit: 4.0)
   correction = expect_cut(advice, steps, left)
   expect correction.amount == F64(steps) and correction.payback == 5.0 / 64.0
   expect advice.cost_if_followed == 36.0 and advice.cost_if_left == 100.0
-  expect advice.band.is_near(1.33, 0.005) and advice.band == advise(steady(level), oven, costs).band
+  expect advice.band.is_near(1.33, 0.005)
+    and advice.band == advise(steady(level), oven, oven_costs).band
 }
 
 test "a large error is corrected in stages, and the last isn't cut short" {
   log = steady(210.0) + [:confirmed(-4), :measured(206.0)]
-  _ = expect_cut(advise(log, oven, costs, limit: 4.0), -4, 2.0)
-  expect_as_with_no_limit(log + [:confirmed(-4), :measured(202.0)], oven, costs, 4.0, -2)
+  _ = expect_cut(advise(log, oven, oven_costs, limit: 4.0), -4, 2.0)
+  expect_as_with_no_limit(log + [:confirmed(-4), :measured(202.0)], oven, oven_costs, 4.0, -2)
 }
 
 test "a correction on the limit isn't cut short, and one a step over it is" {
-  expect_as_with_no_limit(steady(204.0), oven, costs, 4.0, -4)
-  expect_as_with_no_limit(steady(201.0), oven, costs, 4.0, 0)
-  _ = expect_cut(advise(steady(205.0), oven, costs, limit: 4.0), -4, 1.0)
+  expect_as_with_no_limit(steady(204.0), oven, oven_costs, 4.0, -4)
+  expect_as_with_no_limit(steady(201.0), oven, oven_costs, 4.0, 0)
+  _ = expect_cut(advise(steady(205.0), oven, oven_costs, limit: 4.0), -4, 1.0)
 }
 
 test "a confirmed correction counts in full, however large it was" {
   log = steady(220.0) + [:confirmed(-20), :measured(200.0)]
-  expect_as_with_no_limit(log, oven, costs, 4.0, 0)
+  expect_as_with_no_limit(log, oven, oven_costs, 4.0, 0)
 
-  advice = advise(log, oven, costs, limit: 4.0)
+  advice = advise(log, oven, oven_costs, limit: 4.0)
   overall = advice.review.overall
   expect advice.untouched == List.filled(4, 220.0)
   expect (overall.off_target_with, overall.spent, overall.off_target_without)
@@ -59,82 +56,80 @@ test "a confirmed correction counts in full, however large it was" {
 }
 
 test "the limit is in the measurement's units, whichever way a step moves it" {
-  advice = advise(steady(210.0), Machine { ..oven, step: -2.0 }, costs, limit: 4.0)
+  advice = advise(steady(210.0), Machine { ..oven, step: -2.0 }, oven_costs, limit: 4.0)
   expect expect_cut(advice, 2, 6.0).amount == -4.0
 }
 
 test "a correction that's cut short is advised even if it won't pay back within the horizon" {
-  advice = advise(steady(210.0), oven, Costs { ..costs, adjustment: 80.0 }, 1, limit: 4.0)
+  advice = advise(steady(210.0), oven, Costs { ..oven_costs, adjustment: 80.0 }, 1, limit: 4.0)
   expect expect_cut(advice, -4, 6.0).payback == 1.25
 }
 
 // In floats, 3 times 0.1 is a little more than 0.3.
 test "rounding doesn't take a step from the limit" {
-  lathe = Machine { target: 10.0, step: 0.1 }
-  _ = expect_cut(advise(steady(10.8), lathe, shaft_costs, limit: 0.3), -3, 0.5)
-  expect_as_with_no_limit(steady(10.3), lathe, shaft_costs, 0.3, -3)
+  _ = expect_cut(advise(steady(10.8), coarse_lathe, lathe_costs, limit: 0.3), -3, 0.5)
+  expect_as_with_no_limit(steady(10.3), coarse_lathe, lathe_costs, 0.3, -3)
 }
 
 test "a correction is on the limit only if it's over by less than one part in a billion" {
-  expect_as_with_no_limit(steady(204.0), oven, costs, 4.0 - 3.9e-9, -4)
-  _ = expect_cut(advise(steady(204.0), oven, costs, limit: 4.0 - 4.1e-9), -3, 1.0)
+  expect_as_with_no_limit(steady(204.0), oven, oven_costs, 4.0 - 3.9e-9, -4)
+  _ = expect_cut(advise(steady(204.0), oven, oven_costs, limit: 4.0 - 4.1e-9), -3, 1.0)
 
   // Here a part in a billion is ten steps, and a cut is still to the limit itself.
-  expect_as_with_no_limit(steady(200.0 + 1e10 + 9.0), oven, costs, 1e10, -10_000_000_009)
-  advice = advise(steady(200.0 + 1e10 + 10.0), oven, costs, limit: 1e10)
+  expect_as_with_no_limit(steady(200.0 + 1e10 + 9.0), oven, oven_costs, 1e10, -10_000_000_009)
+  advice = advise(steady(200.0 + 1e10 + 10.0), oven, oven_costs, limit: 1e10)
   _ = expect_cut(advice, -10_000_000_000, 10.0)
 }
 
 test "two mistyped readings move the machine no further than the limit" {
-  lathe = Machine { target: 10.0, step: 0.01 }
   log = log_of([10.0, 10.0, 10.0, 10.0, 100.0])
-  expect_as_with_no_limit(log, lathe, shaft_costs, 0.1, 0)
-  expect advise(log, lathe, shaft_costs, limit: 0.1).is_awaiting_repeat
+  expect_as_with_no_limit(log, lathe, lathe_costs, 0.1, 0)
+  expect advise(log, lathe, lathe_costs, limit: 0.1).is_awaiting_repeat
 
   twice = log + [:measured(100.0)]
-  _ = expect_cut(advise(twice, lathe, shaft_costs, limit: 0.1), -10, 89.9)
-  expect_as_with_no_limit(twice, lathe, shaft_costs, 90.0, -9_000)
+  _ = expect_cut(advise(twice, lathe, lathe_costs, limit: 0.1), -10, 89.9)
+  expect_as_with_no_limit(twice, lathe, lathe_costs, 90.0, -9_000)
 }
 
 test "a slow machine's correction is cut short, and so is the next while that's on its way" {
-  first = advise(steady(210.0), oven, costs, response: two_late, limit: 4.0)
+  first = advise(steady(210.0), oven, oven_costs, response: two_late, limit: 4.0)
   expect expect_cut(first, -4, 6.0).payback == 2.0 + 5.0 / 64.0
   expect first.wait == 2 and first.cost_if_followed == 36.0 and first.cost_if_left == 100.0
 
   log = steady(210.0) + [:confirmed(-4), :measured(210.0)]
-  next = advise(log, oven, costs, response: two_late, limit: 4.0)
+  next = advise(log, oven, oven_costs, response: two_late, limit: 4.0)
   _ = expect_cut(next, -4, 2.0)
   expect next.forecast_error == 6.0 and next.on_its_way == -4.0
 }
 
 test "the limit is on a correction's full amount, however slowly it shows" {
-  advice = advise(steady(210.0), oven, costs, response: [0.25, 0.5, 0.75], limit: 4.0)
+  advice = advise(steady(210.0), oven, oven_costs, response: [0.25, 0.5, 0.75], limit: 4.0)
   _ = expect_cut(advice, -4, 6.0)
 }
 
 test "a limit that isn't a whole number of steps is rounded down" {
-  _ = expect_cut(advise(steady(210.0), oven, costs, limit: each(4.1, 4.5, 4.999)), -4, 6.0)
+  _ = expect_cut(advise(steady(210.0), oven, oven_costs, limit: each(4.1, 4.5, 4.999)), -4, 6.0)
 }
 
 test "a limit of less than one step cuts a correction to nothing" {
   limit = each(0.999, 0.4, 5e-324)
-  advice = advise(steady(210.0), oven, costs, limit: limit)
+  advice = advise(steady(210.0), oven, oven_costs, limit: limit)
   expect advice.action == :hold and advice.is_cut_short and not advice.is_awaiting_repeat
   expect advice.cost_if_followed == 100.0
-  expect_as_with_no_limit(steady(201.0), oven, costs, limit, 0)
+  expect_as_with_no_limit(steady(201.0), oven, oven_costs, limit, 0)
 }
 
 test "a limit may be more steps than a number can hold" {
-  expect_as_with_no_limit(steady(210.0), oven, costs, each(1e30, F64.max_value()), -10)
+  expect_as_with_no_limit(steady(210.0), oven, oven_costs, each(1e30, F64.max_value()), -10)
 }
 
 test "a correction that a float can't show beside its error is refused" {
-  expect advise(steady(1e18), oven, costs, limit: 4.0) fails :overflow
+  expect advise(steady(1e18), oven, oven_costs, limit: 4.0) fails :overflow
 }
 
 test "a limit that isn't a finite number above 0 is refused, even if no correction is needed" {
   limit = each(0.0, -1.0, F64.infinity(), F64.nan())
-  expect advise(steady(each(200.0, 210.0)), oven, costs, limit: limit) fails :bad_limit
+  expect advise(steady(each(200.0, 210.0)), oven, oven_costs, limit: limit) fails :bad_limit
   expect "{Problem.bad_limit}" == "the limit on a correction must be finite and above 0"
 }
 
@@ -149,7 +144,7 @@ test "once a correction that was cut short is confirmed, the rest waits for a me
   (level, steps, left) = each((210.0, -4, 6.0), (206.0, -4, 2.0), (190.0, 4, -6.0))
   response = List.filled(each(0, 2), 0.0)
   log = steady(level) + [:confirmed(steps)]
-  expect_to_await_measurement(advise(log, oven, costs, response: response, limit: 4.0), left)
+  expect_to_await_measurement(advise(log, oven, oven_costs, response: response, limit: 4.0), left)
 }
 
 test "it waits however that was logged, and whatever corrections came before it" {
@@ -159,49 +154,49 @@ test "it waits however that was logged, and whatever corrections came before it"
     [:confirmed(-5), :confirmed(1)],
   ]
   ending = endings[each(0..3)]
-  expect_to_await_measurement(advise(steady(210.0) + ending, oven, costs, limit: 4.0), 6.0)
+  expect_to_await_measurement(advise(steady(210.0) + ending, oven, oven_costs, limit: 4.0), 6.0)
 
   log = steady(210.0) + [:confirmed(7)] + ending
-  expect_to_await_measurement(advise(log, oven, costs, limit: 4.0), 13.0)
+  expect_to_await_measurement(advise(log, oven, oven_costs, limit: 4.0), 13.0)
 }
 
 test "any other confirmed correction is followed by a measurement too" {
   (steps, left) = each((-3, 17.0), (-5, 15.0), (2, 22.0))
   log = steady(220.0) + [:confirmed(steps)]
-  expect_to_await_measurement(advise(log, oven, costs, limit: 4.0), left)
+  expect_to_await_measurement(advise(log, oven, oven_costs, limit: 4.0), left)
 
   twice = steady(220.0) + [:confirmed(-4), :confirmed(-1)]
-  expect_to_await_measurement(advise(twice, oven, costs, limit: 4.0), 15.0)
+  expect_to_await_measurement(advise(twice, oven, oven_costs, limit: 4.0), 15.0)
 }
 
 test "it waits even if the next correction is within the limit, or those confirmed cancel out" {
   (level, steps, left) = each((210.0, -7, 3.0), (202.0, -4, -2.0))
   log = steady(level) + [:confirmed(steps)]
-  expect_to_await_measurement(advise(log, oven, costs, limit: 4.0), left)
+  expect_to_await_measurement(advise(log, oven, oven_costs, limit: 4.0), left)
 
   undone = steady(220.0) + [:confirmed(-3), :confirmed(3)]
-  expect_to_await_measurement(advise(undone, oven, costs, limit: 4.0), 20.0)
+  expect_to_await_measurement(advise(undone, oven, oven_costs, limit: 4.0), 20.0)
 }
 
 test "if the rest is inside the band, it's a plain hold" {
-  expect_as_with_no_limit(steady(205.0) + [:confirmed(-4)], oven, costs, 4.0, 0)
-  expect_as_with_no_limit(steady(203.0) + [:confirmed(-3)], oven, costs, 4.0, 0)
+  expect_as_with_no_limit(steady(205.0) + [:confirmed(-4)], oven, oven_costs, 4.0, 0)
+  expect_as_with_no_limit(steady(203.0) + [:confirmed(-3)], oven, oven_costs, 4.0, 0)
 }
 
 test "a correction that's been measured, isn't confirmed or has no steps is nothing to wait for" {
   measured = steady(220.0) + [:confirmed(-3), :measured(217.0)]
-  _ = expect_cut(advise(measured, oven, costs, limit: 4.0), -4, 13.0)
-  _ = expect_cut(advise(steady(210.0) + [:unconfirmed(-4)], oven, costs, limit: 4.0), -4, 6.0)
+  _ = expect_cut(advise(measured, oven, oven_costs, limit: 4.0), -4, 13.0)
+  _ = expect_cut(advise(steady(210.0) + [:unconfirmed(-4)], oven, oven_costs, limit: 4.0), -4, 6.0)
 
   event = each(Event.unconfirmed(-3), Event.confirmed(0))
-  _ = expect_cut(advise(steady(220.0) + [event], oven, costs, limit: 4.0), -4, 16.0)
+  _ = expect_cut(advise(steady(220.0) + [event], oven, oven_costs, limit: 4.0), -4, 16.0)
 }
 
 test "nor is there a wait with no limit, or with one that no step fits in" {
   log = steady(220.0) + [:confirmed(-3)]
-  _ = expect_correction(advise(log, oven, costs), -17)
+  _ = expect_correction(advise(log, oven, oven_costs), -17)
 
-  advice = advise(log, oven, costs, limit: 0.5)
+  advice = advise(log, oven, oven_costs, limit: 0.5)
   expect advice.action == :hold and advice.is_cut_short and not advice.is_awaiting_measurement
 }
 
@@ -226,8 +221,8 @@ test "a limit in decimals cuts a correction as it would in whole numbers, and ch
   (_, response) = response_in_eighths(shares.first_items(3))
   log = lines.map(line => line.event()) + steady(F64(level))
 
-  free = advise(log, machine, costs, response: response)
-  advice = advise(log, machine, costs, response: response, limit: F64(limit) / 10.0)
+  free = advise(log, machine, oven_costs, response: response)
+  advice = advise(log, machine, oven_costs, response: response, limit: F64(limit) / 10.0)
   wanted = steps_of(free)
   steps = steps_that_fit(wanted, step, limit)
   if steps == wanted {
@@ -255,12 +250,17 @@ test "any input at all gets a correction within the limit that isn't repeated, o
 ) {
   log = steady(level) + events.first_items(each(0, events.size))
   machine = Machine { ..oven, step: each(1.0, step) }
-  advice = advise(log, machine, costs, limit: limit.abs()) catch _ { return }
+  advice = advise(log, machine, oven_costs, limit: limit.abs()) catch _ { return }
   expect advice.cost_if_followed <= advice.cost_if_left
   :adjust(correction) = advice.action else return
   expect correction.amount.abs() / limit.abs() <= 1.0 + 1e-9
 
-  next = advise(log + [:confirmed(correction.steps)], machine, costs, limit: limit.abs()) catch _ {
+  next = advise(
+    log + [:confirmed(correction.steps)],
+    machine,
+    oven_costs,
+    limit: limit.abs(),
+  ) catch _ {
     return
   }
 
@@ -275,7 +275,8 @@ test "a machine that takes every correction it's offered never moves too far bet
     if at < 2 { continue }
 
     var moved = 0.0
-    while advise(log, oven, costs, response: response, limit: 4.0).action is :adjust(correction) {
+    while advise(log, oven, oven_costs, response: response, limit: 4.0).action
+        is :adjust(correction) {
       log.push(:confirmed(correction.steps))
       moved += correction.amount.abs()
       expect moved <= 4.0

@@ -1,8 +1,9 @@
 import deadband { Comparison, Costs, Event, Machine, Verdict, review }
 import ./helpers { Line, eighths_shown, is_within, response_in_eighths, strays_in, wandering }
+import ./machines { oven_at_zero, press }
 
-const machine = Machine { target: 10.0, step: 0.5 }
-const costs = Costs { adjustment: 3.0, off_target: 1.0 }
+// The slow models below charge 3 for a correction too.
+const review_costs = Costs { adjustment: 3.0, off_target: 1.0 }
 
 test "each move is judged on the measurements until the next one" {
   log: List<Event> = [
@@ -17,7 +18,7 @@ test "each move is judged on the measurements until the next one" {
     :confirmed(4),
   ]
 
-  found = review(log, machine, costs)
+  found = review(log, press, review_costs)
   expect found.moves.map(move => (move.after, move.steps, move.comparison.verdict()))
     == [(1, -4, :paid_off), (3, -1, :not_worth_it), (4, -6, :made_worse), (5, 4, :nothing_to_judge)]
 
@@ -45,17 +46,17 @@ test "correcting a steady process after every measurement doubles its variance" 
 }
 
 test "corrections between the same two measurements are one move, and each is paid for" {
-  found = review([:confirmed(3), :confirmed(-3), :measured(11.0)], machine, costs)
+  found = review([:confirmed(3), :confirmed(-3), :measured(11.0)], press, review_costs)
   expect found.moves.map(move => (move.steps, move.comparison.spent)) == [(0, 6.0)]
   expect found.overall.verdict() == :not_worth_it
 }
 
 test "a log with no corrections has nothing to judge" {
   found =
-    review([:measured(11.0), :confirmed(0), :unconfirmed(-2), :measured(12.0)], machine, costs)
+    review([:measured(11.0), :confirmed(0), :unconfirmed(-2), :measured(12.0)], press, review_costs)
   expect found.moves.is_empty() and found.overall.spent == 0.0
   expect found.overall.verdict() == :nothing_to_judge
-  expect review([], machine, costs).overall.verdict() == :nothing_to_judge
+  expect review([], press, review_costs).overall.verdict() == :nothing_to_judge
 }
 
 test "crossing to the same distance on the other side is a tie, however it's rounded" {
@@ -78,14 +79,17 @@ test "costs are a tie within one part in a billion, and not beyond" {
 
 test "the cost of being off target is given at a distance, and grows with its square" {
   quoted = Costs { adjustment: 0.0, off_target: 5.0, distance: 0.25 }
-  expect review([:measured(10.5)], machine, quoted).overall.off_target_with == 20.0
+  expect review([:measured(10.5)], press, quoted).overall.off_target_with == 20.0
 }
 
 test "the unit of measurement changes no cost and no verdict" {
   unit = each(1e-200, 25.4, 1e200)
   log: List<Event> = [:measured(unit), :confirmed(2), :measured(3.0 * unit)]
-  found =
-    review(log, Machine { target: 0.0, step: unit }, Costs { ..costs, distance: unit }).overall
+  found = review(
+    log,
+    Machine { target: 0.0, step: unit },
+    Costs { ..review_costs, distance: unit },
+  ).overall
   expect is_within(found.off_target_with, 10.0, 1e-12)
     and is_within(found.off_target_without, 2.0, 1e-12)
   expect is_within(found.error_without, unit, 1e-12) and found.verdict() == :made_worse
@@ -93,14 +97,14 @@ test "the unit of measurement changes no cost and no verdict" {
 
 test "a target or a cost that makes no sense is refused" {
   bad = each(F64.nan(), F64.infinity(), -F64.infinity())
-  expect review([], Machine { ..machine, target: bad }, costs) fails :bad_target
-  expect review([], machine, Costs { ..costs, adjustment: bad }) fails :bad_adjustment_cost
-  expect review([], machine, Costs { ..costs, off_target: bad }) fails :bad_off_target_cost
-  expect review([], machine, Costs { ..costs, distance: bad }) fails :bad_off_target_cost
-  expect review([], machine, Costs { ..costs, adjustment: -1.0 }) fails :bad_adjustment_cost
-  expect review([], machine, Costs { ..costs, off_target: 0.0 }) fails :bad_off_target_cost
-  expect review([], machine, Costs { ..costs, distance: 0.0 }) fails :bad_off_target_cost
-  expect review([:measured(1e200)], machine, costs) fails :overflow
+  expect review([], Machine { ..press, target: bad }, review_costs) fails :bad_target
+  expect review([], press, Costs { ..review_costs, adjustment: bad }) fails :bad_adjustment_cost
+  expect review([], press, Costs { ..review_costs, off_target: bad }) fails :bad_off_target_cost
+  expect review([], press, Costs { ..review_costs, distance: bad }) fails :bad_off_target_cost
+  expect review([], press, Costs { ..review_costs, adjustment: -1.0 }) fails :bad_adjustment_cost
+  expect review([], press, Costs { ..review_costs, off_target: 0.0 }) fails :bad_off_target_cost
+  expect review([], press, Costs { ..review_costs, distance: 0.0 }) fails :bad_off_target_cost
+  expect review([:measured(1e200)], press, review_costs) fails :overflow
 }
 
 fn strays_of(lines: [Line]) -> List<Size> {
@@ -146,7 +150,7 @@ fn expect_totals(comparison: Comparison, actual: Int, without: Int) {
 
 test "a review agrees with running the log again in whole numbers" (lines: List<Line>) {
   log = lines.map(line => line.event())
-  found = review(log, Machine { target: 0.0, step: 1.0 }, costs)
+  found = review(log, oven_at_zero, review_costs)
   expect found.strays == strays_of(lines)
 
   all = (0, lines.size)
@@ -192,8 +196,7 @@ test "a slow machine's review agrees with running the log again" (
   shares: List<u8>,
 ) {
   (eighths, response) = response_in_eighths(shares.first_items(each(2, shares.size)))
-  found =
-    review(lines.map(line => line.event()), Machine { target: 0.0, step: 1.0 }, costs, response)
+  found = review(lines.map(line => line.event()), oven_at_zero, review_costs, response)
   actual = slow_replay(lines, (0, 0), eighths)
   untouched = slow_replay(lines, (0, lines.size), eighths)
   expect found.strays == strays_in(untouched, step: 8)

@@ -1,14 +1,12 @@
-import deadband { Action, Costs, Event, Machine, advise, review, separate }
+import deadband { Action, Event, Machine, advise, review, separate }
 import ./helpers { expect_correction, log_of, strays_in }
-
-const lathe = Machine { target: 10.0, step: 0.01 }
-const costs = Costs { adjustment: 5.0, off_target: 4.0, distance: 0.05 }
+import ./machines { lathe, lathe_costs, oven_at_zero, oven_costs }
 
 // Shafts from a machine that's best left alone.
 const good: List<F64> = [10.01, 9.99, 10.02, 10.0, 9.98, 10.01]
 
 test "one mistyped reading doesn't move a good machine" {
-  advice = advise(log_of(good + [100.1, 10.0]), lathe, costs)
+  advice = advise(log_of(good + [100.1, 10.0]), lathe, lathe_costs)
   expect advice.action == :hold and not advice.is_awaiting_repeat
   expect advice.forecast_error.is_near(0.00143, 0.000005)
   expect advice.band.is_near(0.0212, 0.00005)
@@ -18,78 +16,77 @@ test "one mistyped reading doesn't move a good machine" {
 
 test "one mistyped reading doesn't make a harmful correction look as if it paid off" {
   log = log_of([10.0, 10.01, 9.99]) + [:confirmed(-5)] + log_of([9.95, 99.6, 9.94, 9.95])
-  found = review(log, lathe, costs)
+  found = review(log, lathe, lathe_costs)
   expect found.overall.verdict() == :made_worse
   expect found.strays == [4] and found.overall.measurements == 6
   expect found.overall.off_target_with.is_near(14.08, 1e-9)
   expect found.overall.off_target_without.is_near(0.48, 1e-9)
 
-  advice = advise(log, lathe, costs)
+  advice = advise(log, lathe, lathe_costs)
   _ = expect_correction(advice, 5)
   expect advice.review == found
 }
 
 test "a jump at the end still gets a second look, though an earlier stray was larger" {
-  advice = advise(log_of(good + [100.1, 10.0, 10.01, 1.002]), lathe, costs)
+  advice = advise(log_of(good + [100.1, 10.0, 10.01, 1.002]), lathe, lathe_costs)
   expect advice.strays == [6]
   expect advice.action == :hold and advice.is_awaiting_repeat
 }
 
 test "a drifting machine is corrected in spite of a stray" {
-  advice = advise(log_of([10.0, 10.01, 10.03, 10.04, 1.005, 10.07, 10.08, 10.10]), lathe, costs)
+  advice =
+    advise(log_of([10.0, 10.01, 10.03, 10.04, 1.005, 10.07, 10.08, 10.10]), lathe, lathe_costs)
   expect advice.strays == [4]
   _ = expect_correction(advice, -10)
 }
 
 test "the first measurement is compared with the next two" {
-  first = advise(log_of([100.1] + good), lathe, costs)
+  first = advise(log_of([100.1] + good), lathe, lathe_costs)
   expect first.strays == [0] and first.action == :hold and first.band.is_near(0.023, 0.00005)
 
-  second = advise(log_of([10.01, 100.1, 9.99, 10.02, 10.0, 9.98]), lathe, costs)
+  second = advise(log_of([10.01, 100.1, 9.99, 10.02, 10.0, 9.98]), lathe, lathe_costs)
   expect second.strays == [1] and second.action == :hold
 }
 
 test "a wild first measurement is believed if the third is wilder, on the same side" {
-  expect advise(log_of([100.1, 10.0, 50.0] + good), lathe, costs).strays == [0, 1, 2]
-  expect advise(log_of([100.1, 10.0, 200.0] + good), lathe, costs).strays == [1, 2]
+  expect advise(log_of([100.1, 10.0, 50.0] + good), lathe, lathe_costs).strays == [0, 1, 2]
+  expect advise(log_of([100.1, 10.0, 200.0] + good), lathe, lathe_costs).strays == [1, 2]
 }
 
 test "of two misreadings in a row on the same side, the milder is believed" {
-  expect advise(log_of(good + [20.01, 100.1, 10.0]), lathe, costs).strays == [7]
+  expect advise(log_of(good + [20.01, 100.1, 10.0]), lathe, lathe_costs).strays == [7]
 }
 
 test "two misreadings that make most of a short log's changes are both believed" {
-  advice = advise(log_of([9.99, 9.99, 99.7, 10.01, 9.98, 100.1]), lathe, costs)
+  advice = advise(log_of([9.99, 9.99, 99.7, 10.01, 9.98, 100.1]), lathe, lathe_costs)
   expect advice.strays.is_empty() and advice.in_doubt is none
 }
 
 test "the flicker of a gauge that's much coarser than a step is left out" {
   log = log_of([10.0, 10.0, 10.0, 10.01, 10.0, 10.0, 10.0])
-  advice = advise(log, Machine { ..lathe, step: 0.0005 }, costs)
+  advice = advise(log, Machine { ..lathe, step: 0.0005 }, lathe_costs)
   expect advice.strays == [3] and advice.process.noise == 0.0
 }
 
 test "a jump that lasts isn't a stray" {
-  advice = advise(log_of(good + [10.5, 10.5]), lathe, costs)
+  advice = advise(log_of(good + [10.5, 10.5]), lathe, lathe_costs)
   expect advice.strays.is_empty()
   _ = expect_correction(advice, -50)
 }
 
 test "a jump that corrections explain isn't a stray" {
   log = log_of(good) + [:confirmed(50), :measured(10.5), :confirmed(-50), :measured(10.0)]
-  advice = advise(log, lathe, costs)
+  advice = advise(log, lathe, lathe_costs)
   expect advice.strays.is_empty() and advice.action == :hold
   expect advice.review.overall.verdict() == :made_worse
 }
 
 test "ten usual changes are believed, and eleven aren't" {
-  machine = Machine { target: 0.0, step: 1.0 }
-  plain = Costs { adjustment: 5.0, off_target: 1.0 }
-  ten = advise(log_of([0.0, 0.0, 0.0, 10.0, 0.0, 0.0]), machine, plain)
+  ten = advise(log_of([0.0, 0.0, 0.0, 10.0, 0.0, 0.0]), oven_at_zero, oven_costs)
   expect ten.strays.is_empty()
   _ = expect_correction(ten, -2)
 
-  eleven = advise(log_of([0.0, 0.0, 0.0, 11.0, 0.0, 0.0]), machine, plain)
+  eleven = advise(log_of([0.0, 0.0, 0.0, 11.0, 0.0, 0.0]), oven_at_zero, oven_costs)
   expect eleven.strays == [3] and eleven.action == :hold and eleven.forecast_error == 0.0
 }
 
@@ -97,42 +94,42 @@ test "exactly ten steps are believed, however they're rounded" {
   hundredths = each(100, 250, 1000, 49_999)
   (steps, count) = each((10, 0), (-10, 0), (11, 1), (-11, 1))
   values = [0, 0, steps, 0, 0].map(offset => F64(hundredths + offset) / 100.0)
-  expect review(log_of(values), lathe, costs).strays.size == count
+  expect review(log_of(values), lathe, lathe_costs).strays.size == count
 }
 
 test "what's left to rounding is one part in a billion of the limit" {
   (offset, count) = each((10.000_000_005, 0), (10.000_000_02, 1))
   log = log_of([0.0, 0.0, offset, 0.0, 0.0])
-  expect review(log, Machine { target: 0.0, step: 1.0 }, costs).strays.size == count
+  expect review(log, oven_at_zero, lathe_costs).strays.size == count
 }
 
 test "however wild a short log is, enough of it is kept to advise on" {
   readings = [10.0, 10.01, -50.0, 50.0, 5_000.0]
   values = List.filled_by(5, _ => each(readings))
-  expect advise(log_of(values), lathe, costs).strays.size <= 2
+  expect advise(log_of(values), lathe, lathe_costs).strays.size <= 2
 }
 
 test "a log of four measurements has no strays, and one of five can" {
-  expect advise(log_of([100.1] + good[..3]), lathe, costs).strays.is_empty()
-  expect advise(log_of([100.1] + good[..4]), lathe, costs).strays == [0]
+  expect advise(log_of([100.1] + good[..3]), lathe, lathe_costs).strays.is_empty()
+  expect advise(log_of([100.1] + good[..4]), lathe, lathe_costs).strays == [0]
 }
 
 test "even the largest number is just a stray" {
   typo = each(F64.max_value(), -F64.max_value())
   log = log_of(good) + [:confirmed(1)] + log_of([typo, -typo, 10.0])
-  advice = advise(log, lathe, costs)
+  advice = advise(log, lathe, lathe_costs)
   expect advice.strays == [6, 7] and advice.action == :hold
 }
 
 test "the default horizon doesn't count strays" {
   // Being a step off costs 0.16 a measurement, so it takes 32 of them to earn back 5.
-  expect advise(log_of([100.1] + List.filled(31, 10.01)), lathe, costs).action == :hold
-  expect advise(log_of([100.1] + List.filled(32, 10.01)), lathe, costs).action is :adjust(_)
+  expect advise(log_of([100.1] + List.filled(31, 10.01)), lathe, lathe_costs).action == :hold
+  expect advise(log_of([100.1] + List.filled(32, 10.01)), lathe, lathe_costs).action is :adjust(_)
 }
 
 test "corrections on either side of a stray are separate moves, and both are paid for" {
   log = log_of(good) + [:confirmed(2), :measured(100.1), :confirmed(3), :measured(10.05)]
-  found = review(log, lathe, costs)
+  found = review(log, lathe, lathe_costs)
   expect found.moves.map(move => (move.after, move.steps, move.comparison.verdict()))
     == [(6, 2, :nothing_to_judge), (7, 3, :made_worse)]
   expect found.overall.spent == 10.0
@@ -155,7 +152,7 @@ test "strays are those that the rule names, and advice is that of the rest" (spo
   whole = if each(false, true) { steps } else { steps.reversed() }
   machine = Machine { target: 0.0, step: each(0.25, -0.25) }
   values = whole.map(count => F64(count) * 0.25)
-  advice = advise(log_of(values), machine, costs)
+  advice = advise(log_of(values), machine, lathe_costs)
   expect advice.strays == strays_in(whole)
   expect advice.untouched == values and advice.process.levels.size == values.size
 
@@ -203,8 +200,8 @@ test "a wild reading of any size, anywhere but last, changes no advice and no ve
   at = Int(place) % log.size
   mistyped = with_typo(log, at, power, is_low)
 
-  expected = advise(log, lathe, costs)
-  advice = advise(mistyped, lathe, costs)
+  expected = advise(log, lathe, lathe_costs)
+  advice = advise(mistyped, lathe, lathe_costs)
   expect advice.action == expected.action
   expect advice.is_awaiting_repeat == expected.is_awaiting_repeat
   expect advice.forecast_error == expected.forecast_error and advice.band == expected.band
@@ -212,8 +209,8 @@ test "a wild reading of any size, anywhere but last, changes no advice and no ve
   expect advice.process.drift == expected.process.drift
   expect advice.process.noise == expected.process.noise
   expect advice.review.overall == expected.review.overall
-  expect review(mistyped, lathe, costs) == advice.review
-  expect review(log[..at] + [:measured(1e300)] + log[at..], lathe, costs) == advice.review
+  expect review(mistyped, lathe, lathe_costs) == advice.review
+  expect review(log[..at] + [:measured(1e300)] + log[at..], lathe, lathe_costs) == advice.review
 
   position = log[..at].count(event => event is :measured(_))
   expect advice.strays == [position] and advice.review.strays == [position]
@@ -233,9 +230,9 @@ test "one wild reading, anywhere in a log of any length, never brings an adjustm
   is_low: Bool,
 ) {
   log = ordinary_log([], [first, second] + later.first_items(each(0, 1, 2, 3, 12)))
-  without_typo = advise(log, lathe, costs).action catch :too_few_measurements { Action.hold }
+  without_typo = advise(log, lathe, lathe_costs).action catch :too_few_measurements { Action.hold }
   for at in 0..=log.size {
-    action = advise(with_typo(log, at, power, is_low), lathe, costs).action
+    action = advise(with_typo(log, at, power, is_low), lathe, lathe_costs).action
     expect action == :hold or action == without_typo
   }
 }
@@ -250,11 +247,11 @@ test "one wild reading, anywhere in a log of any length, is left out of a verdic
   log = ordinary_log([], [first, second] + later.first_items(each(0, 1, 2, 3, 12)))
   for at in 0..=log.size {
     mistyped = with_typo(log, at, power, is_low)
-    found = review(mistyped, lathe, costs)
+    found = review(mistyped, lathe, lathe_costs)
     position = log[..at].count(event => event is :measured(_))
     if found.strays.has(position) or found.overall.verdict() == :nothing_to_judge { continue }
 
-    for words in ["{found}", "{advise(mistyped, lathe, costs)}"] {
+    for words in ["{found}", "{advise(mistyped, lathe, lathe_costs)}"] {
       expect words.count("may change") == 1
       expect words.contains("measurement {position + 1} is in doubt")
     }

@@ -2,19 +2,18 @@
 
 import deadband { Advice, Costs, Event, Machine, advise, review }
 import ./helpers { steady, steps_of }
-
-const costs = Costs { adjustment: 5.0, off_target: 4.0, distance: 0.05 }
+import ./machines { lathe_costs, oven_at_zero }
 
 test "an error of three and a half steps gets four, and no more once they're confirmed" {
   (target, level, steps) = each((10.0, 10.35, -4), (1.0, 1.35, -4), (10.0, 9.65, 4), (1.0, 0.65, 4))
   machine = Machine { target, step: 0.1 }
   log = steady(level)
-  expect steps_of(advise(log, machine, costs)) == steps
+  expect steps_of(advise(log, machine, lathe_costs)) == steps
 
-  next = advise(log + [:confirmed(steps)], machine, costs)
+  next = advise(log + [:confirmed(steps)], machine, lathe_costs)
   expect next.action == :hold and not next.is_awaiting_repeat and not next.is_awaiting_measurement
 
-  limited = advise(log, machine, costs, limit: 0.3)
+  limited = advise(log, machine, lathe_costs, limit: 0.3)
   expect steps_of(limited) == 3 * steps.sign() and limited.is_cut_short
 }
 
@@ -22,8 +21,7 @@ test "what's left to rounding is a billionth of a step, however many steps the e
   whole = each(3, 3_000, -3)
   (shortfall, extra) = each((0.5e-9, 1), (2e-9, 0))
   log = List.filled(3, Event.measured(F64(whole) + F64(whole.sign()) * (0.5 - shortfall)))
-  expect steps_of(advise(log, Machine { target: 0.0, step: 1.0 }, costs))
-    == -whole - extra * whole.sign()
+  expect steps_of(advise(log, oven_at_zero, lathe_costs)) == -whole - extra * whole.sign()
 }
 
 test "a later move is the worst if it did more harm by over a billionth of its cost" {
@@ -36,7 +34,7 @@ test "a later move is the worst if it did more harm by over a billionth of its c
     :confirmed(1),
     :measured(1.0 + excess),
   ]
-  expect "{review(log, Machine { target: 0.0, step: 1.0 }, costs)}".contains("up, after {after}.")
+  expect "{review(log, oven_at_zero, lathe_costs)}".contains("up, after {after}.")
 }
 
 test "of two equally harmful moves, the earlier is called the worst" {
@@ -49,7 +47,7 @@ test "of two equally harmful moves, the earlier is called the worst" {
     :confirmed(1),
     :measured(high),
   ]
-  expect "{review(log, Machine { target, step: 0.1 }, costs)}".ends_with(
+  expect "{review(log, Machine { target, step: 0.1 }, lathe_costs)}".ends_with(
     "The worst was 1 step down, after 3 measurements."
   )
 }
