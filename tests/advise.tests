@@ -100,6 +100,25 @@ test "advice that can't be given is refused" {
   expect advise(log, Machine { ..press, step: 1e-30 }, press_costs) fails :overflow
 }
 
+test "of several things that are wrong, a refusal names the first" {
+  var machine = Machine { target: F64.nan(), step: 0.0 }
+  var costs = Costs { adjustment: -1.0, off_target: 0.0 }
+  log = log_of([F64.nan()])
+  expect advise(log, machine, costs, 0, [2.0], 0.0) fails :bad_target
+  machine.target = 200.0
+  expect advise(log, machine, costs, 0, [2.0], 0.0) fails :bad_step
+  machine.step = 1.0
+  expect advise(log, machine, costs, 0, [2.0], 0.0) fails :bad_adjustment_cost
+  costs.adjustment = 5.0
+  expect advise(log, machine, costs, 0, [2.0], 0.0) fails :bad_off_target_cost
+  costs.off_target = 1.0
+  expect advise(log, machine, costs, 0, [2.0], 0.0) fails :bad_limit
+  expect advise(log, machine, costs, 0, [2.0]) fails :bad_response
+  expect advise(log, machine, costs, 0) fails :bad_measurement(0)
+  expect advise(log_of([200.0]), machine, costs, 0) fails :too_few_measurements
+  expect advise(steady(200.0), machine, costs, 0) fails :bad_horizon
+}
+
 test "an expected cost that's too large for a float is refused" {
   // The measurements cost nothing, and only the next one is out of range.
   expect advise(

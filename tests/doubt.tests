@@ -1,6 +1,6 @@
 import deadband { Machine, advise, review }
 import ./helpers { doubts_in, expect_correction, expect_second_look, log_of }
-import ./machines { lathe, lathe_costs, oven_at_zero, oven_costs }
+import ./machines { lathe, lathe_costs, oven, oven_at_zero, oven_costs }
 
 test "measuring again after a mistyped third reading doesn't move a good machine" {
   advice = advise(log_of([10.0, 10.01, 100.1, 10.0]), lathe, lathe_costs)
@@ -31,6 +31,21 @@ test "a short log in which no measurement stands apart is corrected" {
 test "a real change right after the first reading waits until the fifth" {
   expect_second_look(advise(log_of([10.0, 10.5, 10.5, 10.51]), lathe, lathe_costs), 0)
   _ = expect_correction(advise(log_of([10.0, 10.5, 10.5, 10.51, 10.5]), lathe, lathe_costs), -50)
+}
+
+test "each reading of a runaway is in doubt while it's the last" {
+  count = each(3..=6)
+  log = log_of([201.0, 202.0, 205.0, 212.0, 230.0, 270.0][..count])
+  expect_second_look(advise(log, oven, oven_costs), count - 1)
+}
+
+test "a second look that clears the machine can still release an order" {
+  log = log_of([200.0, 200.0, 200.0, 209.0])
+  expect_second_look(advise(log, oven, oven_costs), 3)
+
+  next = advise(log + [:measured(200.0)], oven, oven_costs)
+  _ = expect_correction(next, -2)
+  expect next.forecast_error.is_near(1.8, 1e-9) and next.strays.is_empty()
 }
 
 test "ten spreads are believed, and more are in doubt" {

@@ -30,6 +30,15 @@ test "a right correction of a lasting jump isn't ordered undone" {
     == (1800.0, 5.0, 2200.0)
 }
 
+test "a right correction is undone if the change was just too small to be a lasting jump" {
+  run = zigzag(1_000, 1.0)
+  under = log_of(run + [211.0, 211.0]) + [:confirmed(-11), :measured(200.0)]
+  _ = expect_correction(advise(under, oven, oven_costs), 11)
+
+  over = log_of(run + [212.0, 212.0]) + [:confirmed(-12), :measured(200.0)]
+  expect_plain_hold(advise(over, oven, oven_costs), 0.0)
+}
+
 test "an old jump that was corrected is neither drift nor noise" {
   jump = each(50, 100)
   jumped = zigzag(2, 3.0).map(value => value + F64(jump))

@@ -2,7 +2,8 @@
 
 import deadband { Advice, Correction, Costs, Event, Machine, Problem, advise }
 import ./helpers {
-  Line, expect_correction, log_of, response_in_eighths, steady, steps_of, wandering,
+  Line, corrected, expect_correction, expect_plain_hold, expect_second_look, log_of,
+  response_in_eighths, steady, steps_of, wandering,
 }
 import ./machines { coarse_lathe, lathe, lathe_costs, oven, oven_costs, two_late }
 
@@ -198,6 +199,51 @@ test "nor is there a wait with no limit, or with one that no step fits in" {
 
   advice = advise(log, oven, oven_costs, limit: 0.5)
   expect advice.action == :hold and advice.is_cut_short and not advice.is_awaiting_measurement
+}
+
+test "a lasting jump on a slow machine is corrected in stages, with a measurement between them" {
+  response = [0.0, 0.5]
+  var log = log_of(List.filled(8, 200.0) + [220.0, 220.0])
+  first = advise(log, oven, oven_costs, response: response, limit: 4.0)
+  expect expect_cut(first, -4, 16.0).payback.is_near(1.03, 0.005)
+  expect first.band.is_near(0.75, 1e-12)
+
+  log.push(:confirmed(-4))
+  held = advise(log, oven, oven_costs, response: response, limit: 4.0)
+  expect_to_await_measurement(held, 16.0)
+  expect held.on_its_way == -4.0 and "{held}".starts_with("Hold, and measure again.")
+
+  log.push(:measured(220.0))
+  second = advise(log, oven, oven_costs, response: response, limit: 4.0)
+  _ = expect_cut(second, -4, 12.0)
+
+  log.append([:confirmed(-4), :measured(218.0)])
+  third = advise(log, oven, oven_costs, response: response, limit: 4.0)
+  _ = expect_cut(third, -4, 8.0)
+  overall = third.review.overall
+  expect third.on_its_way == -6.0 and overall.verdict() == :paid_off
+  expect (overall.off_target_with, overall.spent, overall.off_target_without)
+    == (1524.0, 5.0, 1600.0)
+
+  for advice in [first, held, second, third] {
+    expect advice.process.drift == 0.0 and advice.process.noise == 0.0
+  }
+}
+
+test "a hold for a second look comes before either of the limit's holds" {
+  (limit, corrections) = each((4.0, 1), (0.5, 0))
+  log = log_of([200.0, 200.0, 200.0, 230.0]) + List.filled(corrections, Event.confirmed(-4))
+  advice = advise(log, oven, oven_costs, limit: limit)
+  expect_second_look(advice, 3)
+  expect not advice.is_cut_short and not advice.is_awaiting_measurement
+  expect "{advice}".starts_with("Hold, and measure again. The last measurement jumped")
+}
+
+test "if a correction would come too late, it's a plain hold even after a confirmed one" {
+  advice = advise(corrected(220.0, -4, []), oven, oven_costs, 2, two_late, 4.0)
+  expect_plain_hold(advice, 16.0)
+  expect advice.cost_if_left == 256.0 and advice.cost_if_followed == 256.0
+  expect "{advice}".contains("a correction would come too late")
 }
 
 // The rule for a limit, slowly and in whole numbers: take off a step at a time until it fits.

@@ -1,6 +1,6 @@
 import deadband { Action, Event, Machine, advise, review, separate }
-import ./helpers { expect_correction, log_of, strays_in }
-import ./machines { lathe, lathe_costs, oven_at_zero, oven_costs }
+import ./helpers { expect_correction, expect_plain_hold, log_of, strays_in }
+import ./machines { lathe, lathe_costs, oven, oven_at_zero, oven_costs }
 
 // Shafts from a machine that's best left alone.
 const good: List<F64> = [10.01, 9.99, 10.02, 10.0, 9.98, 10.01]
@@ -66,6 +66,15 @@ test "the flicker of a gauge that's much coarser than a step is left out" {
   log = log_of([10.0, 10.0, 10.0, 10.01, 10.0, 10.0, 10.0])
   advice = advise(log, Machine { ..lathe, step: 0.0005 }, lathe_costs)
   expect advice.strays == [3] and advice.process.noise == 0.0
+}
+
+test "a fault that keeps coming back is left out of the noise and the expected cost" {
+  values = List.filled_by(101, at => if at % 5 == 4 { 230.0 } else { 200.0 })
+  advice = advise(log_of(values), oven, oven_costs)
+  expect_plain_hold(advice, 0.0)
+  expect advice.strays == List.filled_by(20, count => 5 * count + 4)
+  expect advice.process.noise == 0.0 and advice.cost_if_left == 0.0
+  expect "{advice}".ends_with("Left out 20 stray measurements. The latest was measurement 100.")
 }
 
 test "a jump that lasts isn't a stray" {

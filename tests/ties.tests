@@ -1,8 +1,8 @@
 // Decimals round in floats, and that mustn't decide a tie.
 
 import deadband { Advice, Costs, Event, Machine, advise, review }
-import ./helpers { steady, steps_of }
-import ./machines { lathe_costs, oven_at_zero }
+import ./helpers { corrected, expect_correction, steady, steps_of }
+import ./machines { lathe_costs, oven, oven_at_zero, oven_costs }
 
 test "an error of three and a half steps gets four, and no more once they're confirmed" {
   (target, level, steps) = each((10.0, 10.35, -4), (1.0, 1.35, -4), (10.0, 9.65, 4), (1.0, 0.65, 4))
@@ -15,6 +15,12 @@ test "an error of three and a half steps gets four, and no more once they're con
 
   limited = advise(log, machine, lathe_costs, limit: 0.3)
   expect steps_of(limited) == 3 * steps.sign() and limited.is_cut_short
+}
+
+test "a half step goes to the same setting, whichever side of it the machine has been moved to" {
+  (made, steps) = each((-10, 6), (-2, -2))
+  advice = advise(corrected(203.5, made, []), oven, oven_costs)
+  expect expect_correction(advice, steps).error_after == -0.5
 }
 
 test "what's left to rounding is a billionth of a step, however many steps the error is" {
