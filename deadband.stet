@@ -5,7 +5,7 @@ pub module
 
 must only panic explicitly
 
-import ./core/advice { Forecast, Limited }
+import ./core/advice { Decision, Forecast }
 import ./core/band as bands
 import ./core/doubt
 import ./core/drift as drifts
@@ -96,13 +96,17 @@ pub fn advise(
       and any made in history.corrections_in(log) { made.after == result.untouched.size }
   }
 
-  // With a limit, the action is the forecast's own, as that limit leaves it.
-  claim if succeeds and limit is some(furthest) and not result.is_awaiting_repeat {
+  // The action is the forecast's own.
+  claim if succeeds {
     forecast = Forecast(result.process, machine, history.confirmed_steps(log), response)
     has_moved = has_unmeasured(history.corrections_in(log), result.untouched.size)
-    forecast.action(result.band, costs) returns wanted
-      and forecast.limited(wanted, furthest, has_moved, costs) returns allowed
-      and identical(allowed.action, result.action)
+    forecast.decide(
+      result.band,
+      costs,
+      limit,
+      result.in_doubt is not none,
+      has_moved,
+    ) returns decision and identical(decision.action, result.action)
   }
 
   // A second look is only for a measurement in doubt, and nothing is adjusted while there is one.
@@ -188,15 +192,13 @@ pub fn advise(
 
   forecast = Forecast(process, machine, past.setting, response)
   past_review = reviews.review(past, strays, machine, costs, response)
-  is_awaiting_repeat = forecast.is_outside(half_width) and past_review.in_doubt is not none
-  wanted = if is_awaiting_repeat { Action.hold } else { forecast.action(half_width, costs) }
-  Limited { action, is_cut_short, is_awaiting_measurement } = match limit {
-    some(furthest) => {
-      has_moved = has_unmeasured(past.corrections, past.untouched.size)
-      forecast.limited(wanted, furthest, has_moved, costs)
-    }
-    none => Limited { action: wanted }
-  }
+  Decision { action, is_awaiting_repeat, is_cut_short, is_awaiting_measurement } = forecast.decide(
+    half_width,
+    costs,
+    limit,
+    has_doubt: past_review.in_doubt is not none,
+    has_moved: past.ends_with_correction(),
+  )
 
   forecast_error = forecast.error_at(past.setting)
   error_if_followed = match action {

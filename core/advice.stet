@@ -93,29 +93,65 @@ pub fn Forecast.new(process: Process, machine: Machine, setting: Int, response: 
 
 pub fn Forecast.error_at(self, setting: Int) -> F64 { @untouched_error + F64(setting) * @step }
 
-pub fn Forecast.is_outside(self, band: F64) -> Bool {
+// An action, and what kept it from being a full correction. Advice has the same fields.
+pub data Decision {
+  action: Action,
+  is_awaiting_repeat: Bool = false,
+  is_cut_short: Bool = false,
+  is_awaiting_measurement: Bool = false,
+}
+
+// Every reason to hold is here, and the first that applies is the one that's given. `has_moved` is
+// whether a correction has been confirmed since the last measurement.
+pub fn Forecast.decide(
+  self,
+  band: F64,
+  costs: Costs,
+  limit: F64?,
+  has_doubt: Bool,
+  has_moved: Bool,
+) -> Decision fails Problem {
+  proved require @step.is_finite(), if limit is some(size) { 0.0 < size < F64.infinity() }
+
+  claim if succeeds
+      and is_clearly_outside(@error_at(@setting), band)
+      and is_in_reach(@untouched_error, @step)
+      and not (result.is_awaiting_repeat or result.is_cut_short or result.is_awaiting_measurement) {
+    is_within_half_step(result.action.error_left(@error_at(@setting)), @step)
+  }
+
+  if not @is_outside(band) { return Decision { action: :hold } }
+  if has_doubt { return Decision { action: :hold, is_awaiting_repeat: true } }
+
+  wanted = @full_correction(costs) else return Decision { action: :hold }
+  furthest = limit else return Decision { action: :adjust(wanted) }
+  steps = steps_within(furthest, wanted.steps, @step)
+  if steps == 0 { return Decision { action: :hold, is_cut_short: true } }
+
+  // Two corrections with no measurement between them are one move, which could be over the limit.
+  if has_moved {
+    return Decision { action: :hold, is_awaiting_measurement: true }
+  }
+
+  if steps == wanted.steps { return Decision { action: :adjust(wanted) } }
+  Decision { action: :adjust(@cut_correction(steps, costs)), is_cut_short: true }
+}
+
+fn Forecast.is_outside(self, band: F64) -> Bool {
   distance = @error_at(@setting).abs()
   distance > band and distance > (1.0 + tie) * band
 }
 
-pub fn Forecast.action(self, band: F64, costs: Costs) -> Action fails Problem {
-  claim if succeeds
-      and is_clearly_outside(@error_at(@setting), band)
-      and is_in_reach(@untouched_error, @step) {
-    is_within_half_step(result.error_left(@error_at(@setting)), @step)
-  }
-
-  error = @error_at(@setting)
-  if not @is_outside(band) { return :hold }
-
+// The correction to the setting that's nearest the target, or none if that gets no closer.
+fn Forecast.full_correction(self, costs: Costs) -> Correction? fails Problem {
   // The best setting doesn't depend on the present one. If the error itself were rounded, a tie
   // could send the machine back and forth between two settings.
   best = nearest_setting(-@untouched_error / @step) else fail :overflow
   error_after = @error_at(best)
   prove if is_in_reach(@untouched_error, @step) { is_within_half_step(error_after, @step) }
-  if not (error_after.abs() < error.abs()) { return :hold }
+  if not (error_after.abs() < @error_at(@setting).abs()) { return none }
 
-  @adjust(best.checked_sub(@setting) else fail :overflow, error_after, costs)
+  @correction(best.checked_sub(@setting) else fail :overflow, error_after, costs)
 }
 
 // Of two that are equally near, it's the one further from 0.
@@ -123,42 +159,21 @@ fn nearest_setting(ideal: F64) -> Int? {
   (if ideal < 0.0 { ideal - tie } else { ideal + tie }).round().to_int()
 }
 
-// An action, and what the limit did to it.
-pub data Limited {
-  action: Action,
-  is_cut_short: Bool = false,
-  is_awaiting_measurement: Bool = false,
-}
-
-// `has_moved` is whether a correction has been confirmed since the last measurement.
-pub fn Forecast.limited(self, action: Action, limit: F64, has_moved: Bool, costs: Costs) -> Limited
-    fails Problem {
-  proved require 0.0 < limit < F64.infinity(), @step.is_finite()
-
-  :adjust(wanted) = action else return Limited { action }
-  steps = steps_within(limit, wanted.steps, @step)
-  if steps == 0 { return Limited { action: :hold, is_cut_short: true } }
-
-  // Two corrections with no measurement between them are one move, which could be over the limit.
-  if has_moved {
-    return Limited { action: :hold, is_awaiting_measurement: true }
-  }
-
-  if steps == wanted.steps { return Limited { action } }
-
+fn Forecast.cut_correction(self, steps: Int, costs: Costs) -> Correction fails Problem {
   // An error can be so much larger than the limit that a float can't show the correction.
   error_after = @error_at(@setting.checked_add(steps) else fail :overflow)
   if not (error_after.abs() < @error_at(@setting).abs()) { fail :overflow }
-  Limited { action: @adjust(steps, error_after, costs), is_cut_short: true }
+  @correction(steps, error_after, costs)
 }
 
-fn Forecast.adjust(self, steps: Int, error_after: F64, costs: Costs) -> Action fails Problem {
+fn Forecast.correction(self, steps: Int, error_after: F64, costs: Costs) -> Correction
+    fails Problem {
   amount = F64(steps) * @step
   if not amount.is_finite() { fail :overflow }
 
   saving = costs.of_error(@error_at(@setting)) - costs.of_error(error_after)
   earning = if costs.adjustment == 0.0 { 0.0 } else { costs.adjustment / saving }
-  :adjust(Correction { steps, amount, error_after, payback: earning + F64(@lag) })
+  Correction { steps, amount, error_after, payback: earning + F64(@lag) }
 }
 
 // What being off target is expected to cost at the first measurement after the wait, given its

@@ -89,8 +89,17 @@ pub fn History.of(log: [Event], step: F64, response: [F64]) -> History fails Pro
   history
 }
 
+// Whether a correction has been confirmed since the last measurement.
+pub fn History.ends_with_correction(self) -> Bool {
+  proved require @is_in_order()
+
+  claim result == has_unmeasured(@corrections, @measurements.size)
+
+  @corrections.last()?.after == @measurements.size
+}
+
 // Whether a correction was made after the last of so many measurements.
-pub fn has_unmeasured(corrections: [Made], measurements: Size) -> Bool {
+pub spec fn has_unmeasured(corrections: [Made], measurements: Int) -> Bool {
   corrections.any(made => made.after == measurements)
 }
 
