@@ -6,15 +6,17 @@ pub module
 must only panic explicitly
 
 import ./core/advice { Decision, Forecast }
+import ./core/advice_spec {
+  accounts_for_log, corrects_in_whole_steps, has_costs_of_its_action, measures_between_corrections,
+  is_decided_by_its_forecast, obeys_band, obeys_doubt, obeys_limit,
+}
 import ./core/band as bands
 import ./core/doubt
 import ./core/drift as drifts
-import ./core/history { History, has_unmeasured }
-import ./core/limit { check_limit, is_within_limit }
+import ./core/history { History }
+import ./core/limit { check_limit }
 import ./core/problem
-import ./core/response {
-  check_response, is_response, lag_of, shares_below_half, shares_below_one, wait_of,
-}
+import ./core/response { check_response, is_response, lag_of, shares_below_half, wait_of }
 import ./core/review as reviews
 import ./core/review_spec { is_review_of }
 import ./core/setup
@@ -55,105 +57,15 @@ pub fn advise(
   response: [F64] = [],
   limit: F64? = none,
 ) -> Advice fails Problem {
-  claim if succeeds and result.forecast_error.abs() <= result.band { result.action is :hold }
-  claim if succeeds and result.action is :adjust(correction) {
-    correction.steps != 0
-      and identical(correction.amount, F64(correction.steps) * machine.step)
-      and correction.amount.is_finite()
-      and correction.error_after.abs() < result.forecast_error.abs()
-  }
-
-  // An error outside the band is corrected to the nearest step, unless a measurement is in doubt
-  // or the limit is in the way.
-  claim if succeeds
-      and advice.is_clearly_outside(result.forecast_error, result.band)
-      and not result.is_awaiting_repeat
-      and not result.is_cut_short
-      and not result.is_awaiting_measurement {
-    level = result.process.levels[result.untouched.size - 1]
-    if advice.is_in_reach(level - machine.target, machine.step) {
-      advice.is_within_half_step(result.action.error_left(result.forecast_error), machine.step)
-    }
-  }
-
-  // No correction is larger than the limit, and without one, nothing is cut short or held back.
+  claim if succeeds { accounts_for_log(result, log, machine.step, response) }
+  claim if succeeds { obeys_band(result, machine) }
+  claim if succeeds { corrects_in_whole_steps(result, machine.step) }
+  claim if succeeds { obeys_doubt(result, machine.step) }
+  claim if succeeds { obeys_limit(result, limit) }
+  claim if succeeds { measures_between_corrections(result, log, limit) }
+  claim if succeeds { has_costs_of_its_action(result, costs, response) }
   claim if succeeds {
-    match limit {
-      some(furthest) => 0.0 < furthest < F64.infinity()
-        and if result.action is :adjust(correction) { is_within_limit(correction.amount, furthest) }
-      none => not result.is_cut_short and not result.is_awaiting_measurement
-    }
-  }
-
-  // With a limit, there's a measurement between any confirmed correction and the next one advised.
-  claim if succeeds and limit is not none and result.action is :adjust(_) {
-    every made in history.corrections_in(log) { made.after < result.untouched.size }
-  }
-
-  // A correction is held back only if another has been confirmed since the last measurement.
-  claim if succeeds and result.is_awaiting_measurement {
-    result.action is :hold
-      and any made in history.corrections_in(log) { made.after == result.untouched.size }
-  }
-
-  // The action is the forecast's own.
-  claim if succeeds {
-    forecast = Forecast(result.process, machine, history.confirmed_steps(log), response)
-    has_moved = has_unmeasured(history.corrections_in(log), result.untouched.size)
-    forecast.decide(
-      result.band,
-      costs,
-      limit,
-      result.in_doubt is not none,
-      has_moved,
-    ) returns decision and identical(decision.action, result.action)
-  }
-
-  // A second look is only for a measurement in doubt, and nothing is adjusted while there is one.
-  claim if succeeds and result.is_awaiting_repeat { result.in_doubt is not none }
-  claim if succeeds and result.in_doubt is some(at) {
-    result.action is :hold
-      and doubt.could_be_in_doubt(at, result.untouched, result.strays, machine.step)
-  }
-
-  // The machine is never moved on the word of one wild measurement.
-  claim if succeeds
-      and drifts.ends_with_clear_jump(unlisted(result.untouched, result.strays), machine.step) {
-    result.action is :hold
-  }
-
-  claim if succeeds
-      and doubt.must_have_doubt(unlisted(result.untouched, result.strays), machine.step) {
-    result.in_doubt is not none
-  }
-
-  // The comparison with doing nothing is of the action that's really advised.
-  claim if succeeds {
-    scatter = costs.of_error(result.process.uncertainty)
-    error_left = result.action.error_left(result.forecast_error)
-    drifting = costs.of_error(result.process.drift)
-    result.wait == shares_below_one(response)
-      and identical(
-        result.cost_if_left,
-        advice.after_wait(costs.of_error(result.forecast_error) + scatter, result.wait, drifting),
-      )
-      and identical(
-        result.cost_if_followed,
-        advice.after_wait(costs.of_error(error_left) + scatter, result.wait, drifting),
-      )
-      and result.cost_if_left.is_finite()
-  }
-
-  claim if succeeds {
-    identical(result.untouched, history.without_corrections(log, machine.step, response))
-  }
-
-  claim if succeeds { is_response(response) }
-  claim if succeeds { result.process.levels.size == result.untouched.size }
-  claim if succeeds {
-    result.review.overall.measurements + result.strays.size == result.untouched.size
-      and result.review.strays == result.strays
-      and result.review.in_doubt == result.in_doubt
+    is_decided_by_its_forecast(result, log, machine, costs, response, limit)
   }
 
   claim if succeeds {

@@ -1,7 +1,10 @@
-// Rules that compare two calls of the package. This file is only here for its proofs.
+// Rules that compare two calls of the package, or that follow from its claims. This file is only
+// here for its proofs.
 
-import ./core/advice { edge_rises, is_in_reach }
+import ./core/advice { edge_rises }
+import ./core/advice_spec { is_in_reach }
 import ./core/band as bands
+import ./core/drift { ends_with_clear_jump }
 import ./core/history {
   Made, confirmed_steps, corrections_explain_reconstruction, corrections_in, distance_moved,
   has_unmeasured, measurements_in, no_wait_shows_all, steps_before, unconfirmed_are_ignored,
@@ -94,6 +97,22 @@ pub fn confirmed_advice_is_not_repeated(
   prove if limit is none { next.action is :hold }
 
   next.action is :hold and next.forecast_error == correction.error_after
+}
+
+// The machine is never moved on the word of one wild measurement. This follows from the claim on
+// doubt, but would still have to hold if the rule for doubt were changed.
+pub proof fn clear_lone_jump_brings_a_hold(
+  log: [Event],
+  machine: Machine,
+  costs: Costs,
+  horizon: Int?,
+  response: [F64],
+  limit: F64?,
+) {
+  claim if advise(log, machine, costs, horizon, response, limit) returns advice
+      and ends_with_clear_jump(unlisted(advice.untouched, advice.strays), machine.step) {
+    advice.action is :hold
+  }
 }
 
 // A limit changes no forecast, band, stray, doubt or review.

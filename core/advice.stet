@@ -1,5 +1,6 @@
 // Turns a forecast and a band into advice.
 
+import ./advice_spec { is_clearly_outside, is_in_reach, is_within_half_step }
 import ./drift { Process }
 import ./limit { steps_within }
 import ./problem { Problem }
@@ -144,6 +145,13 @@ fn Forecast.is_outside(self, band: F64) -> Bool {
 
 // The correction to the setting that's nearest the target, or none if that gets no closer.
 fn Forecast.full_correction(self, costs: Costs) -> Correction? fails Problem {
+  claim if succeeds and is_in_reach(@untouched_error, @step) {
+    match result {
+      some(correction) => is_within_half_step(correction.error_after, @step)
+      none => @error_at(@setting).is_nan() or is_within_half_step(@error_at(@setting), @step)
+    }
+  }
+
   // The best setting doesn't depend on the present one. If the error itself were rounded, a tie
   // could send the machine back and forth between two settings.
   best = nearest_setting(-@untouched_error / @step) else fail :overflow
@@ -190,25 +198,7 @@ pub proof fn edge_rises(narrow: F64, wide: F64) {
   claim if narrow <= wide { (1.0 + tie) * narrow <= (1.0 + tie) * wide }
 }
 
-// A cost for the next measurement, with that of drifting for a wait added.
-pub spec fn after_wait(cost: F64, wait: Size, cost_of_drift: F64) -> F64 {
-  if wait == 0 { cost } else { cost + F64(wait) * cost_of_drift }
-}
-
 // The forecast error once the action has been taken.
 pub spec fn Action.error_left(self, error: F64) -> F64 {
   if self is :adjust(correction) { correction.error_after } else { error }
-}
-
-// An error that's outside the band beyond any doubt from rounding.
-pub spec fn is_clearly_outside(error: F64, band: F64) -> Bool { error.abs() > 1.000_000_002 * band }
-
-// Whether floats are fine enough to find the nearest step: it's one of the first billion.
-pub spec fn is_in_reach(error: F64, step: F64) -> Bool {
-  1e-30 <= step.abs() <= 1e30 and error.abs() <= 1e9 * step.abs()
-}
-
-// No machine can be sure to get nearer than half a step. The rest is room for rounding.
-pub spec fn is_within_half_step(error: F64, step: F64) -> Bool {
-  error.abs() <= 0.500_001 * step.abs()
 }

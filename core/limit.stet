@@ -1,6 +1,6 @@
 // The furthest that one correction may move the measurement, up or down.
 
-import ./advice { is_in_reach }
+import ./advice_spec { is_in_reach }
 import ./problem { Problem }
 
 // An amount that's over the limit by less than this share is on it. Otherwise rounding would put
