@@ -154,7 +154,7 @@ pub fn reconstruct(log: [Event], step: F64, response: [F64] = []) -> List<F64> f
 // Separates lasting drift from passing noise, in measurements of a process that wasn't corrected.
 // It believes them all. A lasting jump is neither drift nor noise, and the level starts afresh
 // there. If they come from `reconstruct`, pass the same `step`, so that its rounding errors aren't
-// taken for drift, and a change of five steps or less isn't taken for a jump.
+// taken for drift, and a change of five steps or less isn't taken for a lasting jump.
 pub fn separate(untouched: [F64], step: F64? = none) -> Process fails Problem {
   if step is some(size) and (not size.is_finite() or size == 0.0) { fail :bad_step }
   Process.fit(untouched, step else 0.0)

@@ -4,14 +4,14 @@
 import ./core/advice { edge_rises }
 import ./core/advice_spec { is_in_reach }
 import ./core/band as bands
-import ./core/drift { ends_with_clear_jump }
 import ./core/history {
   Made, confirmed_steps, corrections_explain_reconstruction, corrections_in, distance_moved,
   has_unmeasured, measurements_in, no_wait_shows_all, steps_before, unconfirmed_are_ignored,
   without_corrections, without_unconfirmed,
 }
-import ./core/jumps { Jumps, stretch_start }
+import ./core/lasting_jumps { LastingJumps, stretch_start }
 import ./core/limit { has_no_room_for_more, is_within_limit }
+import ./core/lone_jumps { ends_with_clear_lone_jump }
 import ./core/response {
   counts_mark_showing, lag_of, share_shown, shares_below_half, shares_below_one,
 }
@@ -110,7 +110,7 @@ pub proof fn clear_lone_jump_brings_a_hold(
   limit: F64?,
 ) {
   claim if advise(log, machine, costs, horizon, response, limit) returns advice
-      and ends_with_clear_jump(unlisted(advice.untouched, advice.strays), machine.step) {
+      and ends_with_clear_lone_jump(unlisted(advice.untouched, advice.strays), machine.step) {
     advice.action is :hold
   }
 }
@@ -396,8 +396,8 @@ pub proof fn unseen_move_has_nothing_to_judge(
 pub proof fn size_of_jumps_changes_no_drift_or_noise(a: [F64], b: [F64], step: F64?) {
   claim if separate(a, step) returns ours
       and separate(b, step) returns theirs
-      and Jumps.find(a, step else 0.0) returns jumps
-      and Jumps.find(b, step else 0.0) returns others
+      and LastingJumps.find(a, step else 0.0) returns jumps
+      and LastingJumps.find(b, step else 0.0) returns others
       and jumps.marks == others.marks
       and differ_only_in_jumps(jumps.marks, a, b) {
     identical(ours.drift, theirs.drift) and identical(ours.noise, theirs.noise)

@@ -1,7 +1,9 @@
 // Finds the measurement, if there is one, that may be a misreading though it can't yet be called a
 // stray. It still counts, but nothing that rests on it should be acted on.
 
-import ./drift { ends_with_clear_jump, ends_with_jump, last_change_exceeds_twice_any_before }
+import ./lone_jumps {
+  ends_with_clear_lone_jump, ends_with_lone_jump, last_change_exceeds_twice_any_before,
+}
 import ./rounding { difference_rises }
 import ./strays { Strays, is_listed, unlisted }
 
@@ -37,7 +39,7 @@ fn find_among(believed: [F64], step: F64) -> Size? {
   claim if must_have_doubt(believed, step) { result is not none }
 
   if believed.size < fewest_measurements { return none }
-  if ends_with_jump(believed, step) { return believed.size - 1 }
+  if ends_with_lone_jump(believed, step) { return believed.size - 1 }
   if believed.size > most_in_short_log { return none }
 
   for at in 0..believed.size {
@@ -99,7 +101,7 @@ spec fn looks_doubtful(at: Int, kept: [F64], step: F64) -> Bool {
 // Whether one of the measurements that count is in doubt, however they're rounded.
 pub spec fn must_have_doubt(kept: [F64], step: F64) -> Bool {
   kept.size >= 3
-    and (ends_with_clear_jump(kept, step)
+    and (ends_with_clear_lone_jump(kept, step)
       or (kept.size <= 4 and any at in 0..kept.size { is_clearly_apart(at, kept, step) }))
 }
 

@@ -10,7 +10,7 @@
 // At a lasting jump the filter starts again, so the jump is no surprise and adds to neither. One
 // gain and one variance are fitted to all the stretches between jumps.
 
-import ./jumps { Jumps }
+import ./lasting_jumps { LastingJumps }
 import ./problem { Problem }
 
 // Drift and noise are two unknowns, so they take two differences between measurements.
@@ -19,9 +19,8 @@ const fewest_measurements = 3
 // By chance, pure noise improves a fit's deviance by this much in fewer than one log in twenty.
 const clear_evidence = 2.71
 
-// A change that's over the limit for a jump by less than this share is on it. Otherwise rounding
-// would decide whether 10.1 to 10.3 is more than twice 10.0 to 10.1. Nor is this share of a step
-// any change at all, since taking out a correction rounds: 10.2 + 0.1 isn't 10.3.
+// This share of a step is no change at all, since taking out a correction rounds: 10.2 + 0.1 isn't
+// 10.3.
 const tie = 1e-9
 
 pub data Process {
@@ -53,7 +52,7 @@ pub fn Process.fit(measurements: [F64], step: F64) -> Process fails Problem {
   if measurements.size < fewest_measurements { fail :too_few_measurements }
 
   // Each stretch is measured from its own beginning, so the size of a jump never reaches the fit.
-  jumps = Jumps.find(measurements, step)
+  jumps = LastingJumps.find(measurements, step)
   origins = jumps.origins(measurements)
   offsets = List.filled_by(measurements.size, at => measurements[at] - origins[at])
   var scale = 0.0
@@ -89,61 +88,6 @@ pub fn Process.fit(measurements: [F64], step: F64) -> Process fails Problem {
   }
 }
 
-// Whether the last change is more than twice as large as any before it. The fit would take a wild
-// last measurement for lasting drift, when only the next one can tell a real jump from a
-// misreading. A jump raises the bar for the next change, so this is seldom true twice in a row.
-pub fn ends_with_jump(measurements: [F64], step: F64) -> Bool {
-  claim if result { last_change_exceeds_twice_any_before(measurements) }
-  claim if ends_with_clear_jump(measurements, step) { result }
-
-  var largest_earlier = 0.0, latest = 0.0
-  for at in 1..measurements.size {
-    invariant if ends_with_clear_jump(measurements, step) {
-      0.0 <= largest_earlier
-        and 2.001 * largest_earlier < change_at(measurements, measurements.size - 1)
-    }
-
-    invariant identical(latest, change_at(measurements, at - 1))
-    invariant largest_earlier.is_nan()
-      or (largest_earlier >= 0.0
-        and every i in 1..at - 1 { change_at(measurements, i) <= largest_earlier })
-
-    largest_earlier = max(largest_earlier, latest)
-    latest = (measurements[at] - measurements[at - 1]).abs()
-  }
-
-  // The limit is 0 if nothing has changed yet, and taking out a correction still rounds.
-  limit = 2.0 * largest_earlier
-  proof clear_jump_is_past_tie(largest_earlier, latest, step.abs())
-  latest > limit + tie * max(limit, step.abs())
-}
-
-pub spec fn last_change_exceeds_twice_any_before(values: [F64]) -> Bool {
-  last = values.size - 1
-  every at in 1..last { change_at(values, last) > 2.0 * change_at(values, at) }
-}
-
-// A jump that's beyond any doubt from rounding.
-pub spec fn ends_with_clear_jump(values: [F64], step: F64) -> Bool {
-  last = values.size - 1
-  1e-30 <= step.abs() <= 1e30
-    and 0.001 * step.abs() < change_at(values, last) <= 1e50
-    and every at in 1..last { change_at(values, last) > 2.001 * change_at(values, at) }
-}
-
-proof fn clear_jump_is_past_tie(earlier: F64, latest: F64, step: F64) {
-  claim if 0.0 <= earlier
-      and 2.001 * earlier < latest <= 1e50
-      and 1e-30 <= step <= 1e30
-      and 0.001 * step < latest {
-    latest > 2.0 * earlier + tie * max(2.0 * earlier, step)
-  }
-}
-
-spec fn change_at(values: [F64], at: Int) -> F64 {
-  if 1 <= at < values.size { (values[at] - values[at - 1]).abs() } else { 0.0 }
-}
-
 // What's known of the level so far. Its variances are in units of the surprises' variance.
 type Filter { drift_variance: F64, noise_variance: F64, level: F64, level_variance: F64 }
 
@@ -173,7 +117,7 @@ fn Filter.observe(edit self, value: F64) -> (F64, F64) {
 // `next_variance` is that of the next one, which is larger while the level is still being learned.
 type Fit { gain: F64, variance: F64, next_variance: F64, deviance: F64 }
 
-fn Fit.of(values: [F64], jumps: Jumps, gain: F64) -> Fit {
+fn Fit.of(values: [F64], jumps: LastingJumps, gain: F64) -> Fit {
   require 1 <= values.size == jumps.marks.size
 
   // A stretch's product is at most its number of values, so it needs just one logarithm.
@@ -202,7 +146,7 @@ fn Fit.or_better(self, other: Fit) -> Fit {
 }
 
 // The likelihood can have several peaks, so this scans all gains before it closes in on the best.
-fn best_fit(values: [F64], jumps: Jumps) -> Fit {
+fn best_fit(values: [F64], jumps: LastingJumps) -> Fit {
   require 1 <= values.size == jumps.marks.size
 
   // A gain far below one over the number of values can't be told from 0. For any list that fits in
@@ -229,7 +173,7 @@ fn best_fit(values: [F64], jumps: Jumps) -> Fit {
 
 // Estimates each level from its stretch's values, both before and after it (Rauch, Tung and
 // Striebel).
-fn smoothed_levels(values: [F64], jumps: Jumps, gain: F64) -> List<F64> {
+fn smoothed_levels(values: [F64], jumps: LastingJumps, gain: F64) -> List<F64> {
   require 1 <= values.size == jumps.marks.size
 
   claim result.size == values.size

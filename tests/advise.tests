@@ -218,27 +218,6 @@ test "the expected cost of the first measurement after a wait is what it costs o
   expect is_within(actual, expected, 0.1)
 }
 
-fn steady_then(latest: [F64]) -> List<Event> {
-  log_of(wandering(1, 100, 0.0, 0.2).map(noise => press.target + noise) + latest)
-}
-
-test "the machine isn't moved on the word of one wild measurement, such as a misplaced point" {
-  advice = advise(steady_then([each(100.5, 1.005)]), press, press_costs)
-  expect advice.action == :hold
-  expect advice.is_awaiting_repeat and advice.cost_if_followed == advice.cost_if_left
-}
-
-test "a jump is corrected once a second measurement shows it too" {
-  advice = advise(steady_then([30.0, 30.0]), press, press_costs)
-  expect not advice.is_awaiting_repeat
-  expect -40 <= steps_of(advice) <= -36
-}
-
-test "a jump that a confirmed correction explains isn't wild" {
-  advice = advise(steady_then([]) + [:confirmed(40), :measured(30.0)], press, press_costs)
-  expect steps_of(advice) == -40
-}
-
 test "every measurement has a say in the fit, even the first of thousands" {
   values = wandering(1, 5_000, 0.05, 1.0)
   var nudged = copy values

@@ -93,7 +93,7 @@ pub fn doubts_in(values: [Int]) -> List<Size> {
 
 // The rule for lasting jumps, slowly and in whole numbers. It returns the position of the first
 // measurement after each.
-pub fn jumps_in(values: [Int], step: Int = 1) -> List<Size> {
+pub fn lasting_jumps_in(values: [Int], step: Int = 1) -> List<Size> {
   changes = values.size - 1
   var total = 0, found = List<Size>()
   for at in 1..values.size { total += (values[at] - values[at - 1]).abs() }

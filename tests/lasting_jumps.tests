@@ -2,8 +2,8 @@
 
 import deadband { Event, Machine, advise, separate }
 import ./helpers {
-  Run, expect_correction, expect_plain_hold, is_within, jumps_in, log_of, shifting, strays_in,
-  wandering,
+  Run, expect_correction, expect_plain_hold, is_within, lasting_jumps_in, log_of, shifting,
+  strays_in, wandering,
 }
 import ./machines { lathe, oven, oven_at_zero, oven_costs }
 
@@ -148,7 +148,7 @@ test "however long the run before a lasting jump, the forecast is among the read
   values = zigzag(4 * Int(length), 1.0).map(value => if value < oven.target { -1 } else { 1 })
     + shifting(runs, seed)
   kept = without_strays(values)
-  since = kept[(jumps_in(kept).last() else return)..].sorted()
+  since = kept[(lasting_jumps_in(kept).last() else return)..].sorted()
 
   // The operator puts the machine right by the last reading.
   last = kept[kept.size - 1]
@@ -163,7 +163,7 @@ test "how large a lasting jump is changes neither the drift nor the noise" (
   place: u8,
 ) {
   values = shifting(runs, seed)
-  jumps = jumps_in(without_strays(values))
+  jumps = lasting_jumps_in(without_strays(values))
   if jumps.is_empty() { return }
 
   // The jump is placed among the readings that count.
@@ -174,7 +174,9 @@ test "how large a lasting jump is changes neither the drift nor the noise" (
 
   extra = each(-300, -1, 7, 1_000_000_000_000)
   for edit value in other[start..] { value += extra }
-  if strays_in(other) != strays_in(values) or jumps_in(without_strays(other)) != jumps { return }
+  if strays_in(other) != strays_in(values) or lasting_jumps_in(without_strays(other)) != jumps {
+    return
+  }
 
   process = advise(log_of_whole(values), oven, oven_costs).process
   changed = advise(log_of_whole(other), oven, oven_costs).process

@@ -1,5 +1,5 @@
 import deadband { Event, reconstruct, separate }
-import ./helpers { Run, is_within, jumps_in, shifting, wandering }
+import ./helpers { Run, is_within, lasting_jumps_in, shifting, wandering }
 
 test "the drift and the noise that made a long series are found" {
   (drift, noise) = each((0.05, 1.0), (0.3, 1.0), (2.0, 3.0), (1.0, 0.5))
@@ -197,7 +197,7 @@ test "one drift and noise explain the stretches between lasting jumps, each with
   step = each(0, 1, 4)
   process = if step == 0 { separate(values) } else { separate(values, F64(step)) }
 
-  ends = [0].list() + jumps_in(whole, step).map(at => Int(at)) + [values.size]
+  ends = [0].list() + lasting_jumps_in(whole, step).map(at => Int(at)) + [values.size]
   stretches = List.filled_by(ends.size - 1, i => copy values[ends[i]..ends[i + 1]])
   if stretches.all(stretch => stretch.min() == stretch.max()) {
     expect process.drift == 0.0 and process.noise == 0.0 and process.levels == values

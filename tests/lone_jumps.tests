@@ -1,7 +1,10 @@
-import deadband { Costs, Event, Machine, advise }
-import ./helpers { log_of }
+// A lone jump, which only the last measurement has shown.
 
-// Every log here is far from this target, so only a jump can make its advice a hold.
+import deadband { Costs, Event, Machine, advise }
+import ./helpers { log_of, steps_of, wandering }
+import ./machines { press, press_costs }
+
+// Every log here is far from this target, so only a lone jump can make its advice a hold.
 const far_off = Machine { target: -1000.0, step: 1.0 }
 const cheap_costs = Costs { adjustment: 1.0, off_target: 1.0 }
 
@@ -86,4 +89,25 @@ test "a wild last reading gets a second look at any size whose cost fits in a fl
     expect is_held(log + [:measured(10.0.powi(power))], step)
     expect is_held(log + [:measured(-(10.0.powi(power)))], step)
   }
+}
+
+fn steady_then(latest: [F64]) -> List<Event> {
+  log_of(wandering(1, 100, 0.0, 0.2).map(noise => press.target + noise) + latest)
+}
+
+test "the machine isn't moved on the word of one wild measurement, such as a misplaced point" {
+  advice = advise(steady_then([each(100.5, 1.005)]), press, press_costs)
+  expect advice.action == :hold
+  expect advice.is_awaiting_repeat and advice.cost_if_followed == advice.cost_if_left
+}
+
+test "a jump is corrected once a second measurement shows it too" {
+  advice = advise(steady_then([30.0, 30.0]), press, press_costs)
+  expect not advice.is_awaiting_repeat
+  expect -40 <= steps_of(advice) <= -36
+}
+
+test "a jump that a confirmed correction explains isn't wild" {
+  advice = advise(steady_then([]) + [:confirmed(40), :measured(30.0)], press, press_costs)
+  expect steps_of(advice) == -40
 }

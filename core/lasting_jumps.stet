@@ -1,5 +1,6 @@
 // Finds the lasting jumps, such as a tool change makes. They cut a log into stretches, and the
-// level starts afresh in each.
+// level starts afresh in each. For a jump that only the last measurement shows, see
+// lone_jumps.stet.
 
 // A lasting jump is more than this many average changes.
 const average_changes_allowed = 5.0
@@ -9,9 +10,9 @@ const average_changes_allowed = 5.0
 const tie = 1e-9
 
 // For each measurement, whether it's the first after a lasting jump.
-pub type Jumps { pub readonly marks: List<Bool> }
+pub type LastingJumps { pub readonly marks: List<Bool> }
 
-pub fn Jumps.find(values: [F64], step: F64) -> Jumps {
+pub fn LastingJumps.find(values: [F64], step: F64) -> LastingJumps {
   claim result.marks.size == values.size
 
   limit = average_changes_allowed * average_change(values, step) * (1.0 + tie)
@@ -22,7 +23,7 @@ pub fn Jumps.find(values: [F64], step: F64) -> Jumps {
     marks[at] = rise > limit or fall > limit
   }
 
-  Jumps { marks }
+  LastingJumps { marks }
 }
 
 // The mean size of a change, or one step if that's larger.
@@ -37,7 +38,7 @@ fn average_change(values: [F64], step: F64) -> F64 {
 }
 
 // For each of `values`, the first one of its stretch.
-pub fn Jumps.origins(self, values: [F64]) -> List<F64> {
+pub fn LastingJumps.origins(self, values: [F64]) -> List<F64> {
   proved require values.size == @marks.size
 
   claim result.size == values.size
