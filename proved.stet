@@ -541,8 +541,8 @@ proof fn same_judgment(
   listed_values_are_ignored(start, ours, theirs, listed)
   listed_values_are_ignored(
     start,
-    without_move(a, start, ours, machine.step, response),
-    without_move(b, start, theirs, machine.step, response),
+    without_move(a.after, a.steps, start, ours, machine.step, response),
+    without_move(b.after, b.steps, start, theirs, machine.step, response),
     listed,
   )
 }

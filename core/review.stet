@@ -2,16 +2,16 @@
 // would have happened without a correction is just the measurements, less that correction.
 
 import ./doubt
-import ./history { History }
+import ./history { History, Made }
 import ./problem { Problem }
 import ./report
-import ./response { delay_of, share_at, share_shown }
+import ./response { delay_of, share_at, shares_of_zero }
 import ./review_spec {
-  compares, cost_of, has_one_move_for_each_place, is_judged, next_place, root_mean_square,
-  root_sum_square, steps_at, without_move,
+  begins_a_place, compares, cost_of, has_one_move_for_each_place, is_judged, next_place,
+  root_mean_square, root_sum_square, steps_at, without_move,
 }
 import ./setup { Costs, Machine }
-import ./strays { Strays }
+import ./strays { Strays, unlisted_from }
 
 // Costs that differ by less than this share are a tie. Otherwise rounding would decide the verdict
 // on a correction that moved the process from 0.1 too high to 0.1 too low.
@@ -141,73 +141,140 @@ pub fn review(
     }
   }
 
-  spec all = history.corrections
-  spec listed = strays.positions()
-  prove every i in 0..all.size {
-    every j in i..all.size { all[i].after <= all[j].after }
-  }
-
-  count = history.measurements.size
-  delay = delay_of(response)
-  var moves = List<Move>(), steps = 0, first = 0
-  var undone = List<F64>()  // Every move reuses this, since there may be a million of them.
-  for at, made in history.corrections {
-    // The corrections from `first` on are in the same place as this one, and add up to `steps`.
-    invariant 0 <= first <= at and (first == at or at < all.size)
-    invariant every i in first..at { all[i].after == all[at].after }
-    invariant at == all.size or every i in 0..first { all[i].after < all[at].after }
-    invariant at == all.size or steps == steps_at(all[at].after, all[..at])
-    invariant at == all.size or at - first == all[..at].count(each => each.after == all[at].after)
-    invariant has_one_move_for_each_place(moves, all[..first])
-
-    steps = steps.checked_add(made.steps) else fail :overflow
-    next = history.corrections.get(at + 1)?.after
-    if next == made.after { continue }
-
-    start = min(made.after + delay, count)
-    measured = history.measurements[start..min((next else count) + delay, count)]
-    undone.clear()
-    for i, value in measured {
-      invariant undone.size == i and every j in 0..i {
-        identical(
-          undone[j],
-          measured[j] - share_shown(made.after, start + j, response) * F64(steps) * machine.step,
-        )
-      }
-
-      undone.push(value - share_at(delay + i, response) * F64(steps) * machine.step)
-    }
-
-    actual = strays.leave_out(measured, start)
-    without = strays.leave_out(undone, start)
-    comparison = compare(actual, without, at + 1 - first, machine.target, costs)
-    prove identical(
-      undone,
-      without_move(
-        Move { after: made.after, steps, comparison },
-        start,
-        measured,
-        machine.step,
-        response,
-      ),
-    )
-    prove is_judged(
-      Move { after: made.after, steps, comparison },
-      history.measurements,
-      all,
-      listed,
-      machine,
-      costs,
-      response,
-    )
-    moves.push(Move { after: made.after, steps, comparison })
-    steps = 0
-    first = at + 1
-  }
-
+  moves = judge_moves(history, strays, machine, costs, response)
   overall = compare_overall(history, strays, machine, costs, response)
   in_doubt = doubt.find(history.untouched, strays, machine.step)
   Review { overall, moves, strays: strays.positions(), in_doubt }
+}
+
+fn judge_moves(
+  history: History,
+  strays: Strays,
+  machine: Machine,
+  costs: Costs,
+  response: [F64],
+) -> List<Move> fails Problem {
+  proved require history.is_in_order(), strays.marks.size == history.measurements.size
+
+  spec all = history.corrections
+  spec listed = strays.positions()
+
+  claim if succeeds { has_one_move_for_each_place(result, all) }
+  claim if succeeds {
+    every move in result {
+      is_judged(move, history.measurements, all, listed, machine, costs, response)
+    }
+  }
+
+  delay = delay_of(response)
+  var moves = List<Move>(), first = 0
+  while first < history.corrections.size {
+    invariant begins_a_place(first, all) and has_one_move_for_each_place(moves, all[..first])
+    decreases all.size - first
+
+    group = Group.starting_at(first, history.corrections)
+    moves.push(judge(group, history, strays, machine, costs, response, delay))
+    first += group.corrections
+  }
+
+  moves
+}
+
+// A move that's yet to be judged, and how many measurements came before the next, if there is one.
+type Group { after: Size, steps: Int, corrections: Size, next_after: Size? }
+
+// The correction at `first`, and those that follow it with no measurement between.
+fn Group.starting_at(first: Size, all: [Made]) -> Group fails Problem {
+  proved require first < all.size, begins_a_place(first, all)
+  proved require every i in 1..all.size { all[i - 1].after <= all[i].after }
+
+  claim if succeeds { result.is_whole(all) }
+  claim if succeeds {
+    end = first + result.corrections
+    first < end
+      and begins_a_place(end, all)
+      and every i in first..end { all[i].after == result.after }
+  }
+
+  after = all[first].after
+  var steps = 0, end = first
+  while end < all.size and all[end].after == after {
+    invariant first <= end <= all.size and every i in first..end { all[i].after == after }
+    invariant steps == steps_at(after, all[..end])
+    invariant end - first == all[..end].count(made => made.after == after)
+    decreases all.size - end
+
+    steps = steps.checked_add(all[end].steps) else fail :overflow
+    end += 1
+  }
+
+  prove every i in end..all.size { all[end].after <= all[i].after }
+  Group { after, steps, corrections: end - first, next_after: all.get(end)?.after }
+}
+
+// Compares the measurements from when a move begins to show until the next one does, as they were
+// and without that move. `delay` is `delay_of(response)`, which is too slow to count for each move.
+fn judge(
+  group: Group,
+  history: History,
+  strays: Strays,
+  machine: Machine,
+  costs: Costs,
+  response: [F64],
+  delay: Size,
+) -> Move fails Problem {
+  proved require history.is_in_order(), strays.marks.size == history.measurements.size
+  proved require group.is_whole(history.corrections), group.after <= history.measurements.size
+  proved require delay == shares_of_zero(response)
+
+  claim if succeeds {
+    result.after == group.after
+      and is_judged(
+        result,
+        history.measurements,
+        history.corrections,
+        strays.positions(),
+        machine,
+        costs,
+        response,
+      )
+  }
+
+  count = history.measurements.size
+  start = min(group.after + delay, count)
+  measured = history.measurements[start..min((group.next_after else count) + delay, count)]
+  actual = strays.leave_out(measured, start)
+  without = group.undo(measured, start, strays, machine.step, response)
+  comparison = compare(actual, without, group.corrections, machine.target, costs)
+  Move { after: group.after, steps: group.steps, comparison }
+}
+
+// Takes a stretch of measurements that begins at `start`, and returns those that count, each less
+// the part of this move that showed in it. It skips the strays itself, since a second list for each
+// of a million moves would be slower.
+fn Group.undo(
+  self,
+  measured: [F64],
+  start: Size,
+  strays: Strays,
+  step: F64,
+  response: [F64],
+) -> List<F64> {
+  proved require @after <= start, start + measured.size <= strays.marks.size
+
+  spec undone = without_move(@after, @steps, start, measured, step, response)
+
+  claim identical(result, unlisted_from(start, undone, strays.positions()))
+
+  var kept = List<F64>()
+  for i, value in measured {
+    invariant identical(kept, unlisted_from(start, undone[..i], strays.positions()))
+
+    if strays.marks[start + i] { continue }
+    kept.push(value - share_at(start + i - @after, response) * F64(@steps) * step)
+  }
+
+  kept
 }
 
 fn compare_overall(
@@ -273,4 +340,11 @@ fn typical_error(values: [F64], target: F64) -> F64 {
   }
 
   length / F64(values.size).sqrt()
+}
+
+// Whether a group is all the corrections in its place, and knows where the next place is.
+spec fn Group.is_whole(self, all: [Made]) -> Bool {
+  @steps == steps_at(@after, all)
+    and @corrections == all.count(made => made.after == @after)
+    and @next_after == next_place(@after, all)
 }

@@ -58,7 +58,8 @@ pub spec fn is_judged(
   end = first_showing(next_place(move.after, corrections) else count, count, response)
   if not (0 <= start <= end <= count) { return false }
 
-  without = without_move(move, start, measurements[start..end], machine.step, response)
+  without =
+    without_move(move.after, move.steps, start, measurements[start..end], machine.step, response)
   move.steps == steps_at(move.after, corrections)
     and compares(
       move.comparison,
@@ -77,14 +78,22 @@ pub spec fn first_showing(place: Int, count: Int, response: [F64]) -> Int {
 
 // A stretch of measurements that begins at `start`, each less the part of a move that showed in it.
 pub spec fn without_move(
-  move: Move,
+  after: Size,
+  steps: Int,
   start: Int,
   values: [F64],
   step: F64,
   response: [F64],
 ) -> [F64] {
+  if not (Int.min_value() <= steps <= Int.max_value()) { return [] }
+
   range_list(0, values.size)
-    .map(i => values[i] - share_shown(move.after, start + i, response) * F64(move.steps) * step)
+    .map(i => values[i] - share_shown(after, start + i, response) * F64(steps) * step)
+}
+
+// Whether the correction at a position is the first in its place, or the list ends there.
+pub spec fn begins_a_place(at: Int, all: [Made]) -> Bool {
+  0 <= at <= all.size and (at == all.size or every i in 0..at { all[i].after < all[at].after })
 }
 
 pub spec fn steps_at(place: Int, corrections: [Made]) -> Int {
