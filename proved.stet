@@ -1,7 +1,6 @@
 // Rules that compare two calls of the package, or that follow from its claims. This file is only
 // here for its proofs.
 
-import ./core/advice { edge_rises }
 import ./core/advice_spec { is_in_reach }
 import ./core/band as bands
 import ./core/history {
@@ -20,6 +19,7 @@ import ./core/review_spec {
   no_closer_is_no_cheaper, none_is_closer, without_move,
 }
 import ./core/strays { Strays, is_listed, listed_values_are_ignored, unlisted }
+import ./core/ties { margin_keeps_order }
 import ./deadband {
   Advice, Costs, Event, Machine, Move, advise, band, reconstruct, review, separate,
 }
@@ -69,7 +69,7 @@ pub fn higher_cost_never_narrows_advice(
       cheap.untouched.size - cheap.strays.size
     },
   )
-  proof edge_rises(cheap.band, dear.band)
+  proof margin_keeps_order(cheap.band, dear.band)
   cheap.band <= dear.band and (cheap.action is :adjust(_) or dear.action is :hold)
 }
 

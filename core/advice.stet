@@ -8,11 +8,7 @@ import ./report
 import ./response { lag_of, wait_of }
 import ./review { Review }
 import ./setup { Costs, Machine }
-
-// An error that's over the band by less than this share is on its edge. Otherwise rounding would
-// decide whether 10.05 is more than 0.05 from 10. And one that's within this share of a step of
-// halfway between two settings is halfway.
-const tie = 1e-9
+import ./ties { negligible_steps, with_margin }
 
 pub type Action = hold | adjust(Correction)
 
@@ -140,7 +136,7 @@ pub fn Forecast.decide(
 
 fn Forecast.is_outside(self, band: F64) -> Bool {
   distance = @error_at(@setting).abs()
-  distance > band and distance > (1.0 + tie) * band
+  distance > band and distance > with_margin(band)
 }
 
 // The correction to the setting that's nearest the target, or none if that gets no closer.
@@ -164,7 +160,7 @@ fn Forecast.full_correction(self, costs: Costs) -> Correction? fails Problem {
 
 // Of two that are equally near, it's the one further from 0.
 fn nearest_setting(ideal: F64) -> Int? {
-  (if ideal < 0.0 { ideal - tie } else { ideal + tie }).round().to_int()
+  (if ideal < 0.0 { ideal - negligible_steps } else { ideal + negligible_steps }).round().to_int()
 }
 
 fn Forecast.cut_correction(self, steps: Int, costs: Costs) -> Correction fails Problem {
@@ -191,11 +187,6 @@ pub fn Forecast.expected_cost(self, error: F64, costs: Costs) -> F64 fails Probl
   if @wait > 0 { cost += F64(@wait) * costs.of_error(@drift) }
   if not cost.is_finite() { fail :overflow }
   cost
-}
-
-// The allowance for rounding never puts the edges of two bands out of order.
-pub proof fn edge_rises(narrow: F64, wide: F64) {
-  claim if narrow <= wide { (1.0 + tie) * narrow <= (1.0 + tie) * wide }
 }
 
 // The forecast error once the action has been taken.

@@ -6,6 +6,7 @@ import ./lone_jumps {
 }
 import ./rounding { difference_rises }
 import ./strays { Strays, is_listed, unlisted }
+import ./ties { with_margin }
 
 // Of two measurements that disagree, there's no telling which is wrong.
 const fewest_measurements = 3
@@ -15,10 +16,6 @@ const most_in_short_log = 4
 
 // In a short log, a measurement is in doubt if it's more than this many spreads from the others.
 const spreads_allowed = 10.0
-
-// A distance that's over the limit by less than this share is on it. Otherwise rounding would
-// decide whether 1.1 is more than ten steps of 0.01 from 1.0.
-const tie = 1e-9
 
 // Returns its position in `untouched`, which is the reconstruction.
 pub fn find(untouched: [F64], strays: Strays, step: F64) -> Size? {
@@ -82,7 +79,7 @@ fn stands_apart(at: Size, values: [F64], step: F64) -> Bool {
 }
 
 fn limit_for(spread: F64, step: F64) -> F64 {
-  spreads_allowed * max(spread, step.abs()) * (1.0 + tie)
+  with_margin(spreads_allowed * max(spread, step.abs()))
 }
 
 // What it takes for a measurement to be in doubt, before the allowance for rounding.

@@ -12,16 +12,13 @@
 
 import ./lasting_jumps { LastingJumps }
 import ./problem { Problem }
+import ./ties { negligible_steps }
 
 // Drift and noise are two unknowns, so they take two differences between measurements.
 const fewest_measurements = 3
 
 // By chance, pure noise improves a fit's deviance by this much in fewer than one log in twenty.
 const clear_evidence = 2.71
-
-// This share of a step is no change at all, since taking out a correction rounds: 10.2 + 0.1 isn't
-// 10.3.
-const tie = 1e-9
 
 pub data Process {
   // The standard deviation of the lasting change between one measurement and the next, other than
@@ -58,7 +55,7 @@ pub fn Process.fit(measurements: [F64], step: F64) -> Process fails Problem {
   var scale = 0.0
   for offset in offsets { scale = max(scale, offset.abs()) }
   if not scale.is_finite() { fail :overflow }
-  if scale <= tie * step.abs() {
+  if scale <= negligible_steps * step.abs() {
     return Process {
       drift: 0.0,
       noise: 0.0,

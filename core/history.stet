@@ -3,10 +3,7 @@
 
 import ./problem { Problem }
 import ./response { check_response, is_response, share_at, shares_below_one, wait_of }
-
-// Less than this share of a step on its way is none. Otherwise rounding would leave a trace of
-// corrections that cancel out: 3 times 1 - 0.7 isn't 1 - 0.1.
-const tie = 1e-9
+import ./ties { negligible_steps }
 
 // One line of a log. A correction is a count of the machine's steps, up or down. It's logged where
 // it was made, shows as the machine's response says, and then stays in effect.
@@ -172,7 +169,7 @@ pub fn on_its_way(corrections: [Made], count: Size, step: F64, response: [F64]) 
     steps += (1.0 - shown) * F64(made.steps)
   }
 
-  if steps.abs() <= tie { 0.0 } else { steps * step }
+  if steps.abs() <= negligible_steps { 0.0 } else { steps * step }
 }
 
 pub spec fn History.is_in_order(self) -> Bool {

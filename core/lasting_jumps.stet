@@ -2,12 +2,10 @@
 // level starts afresh in each. For a jump that only the last measurement shows, see
 // lone_jumps.stet.
 
+import ./ties { with_margin }
+
 // A lasting jump is more than this many average changes.
 const average_changes_allowed = 5.0
-
-// A gap that's over the limit by less than this share is on it. Otherwise rounding would decide
-// whether 10.05 is more than five steps of 0.01 from 10.0.
-const tie = 1e-9
 
 // For each measurement, whether it's the first after a lasting jump.
 pub type LastingJumps { pub readonly marks: List<Bool> }
@@ -15,7 +13,7 @@ pub type LastingJumps { pub readonly marks: List<Bool> }
 pub fn LastingJumps.find(values: [F64], step: F64) -> LastingJumps {
   claim result.marks.size == values.size
 
-  limit = average_changes_allowed * average_change(values, step) * (1.0 + tie)
+  limit = with_margin(average_changes_allowed * average_change(values, step))
   var marks = List.filled(values.size, false)
   for at in 2..values.size - 1 {
     rise = min(values[at], values[at + 1]) - max(values[at - 2], values[at - 1])

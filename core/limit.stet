@@ -2,10 +2,7 @@
 
 import ./advice_spec { is_in_reach }
 import ./problem { Problem }
-
-// An amount that's over the limit by less than this share is on it. Otherwise rounding would put
-// 3 steps of 0.1 over a limit of 0.3.
-const tie = 1e-9
+import ./ties { margin }
 
 pub fn check_limit(limit: F64?) fails Problem {
   if limit is some(size) and not (size.is_finite() and size > 0.0) { fail :bad_limit }
@@ -44,7 +41,7 @@ pub fn steps_within(limit: F64, steps: Int, step: F64) -> Int fails Problem {
 
 fn allows(limit: F64, steps: Int, step: F64) -> Bool {
   distance = (F64(steps) * step).abs()
-  distance <= limit or distance - limit < tie * limit
+  distance <= limit or distance - limit < margin(limit)
 }
 
 // An amount that's over the limit by less than one part in a billion is on it.

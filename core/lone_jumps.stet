@@ -1,10 +1,7 @@
 // Finds a lone jump, which is a large last change that no later measurement has borne out. It puts
 // the last measurement in doubt. For a change that has lasted, see lasting_jumps.stet.
 
-// A change that's over the limit for a jump by less than this share is on it. Otherwise rounding
-// would decide whether 10.1 to 10.3 is more than twice 10.0 to 10.1. Nor is this share of a step
-// any change at all, since taking out a correction rounds: 10.2 + 0.1 isn't 10.3.
-const tie = 1e-9
+import ./ties { margin, negligible_steps }
 
 // Whether the last change is more than twice as large as any before it. The fit would take a wild
 // last measurement for lasting drift, when only the next one can tell a real jump from a
@@ -29,10 +26,14 @@ pub fn ends_with_lone_jump(measurements: [F64], step: F64) -> Bool {
     latest = (measurements[at] - measurements[at - 1]).abs()
   }
 
-  // The limit is 0 if nothing has changed yet, and taking out a correction still rounds.
-  limit = 2.0 * largest_earlier
   proof clear_jump_is_past_tie(largest_earlier, latest, step.abs())
-  latest > limit + tie * max(limit, step.abs())
+  latest > threshold_after(largest_earlier, step.abs())
+}
+
+fn threshold_after(largest_change: F64, step: F64) -> F64 {
+  // There's no margin if nothing has changed yet, and taking out a correction still rounds.
+  twice = 2.0 * largest_change
+  twice + max(margin(twice), negligible_steps * step)
 }
 
 pub spec fn last_change_exceeds_twice_any_before(values: [F64]) -> Bool {
@@ -57,6 +58,6 @@ proof fn clear_jump_is_past_tie(earlier: F64, latest: F64, step: F64) {
       and 2.001 * earlier < latest <= 1e50
       and 1e-30 <= step <= 1e30
       and 0.001 * step < latest {
-    latest > 2.0 * earlier + tie * max(2.0 * earlier, step)
+    latest > threshold_after(earlier, step)
   }
 }

@@ -12,10 +12,7 @@ import ./review_spec {
 }
 import ./setup { Costs, Machine }
 import ./strays { Strays, unlisted_from }
-
-// Costs that differ by less than this share are a tie. Otherwise rounding would decide the verdict
-// on a correction that moved the process from 0.1 too high to 0.1 too low.
-const tie = 1e-9
+import ./ties { margin }
 
 pub type Verdict =
   | paid_off          // It saved more than it cost.
@@ -64,7 +61,7 @@ pub fn Comparison.verdict(self) -> Verdict {
 
 spec fn is_ordinary(cost: F64) -> Bool { 0.0 <= cost <= 1e50 }
 
-fn clearly_exceeds(a: F64, b: F64) -> Bool { a > b and a - b > tie * a }
+fn clearly_exceeds(a: F64, b: F64) -> Bool { a > b and a - b > margin(a) }
 
 // The corrections that were made between one measurement and the next. There's usually just one.
 pub data Move {
@@ -84,7 +81,7 @@ pub fn worst_of(moves: [Move]) -> Move? {
 
 // A harm is a difference of two costs, so it has their rounding, however small it is.
 fn is_clearly_worse(a: Comparison, b: Comparison) -> Bool {
-  harm(a) - harm(b) > tie * max(a.off_target_with, b.off_target_with)
+  harm(a) - harm(b) > margin(max(a.off_target_with, b.off_target_with))
 }
 
 fn harm(comparison: Comparison) -> F64 {

@@ -2,16 +2,13 @@
 // ones, and leaves them out.
 
 import sorted
+import ./ties { with_margin }
 
 // In a shorter log, one wild measurement can make most of the changes.
 const fewest_measurements = 5
 
 // A stray is more than this many usual changes from both its neighbors.
 const usual_changes_allowed = 10.0
-
-// A distance that's over the limit by less than this share is on it. Otherwise rounding would
-// decide whether 1.1 is more than ten steps of 0.01 from 1.0.
-const tie = 1e-9
 
 // For each measurement of a log, whether it's a stray.
 pub type Strays { pub readonly marks: List<Bool> }
@@ -25,7 +22,7 @@ pub fn Strays.find(untouched: [F64], step: F64) -> Strays {
 
   var marks = List.filled(untouched.size, false)
   if untouched.size >= fewest_measurements {
-    limit = usual_changes_allowed * usual_change(untouched, step) * (1.0 + tie)
+    limit = with_margin(usual_changes_allowed * usual_change(untouched, step))
     prove if step.is_finite() { not (limit < 10.0 * step.abs()) }
     marks[0] = stands_out(untouched[0], untouched[1], untouched[2], limit)
     for at in 1..untouched.size - 1 {
