@@ -16,7 +16,10 @@ import ./core/drift as drifts
 import ./core/history { History }
 import ./core/limit { check_limit }
 import ./core/problem
-import ./core/response { check_response, is_response, lag_of, shares_below_half, wait_of }
+import ./core/response {
+  check_response, is_response, measurements_before_all_shows, measurements_before_half_shows,
+  shares_below_half,
+}
 import ./core/review as reviews
 import ./core/review_spec { is_review_of }
 import ./core/setup
@@ -124,7 +127,7 @@ pub fn advise(
     is_cut_short,
     is_awaiting_measurement,
     forecast_error,
-    wait: wait_of(response),
+    wait: measurements_before_all_shows(response),
     on_its_way: history.on_its_way(past.corrections, past.untouched.size, machine.step, response),
     band: half_width,
     cost_if_left: forecast.expected_cost(forecast_error, costs),
@@ -207,6 +210,6 @@ pub fn band(drift: F64, machine: Machine, costs: Costs, horizon: Int, response: 
   if horizon < 1 { fail :bad_horizon }
   check_response(response)
 
-  left = horizon - lag_of(response)
+  left = horizon - measurements_before_half_shows(response)
   if left < 1 { F64.infinity() } else { bands.half_width(drift, machine.step, costs, left) }
 }

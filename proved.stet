@@ -12,7 +12,8 @@ import ./core/lasting_jumps { LastingJumps, stretch_start }
 import ./core/limit { has_no_room_for_more, is_within_limit }
 import ./core/lone_jumps { ends_with_clear_lone_jump }
 import ./core/response {
-  counts_mark_showing, lag_of, share_shown, shares_below_half, shares_below_one,
+  counts_mark_showing, measurements_before_half_shows, share_shown, shares_below_half,
+  shares_below_one,
 }
 import ./core/review_spec {
   cost_of, first_showing, has_one_move_for_each_place, is_judged, next_place,
@@ -38,7 +39,13 @@ pub fn higher_cost_never_narrows_band(
 
   cheap = band(drift, machine, costs, horizon, response)
   dear = band(drift, machine, Costs { ..costs, adjustment: higher }, horizon, response)
-  proof bands.never_narrows(drift, machine.step, costs, higher, horizon - lag_of(response))
+  proof bands.never_narrows(
+    drift,
+    machine.step,
+    costs,
+    higher,
+    horizon - measurements_before_half_shows(response),
+  )
   cheap <= dear
 }
 
@@ -64,7 +71,7 @@ pub fn higher_cost_never_narrows_advice(
     costs,
     higher,
     if horizon is some(given) {
-      given - lag_of(response)
+      given - measurements_before_half_shows(response)
     } else {
       cheap.untouched.size - cheap.strays.size
     },
@@ -192,7 +199,7 @@ pub proof fn slow_machine_gets_same_action(
   }
 }
 
-pub proof fn horizon_loses_the_lag(
+pub proof fn horizon_loses_shares_below_half(
   drift: F64,
   machine: Machine,
   costs: Costs,
@@ -200,8 +207,8 @@ pub proof fn horizon_loses_the_lag(
   response: [F64],
 ) {
   claim if band(drift, machine, costs, horizon, response) returns slow
-      and horizon > lag_of(response) {
-    identical(band(drift, machine, costs, horizon - lag_of(response)), slow)
+      and horizon > measurements_before_half_shows(response) {
+    identical(band(drift, machine, costs, horizon - measurements_before_half_shows(response)), slow)
   }
 }
 

@@ -5,7 +5,7 @@ import ./drift { Process }
 import ./limit { steps_within }
 import ./problem { Problem }
 import ./report
-import ./response { lag_of, wait_of }
+import ./response { measurements_before_all_shows, measurements_before_half_shows }
 import ./review { Review }
 import ./setup { Costs, Machine }
 import ./ties { negligible_steps, with_margin }
@@ -71,7 +71,7 @@ pub type Forecast {
   step: F64,
   setting: Int,
   wait: Size,
-  lag: Size,
+  before_half_shows: Size,
 }
 
 pub fn Forecast.new(process: Process, machine: Machine, setting: Int, response: [F64]) -> Forecast {
@@ -83,8 +83,8 @@ pub fn Forecast.new(process: Process, machine: Machine, setting: Int, response: 
     drift: process.drift,
     step: machine.step,
     setting,
-    wait: wait_of(response),
-    lag: lag_of(response),
+    wait: measurements_before_all_shows(response),
+    before_half_shows: measurements_before_half_shows(response),
   }
 }
 
@@ -177,7 +177,7 @@ fn Forecast.correction(self, steps: Int, error_after: F64, costs: Costs) -> Corr
 
   saving = costs.of_error(@error_at(@setting)) - costs.of_error(error_after)
   earning = if costs.adjustment == 0.0 { 0.0 } else { costs.adjustment / saving }
-  Correction { steps, amount, error_after, payback: earning + F64(@lag) }
+  Correction { steps, amount, error_after, payback: earning + F64(@before_half_shows) }
 }
 
 // What being off target is expected to cost at the first measurement after the wait, given its

@@ -71,14 +71,14 @@ fn stands_apart(at: Size, values: [F64], step: F64) -> Bool {
     highest = max(highest, value)
   }
 
-  limit = limit_for(highest - lowest, step)
-  proof past_limit_is_far(at, values, step, lowest, highest)
-  proof clear_gap_is_past_limit(values[at] - highest, highest - lowest, step)
-  proof clear_gap_is_past_limit(lowest - values[at], highest - lowest, step)
-  values[at] - highest > limit or lowest - values[at] > limit
+  threshold = threshold_for(highest - lowest, step)
+  proof past_threshold_is_far(at, values, step, lowest, highest)
+  proof clear_gap_is_past_threshold(values[at] - highest, highest - lowest, step)
+  proof clear_gap_is_past_threshold(lowest - values[at], highest - lowest, step)
+  values[at] - highest > threshold or lowest - values[at] > threshold
 }
 
-fn limit_for(spread: F64, step: F64) -> F64 {
+fn threshold_for(spread: F64, step: F64) -> F64 {
   with_margin(spreads_allowed * max(spread, step.abs()))
 }
 
@@ -127,55 +127,55 @@ spec fn exceeds_spread(gap: F64, at: Int, values: [F64], step: F64, times: F64) 
   }
 }
 
-proof fn past_limit_is_far(at: Int, values: [F64], step: F64, lowest: F64, highest: F64) {
+proof fn past_threshold_is_far(at: Int, values: [F64], step: F64, lowest: F64, highest: F64) {
   require 0 <= at < values.size
   require lowest.is_nan() or every i in 0..values.size { i == at or lowest <= values[i] }
   require highest.is_nan() or every i in 0..values.size { i == at or values[i] <= highest }
 
-  spec limit = limit_for(highest - lowest, step)
+  spec threshold = threshold_for(highest - lowest, step)
 
-  claim if values[at] - highest > limit or lowest - values[at] > limit {
+  claim if values[at] - highest > threshold or lowest - values[at] > threshold {
     is_far_from_others(at, values, step, 10.0)
   }
 
-  if values[at] - highest > limit or lowest - values[at] > limit {
-    limit_covers(highest - lowest, step, 0.0)
+  if values[at] - highest > threshold or lowest - values[at] > threshold {
+    threshold_covers(highest - lowest, step, 0.0)
     prove every i in 0..values.size {
       every j in 0..values.size {
-        i == at or j == at or limit >= 10.0 * (values[i] - values[j])
+        i == at or j == at or threshold >= 10.0 * (values[i] - values[j])
       }
     } by {
       difference_rises(highest, values[i], lowest, values[j])
-      limit_covers(highest - lowest, step, values[i] - values[j])
+      threshold_covers(highest - lowest, step, values[i] - values[j])
     }
 
-    if values[at] - highest > limit {
-      prove every i in 0..values.size { i == at or values[at] - values[i] > limit } by {
+    if values[at] - highest > threshold {
+      prove every i in 0..values.size { i == at or values[at] - values[i] > threshold } by {
         difference_rises(values[at], values[at], values[i], highest)
       }
     } else {
-      prove every i in 0..values.size { i == at or values[i] - values[at] > limit } by {
+      prove every i in 0..values.size { i == at or values[i] - values[at] > threshold } by {
         difference_rises(values[i], lowest, values[at], values[at])
       }
     }
   }
 }
 
-proof fn limit_covers(spread: F64, step: F64, part: F64) {
-  spec limit = limit_for(spread, step)
+proof fn threshold_covers(spread: F64, step: F64, part: F64) {
+  spec threshold = threshold_for(spread, step)
 
-  claim limit.is_nan()
-    or (limit >= 10.0 * step.abs() and if part <= spread { limit >= 10.0 * part })
+  claim threshold.is_nan()
+    or (threshold >= 10.0 * step.abs() and if part <= spread { threshold >= 10.0 * part })
 
   spec wider = max(spread, step.abs())
-  prove wider.is_nan() or limit >= 10.0 * wider
+  prove wider.is_nan() or threshold >= 10.0 * wider
 }
 
-proof fn clear_gap_is_past_limit(gap: F64, spread: F64, step: F64) {
+proof fn clear_gap_is_past_threshold(gap: F64, spread: F64, step: F64) {
   claim if 1e-30 <= step.abs() <= 1e30
       and spread.abs() <= 1e51
       and gap > 10.001 * spread
       and gap > 10.001 * step.abs() {
-    gap > limit_for(spread, step)
+    gap > threshold_for(spread, step)
   }
 }

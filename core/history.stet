@@ -2,7 +2,9 @@
 // nobody had touched it.
 
 import ./problem { Problem }
-import ./response { check_response, is_response, share_at, shares_below_one, wait_of }
+import ./response {
+  check_response, is_response, measurements_before_all_shows, share_at, shares_below_one,
+}
 import ./ties { negligible_steps }
 
 // One line of a log. A correction is a count of the machine's steps, up or down. It's logged where
@@ -38,7 +40,7 @@ pub fn History.of(log: [Event], step: F64, response: [F64]) -> History fails Pro
   if not step.is_finite() or step == 0.0 { fail :bad_step }
   check_response(response)
 
-  wait = wait_of(response)
+  wait = measurements_before_all_shows(response)
   var history = History {}, settled = Settled {}
   for at, event in log {
     invariant is_readable(log[..at], step, response)

@@ -13,12 +13,12 @@ pub type LastingJumps { pub readonly marks: List<Bool> }
 pub fn LastingJumps.find(values: [F64], step: F64) -> LastingJumps {
   claim result.marks.size == values.size
 
-  limit = with_margin(average_changes_allowed * average_change(values, step))
+  threshold = with_margin(average_changes_allowed * average_change(values, step))
   var marks = List.filled(values.size, false)
   for at in 2..values.size - 1 {
     rise = min(values[at], values[at + 1]) - max(values[at - 2], values[at - 1])
     fall = min(values[at - 2], values[at - 1]) - max(values[at], values[at + 1])
-    marks[at] = rise > limit or fall > limit
+    marks[at] = rise > threshold or fall > threshold
   }
 
   LastingJumps { marks }

@@ -13,15 +13,21 @@ pub fn check_response(response: [F64]) fails Problem {
   }
 }
 
-// How many measurements after a correction don't show all of it.
-pub fn wait_of(response: [F64]) -> Size { response.count(share => share < 1.0) }
+// How many measurements after a correction don't show all of it. Advice calls this the wait.
+pub fn measurements_before_all_shows(response: [F64]) -> Size {
+  response.count(share => share < 1.0)
+}
 
 // How many measurements after a correction show less than half of it. It earns nothing in those,
 // and earns in full from then on.
-pub fn lag_of(response: [F64]) -> Size { response.count(share => share < 0.5) }
+pub fn measurements_before_half_shows(response: [F64]) -> Size {
+  response.count(share => share < 0.5)
+}
 
 // How many measurements after a correction show none of it.
-pub fn delay_of(response: [F64]) -> Size { response.count(share => share == 0.0) }
+pub fn measurements_before_any_shows(response: [F64]) -> Size {
+  response.count(share => share == 0.0)
+}
 
 // The share of a correction that shows in a measurement, if `age` others came between them.
 pub fn share_at(age: Size, response: [F64]) -> F64 { response.get(age) else 1.0 }

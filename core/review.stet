@@ -5,7 +5,7 @@ import ./doubt
 import ./history { History, Made }
 import ./problem { Problem }
 import ./report
-import ./response { delay_of, share_at, shares_of_zero }
+import ./response { measurements_before_any_shows, share_at, shares_of_zero }
 import ./review_spec {
   begins_a_place, compares, cost_of, has_one_move_for_each_place, is_judged, next_place,
   root_mean_square, root_sum_square, steps_at, without_move,
@@ -163,14 +163,14 @@ fn judge_moves(
     }
   }
 
-  delay = delay_of(response)
+  before_any_shows = measurements_before_any_shows(response)
   var moves = List<Move>(), first = 0
   while first < history.corrections.size {
     invariant begins_a_place(first, all) and has_one_move_for_each_place(moves, all[..first])
     decreases all.size - first
 
     group = Group.starting_at(first, history.corrections)
-    moves.push(judge(group, history, strays, machine, costs, response, delay))
+    moves.push(judge(group, history, strays, machine, costs, response, before_any_shows))
     first += group.corrections
   }
 
@@ -210,7 +210,7 @@ fn Group.starting_at(first: Size, all: [Made]) -> Group fails Problem {
 }
 
 // Compares the measurements from when a move begins to show until the next one does, as they were
-// and without that move. `delay` is `delay_of(response)`, which is too slow to count for each move.
+// and without that move. `before_any_shows` is passed in, since counting it for each move is slow.
 fn judge(
   group: Group,
   history: History,
@@ -218,11 +218,11 @@ fn judge(
   machine: Machine,
   costs: Costs,
   response: [F64],
-  delay: Size,
+  before_any_shows: Size,
 ) -> Move fails Problem {
   proved require history.is_in_order(), strays.marks.size == history.measurements.size
   proved require group.is_whole(history.corrections), group.after <= history.measurements.size
-  proved require delay == shares_of_zero(response)
+  proved require before_any_shows == shares_of_zero(response)
 
   claim if succeeds {
     result.after == group.after
@@ -238,8 +238,9 @@ fn judge(
   }
 
   count = history.measurements.size
-  start = min(group.after + delay, count)
-  measured = history.measurements[start..min((group.next_after else count) + delay, count)]
+  start = min(group.after + before_any_shows, count)
+  measured =
+    history.measurements[start..min((group.next_after else count) + before_any_shows, count)]
   actual = strays.leave_out(measured, start)
   without = group.undo(measured, start, strays, machine.step, response)
   comparison = compare(actual, without, group.corrections, machine.target, costs)
@@ -285,8 +286,9 @@ fn compare_overall(
 
   actual = strays.leave_out(history.measurements)
   without = strays.leave_out(history.untouched)
-  delay = delay_of(response)
-  judged = history.corrections.count(made => made.after + delay < history.measurements.size)
+  before_any_shows = measurements_before_any_shows(response)
+  judged =
+    history.corrections.count(made => made.after + before_any_shows < history.measurements.size)
   compare(actual, without, judged, machine.target, costs)
 }
 

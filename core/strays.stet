@@ -22,11 +22,11 @@ pub fn Strays.find(untouched: [F64], step: F64) -> Strays {
 
   var marks = List.filled(untouched.size, false)
   if untouched.size >= fewest_measurements {
-    limit = with_margin(usual_changes_allowed * usual_change(untouched, step))
-    prove if step.is_finite() { not (limit < 10.0 * step.abs()) }
-    marks[0] = stands_out(untouched[0], untouched[1], untouched[2], limit)
+    threshold = with_margin(usual_changes_allowed * usual_change(untouched, step))
+    prove if step.is_finite() { not (threshold < 10.0 * step.abs()) }
+    marks[0] = stands_out(untouched[0], untouched[1], untouched[2], threshold)
     for at in 1..untouched.size - 1 {
-      marks[at] = stands_out(untouched[at], untouched[at - 1], untouched[at + 1], limit)
+      marks[at] = stands_out(untouched[at], untouched[at - 1], untouched[at + 1], threshold)
     }
   }
 
@@ -45,8 +45,9 @@ fn usual_change(values: [F64], step: F64) -> F64 {
   max(changes[middle], step.abs())
 }
 
-fn stands_out(value: F64, one: F64, other: F64, limit: F64) -> Bool {
-  (value - one > limit and value - other > limit) or (one - value > limit and other - value > limit)
+fn stands_out(value: F64, one: F64, other: F64, threshold: F64) -> Bool {
+  (value - one > threshold and value - other > threshold)
+    or (one - value > threshold and other - value > threshold)
 }
 
 // The least that it takes to be a stray, whatever the usual change is: a measurement that isn't the

@@ -90,9 +90,9 @@ fn long_run_cost(step_cells: Int, adjustment: F64, half_width: F64?) -> F64 {
         (size - cell % step_cells).ceil_div(step_cells),
         i => cell % step_cells + i * step_cells,
       )
-      if half_width is some(limit) {
+      if half_width is some(width) {
         nearest = reachable.min_by(other => error_at[other].abs()) else panic("the cell is there")
-        future[cell] = if error_at[cell].abs() <= limit {
+        future[cell] = if error_at[cell].abs() <= width {
           held[cell]
         } else {
           adjustment + held[nearest]

@@ -84,9 +84,9 @@ pub fn doubts_in(values: [Int]) -> List<Size> {
   is_jump = last_change > 0 and changes[..changes.size - 1].all(change => last_change > 2 * change)
   kept.filter(at => {
     others = kept.filter(other => other != at).map(other => values[other]).sorted()
-    limit = 10 * max(others[others.size - 1] - others[0], 1)
-    is_high = others.all(other => values[at] > other + limit)
-    is_low = others.all(other => values[at] < other - limit)
+    threshold = 10 * max(others[others.size - 1] - others[0], 1)
+    is_high = others.all(other => values[at] > other + threshold)
+    is_low = others.all(other => values[at] < other - threshold)
     (at == values.size - 1 and is_jump) or (kept.size <= 4 and (is_high or is_low))
   })
 }

@@ -50,9 +50,9 @@ test "an old jump that was corrected is neither drift nor noise" {
 }
 
 test "a jump of five average changes is drift, and one of more is a lasting jump" {
-  on_the_limit = advise(log_of(List.filled(4, 200.0) + [220.0, 220.0]), oven, oven_costs)
-  _ = expect_correction(on_the_limit, -20)
-  expect on_the_limit.process.drift.is_near(8.94, 0.005)
+  on_the_threshold = advise(log_of(List.filled(4, 200.0) + [220.0, 220.0]), oven, oven_costs)
+  _ = expect_correction(on_the_threshold, -20)
+  expect on_the_threshold.process.drift.is_near(8.94, 0.005)
 
   over = advise(log_of(List.filled(5, 200.0) + [220.0, 220.0]), oven, oven_costs)
   _ = expect_correction(over, -20)

@@ -286,10 +286,10 @@ test "a slow machine gets the same action as a prompt one with the same reconstr
   expect slow.is_awaiting_repeat == prompt.is_awaiting_repeat
   expect slow.on_its_way * 8.0 == F64(eighths_shown(lines, lines.size, []) - last_shown)
 
-  lag = F64(eighths.count(share => share < 4))
+  before_half_shows = F64(eighths.count(share => share < 4))
   match prompt.action {
     :hold => expect slow.action == :hold
-    :adjust(correction) =>
-      expect slow.action == :adjust(Correction { ..correction, payback: correction.payback + lag })
+    :adjust(correction) => expect slow.action
+      == :adjust(Correction { ..correction, payback: correction.payback + before_half_shows })
   }
 }

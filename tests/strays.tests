@@ -106,7 +106,7 @@ test "exactly ten steps are believed, however they're rounded" {
   expect review(log_of(values), lathe, lathe_costs).strays.size == count
 }
 
-test "what's left to rounding is one part in a billion of the limit" {
+test "what's left to rounding is one part in a billion of the threshold for a stray" {
   (offset, count) = each((10.000_000_005, 0), (10.000_000_02, 1))
   log = log_of([0.0, 0.0, offset, 0.0, 0.0])
   expect review(log, oven_at_zero, lathe_costs).strays.size == count
