@@ -14,6 +14,7 @@ import ./core/band as bands
 import ./core/doubt
 import ./core/drift as drifts
 import ./core/history { History }
+import ./core/history_spec { confirmed_steps, distance_moved, is_readable, without_corrections }
 import ./core/limit { check_limit }
 import ./core/problem
 import ./core/response {
@@ -23,6 +24,7 @@ import ./core/response {
 import ./core/review as reviews
 import ./core/review_spec { is_review_of }
 import ./core/setup
+import ./core/showing
 import ./core/strays { Strays, could_be_stray, unlisted }
 
 pub type Event = history.Event
@@ -88,7 +90,7 @@ pub fn advise(
         result.forecast_error,
         fitted.levels[kept.size - 1]
           - machine.target
-          + history.distance_moved(history.confirmed_steps(log), machine.step),
+          + distance_moved(confirmed_steps(log), machine.step),
       )
   }
 
@@ -128,7 +130,7 @@ pub fn advise(
     is_awaiting_measurement,
     forecast_error,
     wait: measurements_before_all_shows(response),
-    on_its_way: history.on_its_way(past.corrections, past.untouched.size, machine.step, response),
+    on_its_way: showing.on_its_way(past.corrections, past.untouched.size, machine.step, response),
     band: half_width,
     cost_if_left: forecast.expected_cost(forecast_error, costs),
     cost_if_followed: forecast.expected_cost(error_if_followed, costs),
@@ -146,10 +148,8 @@ pub fn advise(
 // If corrections take time to show, `response` lists the share of one that shows in the first
 // measurement after it, in the second, and so on. After the list ends, all of it shows.
 pub fn reconstruct(log: [Event], step: F64, response: [F64] = []) -> List<F64> fails Problem {
-  claim succeeds == history.is_readable(log, step, response)
-  claim if succeeds {
-    identical(result, history.without_corrections(log, step, response))
-  }
+  claim succeeds == is_readable(log, step, response)
+  claim if succeeds { identical(result, without_corrections(log, step, response)) }
 
   History.of(log, step, response).untouched
 }
@@ -171,12 +171,12 @@ pub fn review(log: [Event], machine: Machine, costs: Costs, response: [F64] = []
   claim if succeeds { is_response(response) }
   claim if succeeds { is_review_of(result, log, machine, costs, response) }
   claim if succeeds {
-    untouched = history.without_corrections(log, machine.step, response)
+    untouched = without_corrections(log, machine.step, response)
     every at in result.strays { could_be_stray(at, untouched, machine.step) }
   }
 
   claim if succeeds {
-    untouched = history.without_corrections(log, machine.step, response)
+    untouched = without_corrections(log, machine.step, response)
     match result.in_doubt {
       some(at) => doubt.could_be_in_doubt(at, untouched, result.strays, machine.step)
       none => not doubt.must_have_doubt(unlisted(untouched, result.strays), machine.step)

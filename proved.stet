@@ -3,8 +3,9 @@
 
 import ./core/advice_spec { is_in_reach }
 import ./core/band as bands
-import ./core/history {
-  Made, confirmed_steps, corrections_explain_reconstruction, corrections_in, distance_moved,
+import ./core/history { Made }
+import ./core/history_spec {
+  confirmed_steps, corrections_explain_reconstruction, corrections_in, distance_moved,
   has_unmeasured, measurements_in, no_wait_shows_all, steps_before, unconfirmed_are_ignored,
   without_corrections, without_unconfirmed,
 }

@@ -2,7 +2,8 @@
 
 import ./advice { Advice, Forecast }
 import ./doubt { could_be_in_doubt, must_have_doubt }
-import ./history { Event, confirmed_steps, corrections_in, has_unmeasured, without_corrections }
+import ./history { Event }
+import ./history_spec { confirmed_steps, corrections_in, has_unmeasured, without_corrections }
 import ./limit { is_within_limit }
 import ./response { is_response, shares_below_one }
 import ./setup { Costs, Machine }

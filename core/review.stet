@@ -3,6 +3,7 @@
 
 import ./doubt
 import ./history { History, Made }
+import ./history_spec { is_in_order }
 import ./problem { Problem }
 import ./report
 import ./response { measurements_before_any_shows, share_at, shares_of_zero }
@@ -111,7 +112,7 @@ pub fn review(
   costs: Costs,
   response: [F64],
 ) -> Review fails Problem {
-  proved require history.is_in_order(), strays.marks.size == history.measurements.size
+  proved require is_in_order(history), strays.marks.size == history.measurements.size
 
   claim if succeeds {
     identical(result.overall, compare_overall(history, strays, machine, costs, response))
@@ -151,7 +152,7 @@ fn judge_moves(
   costs: Costs,
   response: [F64],
 ) -> List<Move> fails Problem {
-  proved require history.is_in_order(), strays.marks.size == history.measurements.size
+  proved require is_in_order(history), strays.marks.size == history.measurements.size
 
   spec all = history.corrections
   spec listed = strays.positions()
@@ -220,7 +221,7 @@ fn judge(
   response: [F64],
   before_any_shows: Size,
 ) -> Move fails Problem {
-  proved require history.is_in_order(), strays.marks.size == history.measurements.size
+  proved require is_in_order(history), strays.marks.size == history.measurements.size
   proved require group.is_whole(history.corrections), group.after <= history.measurements.size
   proved require before_any_shows == shares_of_zero(response)
 
@@ -282,7 +283,7 @@ fn compare_overall(
   costs: Costs,
   response: [F64],
 ) -> Comparison fails Problem {
-  proved require history.is_in_order(), strays.marks.size == history.measurements.size
+  proved require is_in_order(history), strays.marks.size == history.measurements.size
 
   actual = strays.leave_out(history.measurements)
   without = strays.leave_out(history.untouched)

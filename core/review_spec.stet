@@ -1,7 +1,8 @@
 // What a review's numbers mean, in terms of a log and of the strays that the review lists. It's
 // only for claims, and calls none of the code that makes a review.
 
-import ./history { Event, Made, corrections_in, measurements_in, without_corrections }
+import ./history { Event, Made }
+import ./history_spec { corrections_in, measurements_in, without_corrections }
 import ./response { share_shown, shares_of_zero }
 import ./review { Comparison, Move, Review }
 import ./rounding { quotient_rises, square_rises, sum_rises }
