@@ -110,6 +110,20 @@ pub fn Forecast.decide(
 ) -> Decision fails Problem {
   proved require @step.is_finite(), if limit is some(size) { 0.0 < size < F64.infinity() }
 
+  claim if succeeds and result.action is :adjust(correction) {
+    correction.steps != 0
+      and @setting.checked_add(correction.steps) is some(after)
+      and identical(correction.error_after, @error_at(after))
+      and correction.error_after.abs() < @error_at(@setting).abs()
+  }
+
+  // With no limit, a correction ends at the best setting, and none is ever made from there.
+  claim if succeeds and result.action is :adjust(correction) {
+    @best_setting() is some(best)
+      and best != @setting
+      and (limit is not none or best == @setting + correction.steps)
+  }
+
   claim if succeeds
       and is_clearly_outside(@error_at(@setting), band)
       and is_in_reach(@untouched_error, @step)
@@ -139,7 +153,7 @@ fn Forecast.is_outside(self, band: F64) -> Bool {
   distance > band and distance > with_margin(band)
 }
 
-// The correction to the setting that's nearest the target, or none if that gets no closer.
+// The correction to the best setting, or none if that gets no closer.
 fn Forecast.full_correction(self, costs: Costs) -> Correction? fails Problem {
   claim if succeeds and is_in_reach(@untouched_error, @step) {
     match result {
@@ -148,9 +162,7 @@ fn Forecast.full_correction(self, costs: Costs) -> Correction? fails Problem {
     }
   }
 
-  // The best setting doesn't depend on the present one. If the error itself were rounded, a tie
-  // could send the machine back and forth between two settings.
-  best = nearest_setting(-@untouched_error / @step) else fail :overflow
+  best = @best_setting() else fail :overflow
   error_after = @error_at(best)
   prove if is_in_reach(@untouched_error, @step) { is_within_half_step(error_after, @step) }
   if not (error_after.abs() < @error_at(@setting).abs()) { return none }
@@ -158,8 +170,11 @@ fn Forecast.full_correction(self, costs: Costs) -> Correction? fails Problem {
   @correction(best.checked_sub(@setting) else fail :overflow, error_after, costs)
 }
 
-// Of two that are equally near, it's the one further from 0.
-fn nearest_setting(ideal: F64) -> Int? {
+// The setting that's nearest the target, or of two that are equally near, the one further from 0.
+// It doesn't depend on the present setting. If the error itself were rounded, a tie could send the
+// machine back and forth between two settings.
+fn Forecast.best_setting(self) -> Int? {
+  ideal = -@untouched_error / @step
   (if ideal < 0.0 { ideal - negligible_steps } else { ideal + negligible_steps }).round().to_int()
 }
 
