@@ -62,6 +62,7 @@ pub fn advise(
   response: [F64] = [],
   limit: F64? = none,
 ) -> Advice fails Problem {
+  // core/advice_spec.stet says what these mean.
   claim if succeeds { accounts_for_log(result, log, machine.step, response) }
   claim if succeeds { obeys_band(result, machine) }
   claim if succeeds { corrects_in_whole_steps(result, machine.step) }

@@ -110,6 +110,7 @@ pub fn Forecast.decide(
 ) -> Decision fails Problem {
   proved require @step.is_finite(), if limit is some(size) { 0.0 < size < F64.infinity() }
 
+  // A correction leaves the error of its new setting, which is closer to the target.
   claim if succeeds and result.action is :adjust(correction) {
     correction.steps != 0
       and @setting.checked_add(correction.steps) is some(after)
@@ -124,6 +125,7 @@ pub fn Forecast.decide(
       and (limit is not none or best == @setting + correction.steps)
   }
 
+  // Unless doubt or the limit is in the way, an error outside the band ends within half a step.
   claim if succeeds
       and is_clearly_outside(@error_at(@setting), band)
       and is_in_reach(@untouched_error, @step)
