@@ -30,18 +30,30 @@ None.
 
 **Advice**
 - The cost of being off target grows with the square of the distance, and is the same on both sides. Tolerance limits aren't modeled.
-- Payback adds a measurement for each share below a half, whether or not a horizon is given.
-- Even with no wait, a correction that's confirmed after the last measurement is on its way. The words only give the amount if there's a wait, and then to six digits.
-- Corrections that cancel out still count for rule 11. With a limit of less than one step, the hold is put down to the limit, and not to a wait for a measurement.
-- A stray's level is that of the last measurement kept before it, or else of the first one kept.
-- Two lasting jumps may come in a row. The measurement between them is its own level, and says nothing of drift or noise.
+- Of several reasons to hold, I'm given the first: the band, a measurement in doubt, a limit of less than one step, and then a correction that hasn't been measured. The third sets `is_cut_short`.
+- Of several things that are wrong, a refusal names the first: the target, the step, the adjustment cost, the off-target cost, the limit, the response, the log, too few measurements, and then the horizon.
+- Positions in `strays` and `in_doubt` count every measurement, from 0. The words count from 1, and say how many strays there were and which was the latest.
+
+**Strays, doubt and lasting jumps**
+- Strays are found once, over the whole reconstruction. Doubt and lasting jumps are then found among the measurements that count.
+- The usual change is the median size of the changes between successive measurements (the smaller, of two middle ones), and the average change is their mean size. The spread of some measurements is their highest less their lowest. None of the three is ever less than one step, though `separate` needn't be given one.
+- Corrections beside a stray still count, and the stray counts toward a wait. Its level is that of the last measurement kept before it, or else of the first one kept.
+- None of fewer than three measurements is in doubt.
+- A lasting jump is neither drift nor noise, which are still estimated from the whole log. Two may come in a row, and the measurement between them is then its own level, and says nothing of either.
+
+**Slow machines and limits**
+- The expected costs are for the first measurement that would show all of a correction made now. Each adds the wait times the cost of being one drift off target.
+- Payback adds a measurement for each share below a half, whether or not a horizon is given. The default horizon loses none.
+- The amount on its way is the signed total of the confirmed corrections, less what showed in the last measurement, in the measurement's units. So even with no wait, a correction that's confirmed after the last measurement is on its way. The words only give the amount if there's a wait, and then to six digits.
+- The limit is in the measurement's units, and is on a correction's full amount, up or down. The error that's left, the expected cost and the payback of a cut are those of the shorter correction.
+- A correction that I confirmed counts in full, however large it was. Corrections that cancel out still count for rule 11.
 
 **Reviews**
 - A confirmed correction of 0 steps isn't a correction, and costs nothing.
 - Corrections between the same two measurements are judged as one move, and each is paid for. If they cancel out, the move is judged on the same measurements as any other made there, and ends the move before it in the same way.
 - Corrections on either side of a stray are separate moves. A move that's followed only by strays has nothing to judge, and is still paid for in the overall comparison.
-- A correction that hasn't begun to show is left out of the overall comparison, since it's had no chance to pay. Its move is still listed, with what it cost.
-- While a measurement is in doubt, words that give a verdict warn that it may change, even if the doubt is too small to change it. Words with no verdict have no warning.
+- A correction that hasn't begun to show is left out of the overall comparison, since it's had no chance to pay. Its move is still listed where it was made, with what it cost.
+- While a measurement is in doubt, words that give a verdict name it, and warn once that the verdict may change, even if the doubt is too small to change it. Words with no verdict have no warning.
 
 **Overflow**
 - A measurement in doubt that's so wild that its cost doesn't fit in a float, such as 1e300, is refused as an overflow, since it still counts. Once there's another after it, and five in all, it can be a stray.
