@@ -179,7 +179,7 @@ fn judge_moves(
 }
 
 // A move that's yet to be judged, and how many measurements came before the next, if there is one.
-type Group { after: Size, steps: Int, corrections: Size, next_after: Size? }
+type Group { after: Size, steps: Int, corrections: Size, next_after: Size? } where corrections >= 1
 
 // The correction at `first`, and those that follow it with no measurement between.
 fn Group.starting_at(first: Size, all: [Made]) -> Group fails Problem {
@@ -195,9 +195,9 @@ fn Group.starting_at(first: Size, all: [Made]) -> Group fails Problem {
   }
 
   after = all[first].after
-  var steps = 0, end = first
+  var steps = all[first].steps, end = first + 1
   while end < all.size and all[end].after == after {
-    invariant first <= end <= all.size and every i in first..end { all[i].after == after }
+    invariant first < end <= all.size and every i in first..end { all[i].after == after }
     invariant steps == steps_at(after, all[..end])
     invariant end - first == all[..end].count(made => made.after == after)
     decreases all.size - end
