@@ -44,9 +44,12 @@ pub fn History.of(log: [Event], step: F64, response: [F64]) -> History fails Pro
 
     match event {
       :measured(value) => {
-        if not value.is_finite() { fail :bad_measurement(history.measurements.size) }
         untouched = value - showing.in_next_measurement(history, step, response)
-        if not untouched.is_finite() { fail :overflow }
+        if not untouched.is_finite() {
+          if value.is_finite() { fail :overflow }
+          fail :bad_measurement(history.measurements.size)
+        }
+
         history.measurements.push(value)
         history.untouched.push(untouched)
       }
